@@ -1,0 +1,26 @@
+# Notes
+
+## Open questions about the spec
+- **Is the pouring cup open air?** Taken as yes, so air may leave by a path that climbs to the cup.
+  A foundry that never lets air out against the incoming metal would want no.
+- **What is the ratio a ratio of?** Taken as the narrowest thickness on a path, over the thickness of
+  the section that the path feeds. Exactly the ratio is enough. It has no default.
+- **Which sections are "thick"?** Every segment of the piece is judged against its own thickness.
+  Rods and reservoirs aren't judged, since they're cut off the casting.
+- **What is a reservoir?** A segment that's declared as one, or that ends at a cup. Its own thickness
+  is part of the path, since a thin reservoir freezes first too.
+- **May a feeding path run through a channel that stays empty?** The spec speaks only of narrowing.
+  Taken as no, which flags more: a path or a reservoir counts only if it fills.
+- **The spec gives no rule for filling or draining.** Rules 2 and 3 below are the ones chosen.
+
+## Rules that must always hold
+1. Air is reported as trapped at a point exactly when every path from there to open air descends
+   somewhere, in the pouring position.
+2. Wax is reported as undrained at a point exactly when every path from there to an opening rises
+   somewhere, in the melt-out position.
+3. A part of the piece is reported as unfilled exactly when metal can't reach all of it without
+   rising above the cup.
+4. A section of the piece is flagged exactly when every path of metal from it to a reservoir narrows
+   below the foundry's ratio.
+5. Each segment's volume is counted once, however many paths run through it.
+6. A plan with any trouble is never called sound, and a plan that can't be read gets no verdict.
