@@ -1,0 +1,47 @@
+// Estimates the metal that a plan needs.
+import math { pi }
+import ./plan { Plan, Segment, Vector }
+
+// Volumes are whole cubic millimeters, so that they add up exactly.
+type Volume = Int where 0 <= it <= 3_000_000_000_000_000  // Above the largest possible segment.
+
+pub data Metal { piece: i128, channels: i128 }
+
+pub fn estimate(plan: Plan) -> Metal {
+  // Each segment's volume is counted once, and under the right heading.
+  claim result.piece + result.channels == plan.segments.sum(segment => volume(plan, segment))
+  claim result.piece == plan.segments.sum(segment => {
+    if segment.role is :piece { volume(plan, segment) } else { 0 }
+  })
+
+  var metal = Metal { piece: 0, channels: 0 }
+  for segment in plan.segments {
+    match segment.role {
+      :piece => metal.piece += volume(plan, segment)
+      :rod | :reservoir => metal.channels += volume(plan, segment)
+    }
+  }
+
+  metal
+}
+
+// A segment is a solid round bar, unless the plan gives its volume.
+fn volume(plan: Plan, segment: Segment) -> Volume {
+  // A thousandth of a cubic centimeter is a cubic millimeter.
+  if segment.volume is some(given) { return given.units }
+
+  radius = F64(segment.thickness) / 2.0
+  length = distance(plan.points[segment.from].position, plan.points[segment.to].position)
+  rounded = (pi * radius * radius * length).round().to_int() else panic("a volume is finite")
+  Volume.of(rounded) else panic("a segment's length and thickness are limited")
+}
+
+fn distance(a: Vector, b: Vector) -> F64 {
+  (F64(a.x - b.x).powi(2) + F64(a.y - b.y).powi(2) + F64(a.z - b.z).powi(2)).sqrt()
+}
+
+pub fn cubic_centimeters(cubic_millimeters: i128) -> F64 { F64(cubic_millimeters) / 1000.0 }
+
+pub fn kilograms(plan: Plan, cubic_millimeters: i128) -> F64 {
+  cubic_centimeters(cubic_millimeters) * F64(plan.density) / 1000.0
+}
