@@ -44,3 +44,29 @@ pub data Plan {
   ratio: Positive,
   density: Positive,  // In grams per cubic centimeter.
 } where every segment in segments { segment.from < points.size and segment.to < points.size }
+
+pub fn Segment.other_end(self, point: Size) -> Size {
+  if @from == point { @to } else { @from }
+}
+
+// For each point, the indexes of the segments that end there.
+pub fn Plan.segments_by_point(self) -> List<List<Size>> {
+  claim result.size == @points.size
+  claim every index, segment in @segments {
+    result[segment.from].has(index) and result[segment.to].has(index)
+  }
+
+  claim every point, indexes in result {
+    every index in indexes {
+      index < @segments.size and (@segments[index].from == point or @segments[index].to == point)
+    }
+  }
+
+  var touching = List.filled(@points.size, List<Size>())
+  for index, segment in @segments {
+    touching[segment.from].push(index)
+    touching[segment.to].push(index)
+  }
+
+  touching
+}

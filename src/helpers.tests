@@ -1,0 +1,57 @@
+// Small generated plans, and a slow search to compare the real one with.
+import ./plan { Opening, Plan, Point, Positive, Role, Segment, Up, Vector }
+
+// With so few places and thicknesses, loops, ties and level segments are common.
+pub type Place = Int where 0 <= it < 8
+pub type Step = Int where -1 <= it <= 1
+pub type Gauge = Int where 1 <= it <= 5
+pub type Quarters = Int where 1 <= it <= 6
+
+pub data Spot { x: Step, z: Step, opening: Opening? }
+pub data Bar { role: Role, from: Place, to: Place, gauge: Gauge }
+pub data Tilt { x: Step, z: Step }
+pub data Sketch { spots: [Spot; 8], bars: List<Bar>, pour: Tilt, melt_out: Tilt, ratio: Quarters }
+
+fn Tilt.up(self) -> Up {
+  if @x == 0 and @z == 0 { return Vector { x: 0, y: 0, z: 1 } }
+  Vector { x: plan.Amount(@x), y: 0, z: plan.Amount(@z) }
+}
+
+// The first point is always a cup.
+pub fn Sketch.plan(self) -> Plan {
+  points = List.filled_by(8, index => {
+    spot = @spots[index]
+    position = Vector { x: plan.Amount(spot.x), y: plan.Amount(index), z: plan.Amount(spot.z) }
+    Point { name: "p{index}", position, opening: if index == 0 { :cup } else { spot.opening } }
+  })
+
+  var segments = List<Segment>()
+  for index, bar in @bars {
+    thickness = plan.Amount(bar.gauge)
+    segments.push(Segment {
+      name: "s{index}",
+      role: bar.role,
+      from: bar.from,
+      to: bar.to,
+      thickness,
+    })
+  }
+
+  ratio = plan.Amount.units(@ratio * 250)
+  Plan { points, segments, pour: @pour.up(), melt_out: @melt_out.up(), ratio, density: 8.8 }
+}
+
+// The points that can be reached from `start`. `may_pass` gets a segment's index, the end that it's
+// entered at, and the other end.
+pub fn reached_from(casting: Plan, start: Int, may_pass: fn(Int, Int, Int) -> Bool) -> List<Int> {
+  var reached: List<Int> = [start]
+  for _ in casting.points {
+    for index, segment in casting.segments {
+      for (from, to) in [(segment.from, segment.to), (segment.to, segment.from)] {
+        if reached.has(from) and may_pass(index, from, to) { reached.push_unique(to) }
+      }
+    }
+  }
+
+  reached
+}

@@ -1,0 +1,137 @@
+// Finds the widest path from every point to a goal. Air, wax and metal all use this one search.
+// They differ in which points are goals, and in how wide a segment is for them in each direction.
+//
+// A width of 0 means that a point isn't a goal, or that a segment can't be passed that way.
+import ./plan { Plan, Segment }
+
+part proofs/routes
+
+// A path runs from its first point to its last, and `segments[i]` leads on from `points[i]`.
+pub spec data Path { points: List<Int>, segments: List<Int> }
+
+pub spec fn joins(segment: Segment, a: Int, b: Int) -> Bool {
+  (segment.from == a and segment.to == b) or (segment.from == b and segment.to == a)
+}
+
+pub spec fn is_path(plan: Plan, path: Path) -> Bool {
+  path.points.size == path.segments.size + 1
+    and (every point in path.points { 0 <= point < plan.points.size })
+    and every i, index in path.segments {
+      0 <= index < plan.segments.size
+        and joins(plan.segments[index], path.points[i], path.points[i + 1])
+    }
+}
+
+// How wide a segment is going from its `from` to its `to`, and going the other way.
+pub data Passage { forward: Size, backward: Size }
+
+// `goals` has a width for each point, and `passages` has one for each segment.
+pub data Course { goals: List<Size>, passages: List<Passage> }
+
+pub spec fn fits(plan: Plan, course: Course) -> Bool {
+  course.goals.size == plan.points.size and course.passages.size == plan.segments.size
+}
+
+pub spec fn width_from(plan: Plan, course: Course, index: Int, point: Int) -> Int {
+  passage = course.passages[index]
+  if plan.segments[index].from == point { passage.forward } else { passage.backward }
+}
+
+// Whether `path` leads from `start` to a goal, and neither it nor the goal is below `width`.
+pub spec fn leads(plan: Plan, course: Course, path: Path, start: Int, width: Int) -> Bool {
+  fits(plan, course)
+    and is_path(plan, path)
+    and path.points[0] == start
+    and course.goals[path.points[path.segments.size]] >= width
+    and every i, index in path.segments { width_from(plan, course, index, path.points[i]) >= width }
+}
+
+// The widest path from one point. Its width is 0 if there's no path.
+pub data Route {
+  width: Size,
+  first_segment: Size? = none,  // None if the path ends where it starts.
+}
+
+// A point whose neighbors have yet to be offered a route through it.
+data Waiting { point: Size, width: Size, steps: Int }
+
+// Taking the widest first settles each point once. Among equals, shorter paths are easier to read.
+fn goes_first(a: Waiting, b: Waiting) -> Bool { (b.width, a.steps) < (a.width, b.steps) }
+
+pub fn widest(plan: Plan, course: Course) -> List<Route> {
+  proved require fits(plan, course)
+  claim result.size == plan.points.size
+
+  // There is a path as wide as each route says, and there's none that is wider.
+  claim every start, route in result {
+    any path: Path { leads(plan, course, path, start, route.width) }
+  }
+
+  claim every start, route in result {
+    every path: Path { not leads(plan, course, path, start, route.width + 1) }
+  }
+
+  touching = plan.segments_by_point()
+  var routes = course.goals.map(width => Route { width })
+  var waiting = Heap<Waiting>()
+  spec var paths = range_list(0, routes.size).map(point => Path { points: [point], segments: [] })
+  for point, route in routes {
+    invariant every done in 0..point { is_waiting(waiting.items(), done, routes[done].width) }
+    invariant every entry in waiting.items() { entry.point < routes.size }
+
+    waiting.push(Waiting { point, width: route.width, steps: 0 }, goes_first)
+  }
+
+  while waiting.pop(goes_first) is some(next) {
+    invariant are_backed(plan, course, routes, paths)
+    invariant every point, route in routes {
+      is_settled(plan, course, routes, point) or is_waiting(waiting.items(), point, route.width)
+    }
+
+    if next.width != routes[next.point].width { continue }  // It has since got a wider route.
+
+    for at, index in touching[next.point] {
+      invariant are_backed(plan, course, routes, paths)
+      invariant routes[next.point].width == next.width
+      invariant every done in touching[next.point][..at] {
+        is_offered(plan, course, routes, next.point, done)
+      }
+
+      invariant every point, route in routes {
+        point == next.point
+          or is_settled(plan, course, routes, point)
+          or is_waiting(waiting.items(), point, route.width)
+      }
+
+      segment = plan.segments[index]
+      neighbor = segment.other_end(next.point)
+      passage = course.passages[index]
+      width =
+        min(next.width, if segment.from == neighbor { passage.forward } else { passage.backward })
+      if width > routes[neighbor].width {
+        proof extends(
+          plan,
+          course,
+          paths[next.point],
+          next.point,
+          next.width,
+          index,
+          neighbor,
+          width,
+        )
+        spec paths = paths.with_item_at(neighbor, extended(paths[next.point], index, neighbor))
+        routes[neighbor] = Route { width, first_segment: index }
+        waiting.push(Waiting { point: neighbor, width, steps: next.steps + 1 }, goes_first)
+      }
+    }
+  }
+
+  prove every start, route in routes { leads(plan, course, paths[start], start, route.width) }
+  prove every start, route in routes {
+    every path: Path { not leads(plan, course, path, start, route.width + 1) }
+  } by {
+    none_is_wider(plan, course, routes, start)
+  }
+
+  routes
+}
