@@ -1,5 +1,6 @@
 // Small generated plans, and a slow search to compare the real one with.
 import ./plan { Opening, Plan, Point, Positive, Role, Segment, Up, Vector }
+import ./reader
 
 // With so few places and thicknesses, loops, ties and level segments are common.
 pub type Place = Int where 0 <= it < 8
@@ -54,4 +55,17 @@ pub fn reached_from(casting: Plan, start: Int, may_pass: fn(Int, Int, Int) -> Bo
   }
 
   reached
+}
+
+// Reads points and segments, for a mold that's poured upright and melted out upside down.
+pub fn upright(statements: Str) -> Plan {
+  reader.read_plan("{statements}\npour up +z\nmelt-out up -z\nratio 0.8") catch bad {
+    panic("a test's plan is wrong: {bad.message}")
+  }
+}
+
+// A height in a generated plan, worked out without the real code.
+pub fn Sketch.height(self, tilt: Tilt, point: Int) -> Int {
+  spot = @spots[point]
+  if tilt.x == 0 and tilt.z == 0 { spot.z } else { spot.x * tilt.x + spot.z * tilt.z }
 }

@@ -70,3 +70,16 @@ pub fn Plan.segments_by_point(self) -> List<List<Size>> {
 
   touching
 }
+
+pub spec fn height_at(plan: Plan, up: Up, point: Int) -> Int {
+  position = plan.points[point].position
+  position.x.units * up.x.units + position.y.units * up.y.units + position.z.units * up.z.units
+}
+
+// The height of each point.
+pub fn Plan.heights(self, up: Up) -> List<Int> {
+  claim result.size == @points.size
+  claim every point, found in result { found == height_at(self, up, point) }
+
+  @points.map(point => height(point.position, up))
+}

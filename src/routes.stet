@@ -22,6 +22,8 @@ pub spec fn is_path(plan: Plan, path: Path) -> Bool {
     }
 }
 
+pub spec fn end_of(path: Path) -> Int { path.points[path.points.size - 1] }
+
 // How wide a segment is going from its `from` to its `to`, and going the other way.
 pub data Passage { forward: Size, backward: Size }
 
@@ -42,7 +44,7 @@ pub spec fn leads(plan: Plan, course: Course, path: Path, start: Int, width: Int
   fits(plan, course)
     and is_path(plan, path)
     and path.points[0] == start
-    and course.goals[path.points[path.segments.size]] >= width
+    and course.goals[end_of(path)] >= width
     and every i, index in path.segments { width_from(plan, course, index, path.points[i]) >= width }
 }
 
@@ -50,6 +52,13 @@ pub spec fn leads(plan: Plan, course: Course, path: Path, start: Int, width: Int
 pub data Route {
   width: Size,
   first_segment: Size? = none,  // None if the path ends where it starts.
+}
+
+pub fn Route.exists(self) -> Bool { @width > 0 }
+
+// The width to use where all that matters is whether there's a way.
+pub fn open_if(is_open: Bool) -> Size {
+  if is_open { 1 } else { 0 }
 }
 
 // A point whose neighbors have yet to be offered a route through it.
