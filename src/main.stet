@@ -4,6 +4,7 @@
 import cli
 import io
 import system
+import ./findings
 import ./plan { Plan }
 import ./reader { BadPlan }
 import ./report
@@ -31,8 +32,9 @@ fn load_plan(file: cli.FileOrDash?) -> Plan {
 
 fn run(options: Options) -> u8 {
   plan = load_plan(options.plan)
-  io.write_stdout(report.metal_needed(plan))
-  0
+  found = findings.examine(plan)
+  io.write_stdout(report.describe(plan, found))
+  if found.trouble_count() == 0 { 0 } else { 1 }
 }
 
 fn main() -> u8 {

@@ -18,6 +18,8 @@ const post_report = """
     channels  35.3 cm3  0.311 kg
     total     66.8 cm3  0.587 kg
 
+  No trouble found.
+
   """
 
 fn with_tool(scene: fn()) {
@@ -45,5 +47,38 @@ test "a plan that can't be read gets no verdict" with scenarios {
     expect run_command("binary") == refused("binary: the plan isn't UTF-8 text")
     expect run_command("absent") == refused("\"absent\": no such file or folder")
     expect run_command("", input: "") == refused("standard input: the plan has no piece")
+  })
+}
+
+// Checks a plan, and returns the report without its estimate of the metal.
+fn trouble_in(text: Str) -> Text {
+  outcome = run_command("", input: text)
+  expect outcome.exit_code == 1 and outcome.stderr == ""
+  paragraphs = outcome.stdout.split_text("\n\n").filter(part => not part.starts_with("Metal"))
+  paragraphs.join("\n").trim()
+}
+
+const raised_arm = """
+  point elbow 30 0 20
+  point hand 30 0 60
+  piece upper-arm base elbow 10
+  piece forearm elbow hand 8
+  """
+
+test "trapped air and undrained wax are named" with scenarios {
+  with_tool(() => {
+    expect trouble_in("{post}\n{raised_arm}") == """
+      Trapped air: in the pouring position, every path to open air descends
+        at hand (in forearm), reaching back to elbow
+      Undrained wax: in the melt-out position, every path to an opening rises
+        at hand (in forearm), reaching back to elbow
+      2 troubled spots found.
+      """
+
+    expect trouble_in(post.replace("melt-out up -z", "melt-out up +z")) == """
+      Undrained wax: in the melt-out position, every path to an opening rises
+        at base (in post), reaching back to top
+      1 troubled spot found.
+      """
   })
 }

@@ -17,6 +17,8 @@ pub fn find_pockets(plan: Plan, heights: [Int], ways_out: [Route]) -> List<Pocke
     pocket.points.size > 0 and are_stuck(ways_out, pocket.points)
   }
 
+  claim result.is_empty() == every route in ways_out { route.exists() }
+
   touching = plan.segments_by_point()
   highest_first =
     List.filled_by(heights.size, point => Size(point)).sorted_by(point => -heights[point])

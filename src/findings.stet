@@ -1,0 +1,39 @@
+// Runs every check on a plan.
+import ./escape { lets_air_out, lets_wax_out }
+import ./plan { Plan }
+import ./pockets { Pocket, find_pockets }
+import ./routes { Path, Route }
+
+pub data Findings {
+  air: List<Route>,
+  wax: List<Route>,
+  trapped_air: List<Pocket>,
+  undrained_wax: List<Pocket>,
+}
+
+pub fn Findings.trouble_count(self) -> Int { @trapped_air.size + @undrained_wax.size }
+
+pub spec fn is_vented(plan: Plan) -> Bool {
+  every point in 0..plan.points.size {
+    any path: Path { lets_air_out(plan, path, point) }
+  }
+}
+
+pub spec fn is_drained(plan: Plan) -> Bool {
+  every point in 0..plan.points.size {
+    any path: Path { lets_wax_out(plan, path, point) }
+  }
+}
+
+pub fn examine(plan: Plan) -> Findings {
+  // A plan with any trouble never passes, and one with none always does.
+  claim (result.trouble_count() == 0) == (is_vented(plan) and is_drained(plan))
+
+  air = escape.air_routes(plan)
+  wax = escape.wax_routes(plan)
+  trapped_air = find_pockets(plan, plan.heights(plan.pour), air)
+  undrained_wax = find_pockets(plan, escape.melt_out_depths(plan), wax)
+  prove trapped_air.is_empty() == is_vented(plan)
+  prove undrained_wax.is_empty() == is_drained(plan)
+  Findings { air, wax, trapped_air, undrained_wax }
+}
