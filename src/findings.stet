@@ -1,5 +1,6 @@
 // Runs every check on a plan.
 import ./escape { lets_air_out, lets_wax_out }
+import ./filling { holds_metal, is_filled }
 import ./plan { Plan }
 import ./pockets { Pocket, find_pockets }
 import ./routes { Path, Route }
@@ -7,11 +8,16 @@ import ./routes { Path, Route }
 pub data Findings {
   air: List<Route>,
   wax: List<Route>,
+  metal: List<Route>,
   trapped_air: List<Pocket>,
   undrained_wax: List<Pocket>,
+  unfilled: List<Size>,  // Segments.
+  spills: List<Size>,    // Points.
 }
 
-pub fn Findings.trouble_count(self) -> Int { @trapped_air.size + @undrained_wax.size }
+pub fn Findings.trouble_count(self) -> Int {
+  @trapped_air.size + @undrained_wax.size + @unfilled.size + @spills.size
+}
 
 pub spec fn is_vented(plan: Plan) -> Bool {
   every point in 0..plan.points.size {
@@ -27,13 +33,17 @@ pub spec fn is_drained(plan: Plan) -> Bool {
 
 pub fn examine(plan: Plan) -> Findings {
   // A plan with any trouble never passes, and one with none always does.
-  claim (result.trouble_count() == 0) == (is_vented(plan) and is_drained(plan))
+  claim (result.trouble_count() == 0)
+    == (is_vented(plan) and is_drained(plan) and is_filled(plan) and holds_metal(plan))
 
   air = escape.air_routes(plan)
   wax = escape.wax_routes(plan)
+  metal = filling.metal_routes(plan)
   trapped_air = find_pockets(plan, plan.heights(plan.pour), air)
   undrained_wax = find_pockets(plan, escape.melt_out_depths(plan), wax)
+  unfilled = filling.unfilled(plan, metal)
+  spills = filling.spills(plan, metal)
   prove trapped_air.is_empty() == is_vented(plan)
   prove undrained_wax.is_empty() == is_drained(plan)
-  Findings { air, wax, trapped_air, undrained_wax }
+  Findings { air, wax, metal, trapped_air, undrained_wax, unfilled, spills }
 }

@@ -82,3 +82,30 @@ test "trapped air and undrained wax are named" with scenarios {
       """
   })
 }
+
+test "unfilled parts and spills are named" with scenarios {
+  with_tool(() => {
+    more = """
+      point tip 40 0 162.5 vent
+      point far 80 0 100
+      point low -40 0 120 vent
+      point near -20 0 149.99 vent
+      piece spear top tip 5
+      piece flag tip far 5
+      point hem 80 0 60
+      piece ribbon far hem 5
+      rod short top low 3
+      rod almost top near 3
+      """
+
+    expect trouble_in("{post}\n{more}").starts_with("""
+      Unfilled: metal rises no higher than the cup
+        spear: its end at tip is 12.5 mm above the cup
+        flag: its end at tip is 12.5 mm above the cup
+        ribbon: no path from the cup gets there without rising above it
+      Spills: metal runs out of an opening that's below the cup
+        at low, 30 mm below the cup
+        at near, less than 0.1 mm below the cup
+      """)
+  })
+}

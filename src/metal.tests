@@ -2,7 +2,7 @@ import ./plan { Point }
 
 fn plan_of(positions: [Vector], segments: [Segment]) -> Plan {
   up = Vector { x: 0, y: 0, z: 1 }
-  points = positions.map(position => Point { name: "", position })
+  points = positions.map(position => Point { name: "", position, opening: :cup })
   Plan { points, segments: copy segments, pour: up, melt_out: up, ratio: 1, density: 8.8 }
 }
 

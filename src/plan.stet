@@ -43,7 +43,9 @@ pub data Plan {
   melt_out: Up,
   ratio: Positive,
   density: Positive,  // In grams per cubic centimeter.
-} where every segment in segments { segment.from < points.size and segment.to < points.size }
+}
+  where points.any(point => point.opening == :cup),
+    every segment in segments { segment.from < points.size and segment.to < points.size }
 
 pub fn Segment.other_end(self, point: Size) -> Size {
   if @from == point { @to } else { @from }
@@ -83,3 +85,6 @@ pub fn Plan.heights(self, up: Up) -> List<Int> {
 
   @points.map(point => height(point.position, up))
 }
+
+// The indexes of a list that has `count` items.
+pub fn indexes(count: Size) -> List<Size> { List.filled_by(count, index => Size(index)) }

@@ -1,6 +1,6 @@
 // Groups the points that air can't get out of into pockets, each of which needs a vent of its own.
 // With depths in place of heights, it does the same for wax.
-import ./plan { Plan }
+import ./plan { Plan, indexes }
 import ./routes { Route }
 
 // The first point is the pocket's top, and air from each of the others can rise to it. A point that
@@ -20,8 +20,7 @@ pub fn find_pockets(plan: Plan, heights: [Int], ways_out: [Route]) -> List<Pocke
   claim result.is_empty() == every route in ways_out { route.exists() }
 
   touching = plan.segments_by_point()
-  highest_first =
-    List.filled_by(heights.size, point => Size(point)).sorted_by(point => -heights[point])
+  highest_first = indexes(heights.size).sorted_by(point => -heights[point])
   var is_left = ways_out.map(route => not route.exists())
   var pockets = List<Pocket>()
 

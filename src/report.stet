@@ -1,12 +1,14 @@
 // Puts the results into words.
 import unicode
+import ./filling
 import ./findings { Findings }
 import ./metal
-import ./plan { Plan }
+import ./plan { Plan, Segment, height, to_millimeters }
 import ./pockets { Pocket }
 
 pub fn describe(plan: Plan, found: Findings) -> Text {
   touching = plan.segments_by_point()
+  level = filling.metal_level(plan)
   sections = [
     section(
       "Trapped air: in the pouring position, every path to open air descends",
@@ -15,6 +17,14 @@ pub fn describe(plan: Plan, found: Findings) -> Text {
     section(
       "Undrained wax: in the melt-out position, every path to an opening rises",
       found.undrained_wax.map(pocket => pocket_line(plan, touching, pocket)),
+    ),
+    section(
+      "Unfilled: metal rises no higher than the cup",
+      found.unfilled.map(index => unfilled_line(plan, level, plan.segments[index])),
+    ),
+    section(
+      "Spills: metal runs out of an opening that's below the cup",
+      found.spills.map(point => spill_line(plan, level, point)),
     ),
   ]
 
@@ -31,6 +41,34 @@ fn pocket_line(plan: Plan, touching: [List<Size>], pocket: Pocket) -> Text {
   others = pocket.points[1..].map(point => plan.points[point].name).join(", ")
   extent = if others.is_empty() { "" } else { ", reaching back to {others}" }
   "at {plan.points[top].name} (in {segments}){extent}"
+}
+
+fn unfilled_line(plan: Plan, level: Int, segment: Segment) -> Text {
+  top = if pour_height(plan, segment.from) >= pour_height(plan, segment.to) {
+    segment.from
+  } else {
+    segment.to
+  }
+
+  excess = pour_height(plan, top) - level
+  if excess <= 0 {
+    return "{segment.name}: no path from the cup gets there without rising above it"
+  }
+
+  "{segment.name}: its end at {plan.points[top].name} is {pour_distance(plan, excess)} above the cup"
+}
+
+fn spill_line(plan: Plan, level: Int, point: Size) -> Text {
+  "at {plan.points[point].name}, {pour_distance(plan, level - pour_height(plan, point))} below the cup"
+}
+
+fn pour_height(plan: Plan, point: Size) -> Int { height(plan.points[point].position, plan.pour) }
+
+// In a tilted mold, a difference in height can be too small to show.
+fn pour_distance(plan: Plan, rise: Int) -> Text {
+  millimeters = to_millimeters(rise, plan.pour)
+  if millimeters < 0.1 { return "less than 0.1 mm" }
+  "{millimeters.to_fixed(1).without_trailing_zeros()} mm"
 }
 
 fn verdict(trouble_count: Int) -> Text {
