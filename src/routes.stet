@@ -48,9 +48,13 @@ pub spec fn leads(plan: Plan, course: Course, path: Path, start: Int, width: Int
     and every i, index in path.segments { width_from(plan, course, index, path.points[i]) >= width }
 }
 
+// What limits a path's width. Of several that tie, it's the nearest to the start.
+pub type Narrowest = segment(Size) | goal(Size)
+
 // The widest path from one point. Its width is 0 if there's no path.
 pub data Route {
   width: Size,
+  narrowest: Narrowest,
   first_segment: Size? = none,  // None if the path ends where it starts.
 }
 
@@ -81,7 +85,11 @@ pub fn widest(plan: Plan, course: Course) -> List<Route> {
   }
 
   touching = plan.segments_by_point()
-  var routes = course.goals.map(width => Route { width })
+  var routes = List.filled_by(plan.points.size, point => Route {
+    width: course.goals[point],
+    narrowest: :goal(point),
+  })
+
   var waiting = Heap<Waiting>()
   spec var paths = range_list(0, routes.size).map(point => Path { points: [point], segments: [] })
   for point, route in routes {
@@ -115,8 +123,8 @@ pub fn widest(plan: Plan, course: Course) -> List<Route> {
       segment = plan.segments[index]
       neighbor = segment.other_end(next.point)
       passage = course.passages[index]
-      width =
-        min(next.width, if segment.from == neighbor { passage.forward } else { passage.backward })
+      own_width = if segment.from == neighbor { passage.forward } else { passage.backward }
+      width = min(next.width, own_width)
       if width > routes[neighbor].width {
         proof extends(
           plan,
@@ -129,7 +137,13 @@ pub fn widest(plan: Plan, course: Course) -> List<Route> {
           width,
         )
         spec paths = paths.with_item_at(neighbor, extended(paths[next.point], index, neighbor))
-        routes[neighbor] = Route { width, first_segment: index }
+        narrowest: Narrowest = if own_width == width {
+          :segment(index)
+        } else {
+          routes[next.point].narrowest
+        }
+
+        routes[neighbor] = Route { width, narrowest, first_segment: index }
         waiting.push(Waiting { point: neighbor, width, steps: next.steps + 1 }, goes_first)
       }
     }
@@ -143,4 +157,23 @@ pub fn widest(plan: Plan, course: Course) -> List<Route> {
   }
 
   routes
+}
+
+// A route is at least as wide as is wanted exactly when some path is.
+pub proof fn is_as_wide(plan: Plan, course: Course, start: Int, found: Int, wanted: Int) {
+  require any path: Path { leads(plan, course, path, start, found) }
+  require every path: Path { not leads(plan, course, path, start, found + 1) }
+  claim (found >= wanted) == any path: Path { leads(plan, course, path, start, wanted) }
+
+  prove every path: Path {
+    if wanted <= found and leads(plan, course, path, start, found) {
+      leads(plan, course, path, start, wanted)
+    }
+  }
+
+  prove every path: Path {
+    if wanted > found and leads(plan, course, path, start, wanted) {
+      leads(plan, course, path, start, found + 1)
+    }
+  }
 }

@@ -1,0 +1,136 @@
+// Which sections of the piece can draw molten metal as they freeze. Thinner segments freeze first,
+// so a section is cut off if every path to a reservoir has a segment that's too thin for it.
+import ./filling { are_metal_routes, fills, is_cup, is_full }
+import ./plan { Amount, Plan, Segment, indexes }
+import ./routes { Course, Passage, Path, Route, end_of, is_path, leads, widest }
+
+part proofs/feeding
+
+pub spec fn is_reservoir_at(plan: Plan, segment: Segment, point: Int) -> Bool {
+  (segment.from == point or segment.to == point)
+    and (segment.role is :reservoir or is_cup(plan, segment.from) or is_cup(plan, segment.to))
+}
+
+// Whether `segment` is full of metal, and at least the foundry's ratio times as thick as `section`.
+pub spec fn can_feed(plan: Plan, segment: Segment, section: Segment) -> Bool {
+  fills(plan, segment)
+    and segment.thickness.units * 1000 >= plan.ratio.units * section.thickness.units
+}
+
+// A path from an end of `section` to a reservoir, where neither narrows below the foundry's ratio.
+pub spec fn feeds(plan: Plan, path: Path, section: Segment) -> Bool {
+  is_path(plan, path)
+    and (path.points[0] == section.from or path.points[0] == section.to)
+    and (every index in path.segments { can_feed(plan, plan.segments[index], section) })
+    and any reservoir in plan.segments {
+      is_reservoir_at(plan, reservoir, end_of(path)) and can_feed(plan, reservoir, section)
+    }
+}
+
+pub spec fn is_cut_off(plan: Plan, section: Segment) -> Bool {
+  section.role is :piece and every path: Path { not feeds(plan, path, section) }
+}
+
+pub spec fn is_fed(plan: Plan) -> Bool {
+  every section in plan.segments { not is_cut_off(plan, section) }
+}
+
+// The least thickness that can feed `section`.
+pub fn thickness_needed(plan: Plan, section: Segment) -> Amount {
+  claim (result.units - 1) * 1000
+    < plan.ratio.units * section.thickness.units
+    <= result.units * 1000
+  claim result > 0
+
+  Amount.units((plan.ratio.units * section.thickness.units).ceil_div(1000))
+}
+
+pub data Feeding {
+  reservoirs: List<Size?>,  // For each point, the thickest full reservoir that ends there.
+  routes: List<Route>,  // For each point, the thickest path to a reservoir, in an Amount's units.
+  cut_off: List<Size>,  // Segments.
+}
+
+pub fn trace_feeding(plan: Plan, metal: [Route]) -> Feeding {
+  proved require are_metal_routes(plan, metal)
+  claim result.cut_off.is_empty() == is_fed(plan)
+  claim every index, section in plan.segments {
+    result.cut_off.has(index) == is_cut_off(plan, section)
+  }
+
+  reservoirs = thickest_reservoirs(plan, metal)
+  course = Course {
+    goals: reservoirs.map(found => if found is some(index) {
+      width_of(plan.segments[index])
+    } else {
+      0
+    }),
+    passages: plan.segments.map(segment => {
+      width = if is_full(segment, metal) { width_of(segment) } else { 0 }
+      Passage { forward: width, backward: width }
+    }),
+  }
+
+  found = widest(plan, course)
+  prove every section in plan.segments {
+    (max(found[section.from].width, found[section.to].width)
+        < thickness_needed(plan, section).units)
+      == every path: Path { not feeds(plan, path, section) }
+  } by {
+    judges(plan, reservoirs, course, found, section, thickness_needed(plan, section).units)
+  }
+
+  cut_off = indexes(plan.segments.size).filter(index => {
+    section = plan.segments[index]
+    section.role is :piece
+      and better_route(section, found).width < thickness_needed(plan, section).units
+  })
+
+  Feeding { reservoirs, routes: found, cut_off }
+}
+
+// A section can be fed from either end.
+fn better_route(section: Segment, found: [Route]) -> Route {
+  if found[section.from].width >= found[section.to].width {
+    found[section.from]
+  } else {
+    found[section.to]
+  }
+}
+
+// The thinnest segment on the section's best path, or none if no path of metal leads to a
+// reservoir.
+pub fn Feeding.neck(self, section: Segment) -> Size? {
+  match better_route(section, @routes).narrowest {
+    :segment(index) => index
+    :goal(point) => @reservoirs[point]
+  }
+}
+
+fn width_of(segment: Segment) -> Size { segment.thickness.units }
+
+fn thickest_reservoirs(plan: Plan, metal: [Route]) -> List<Size?> {
+  proved require are_metal_routes(plan, metal)
+  claim are_thickest(plan, result, plan.segments.size)
+
+  var thickest = List<Size?>.filled(plan.points.size, none)
+  for index, segment in plan.segments {
+    invariant are_thickest(plan, thickest, index)
+
+    is_at_cup = plan.points[segment.from].opening == :cup or plan.points[segment.to].opening == :cup
+    if (segment.role is :reservoir or is_at_cup) and is_full(segment, metal) {
+      thickest[segment.from] = thicker(plan, thickest[segment.from], index)
+      thickest[segment.to] = thicker(plan, thickest[segment.to], index)
+    }
+  }
+
+  thickest
+}
+
+fn thicker(plan: Plan, best: Size?, index: Size) -> Size {
+  if best is some(other) and plan.segments[other].thickness >= plan.segments[index].thickness {
+    other
+  } else {
+    index
+  }
+}
