@@ -1,5 +1,6 @@
 // Runs every check on a plan.
 import ./escape { lets_air_out, lets_wax_out }
+import ./feeding { Feeding, is_fed }
 import ./filling { holds_metal, is_filled }
 import ./plan { Plan }
 import ./pockets { Pocket, find_pockets }
@@ -13,10 +14,11 @@ pub data Findings {
   undrained_wax: List<Pocket>,
   unfilled: List<Size>,  // Segments.
   spills: List<Size>,    // Points.
+  feeding: Feeding,
 }
 
 pub fn Findings.trouble_count(self) -> Int {
-  @trapped_air.size + @undrained_wax.size + @unfilled.size + @spills.size
+  @trapped_air.size + @undrained_wax.size + @unfilled.size + @spills.size + @feeding.cut_off.size
 }
 
 pub spec fn is_vented(plan: Plan) -> Bool {
@@ -34,7 +36,11 @@ pub spec fn is_drained(plan: Plan) -> Bool {
 pub fn examine(plan: Plan) -> Findings {
   // A plan with any trouble never passes, and one with none always does.
   claim (result.trouble_count() == 0)
-    == (is_vented(plan) and is_drained(plan) and is_filled(plan) and holds_metal(plan))
+    == (is_vented(plan)
+      and is_drained(plan)
+      and is_filled(plan)
+      and holds_metal(plan)
+      and is_fed(plan))
 
   air = escape.air_routes(plan)
   wax = escape.wax_routes(plan)
@@ -45,5 +51,14 @@ pub fn examine(plan: Plan) -> Findings {
   spills = filling.spills(plan, metal)
   prove trapped_air.is_empty() == is_vented(plan)
   prove undrained_wax.is_empty() == is_drained(plan)
-  Findings { air, wax, metal, trapped_air, undrained_wax, unfilled, spills }
+  Findings {
+    air,
+    wax,
+    metal,
+    trapped_air,
+    undrained_wax,
+    unfilled,
+    spills,
+    feeding: feeding.trace_feeding(plan, metal),
+  }
 }

@@ -98,7 +98,7 @@ test "unfilled parts and spills are named" with scenarios {
       rod almost top near 3
       """
 
-    expect trouble_in("{post}\n{more}").starts_with("""
+    expect trouble_in("{post}\n{more}") == """
       Unfilled: metal rises no higher than the cup
         spear: its end at tip is 12.5 mm above the cup
         flag: its end at tip is 12.5 mm above the cup
@@ -106,6 +106,20 @@ test "unfilled parts and spills are named" with scenarios {
       Spills: metal runs out of an opening that's below the cup
         at low, 30 mm below the cup
         at near, less than 0.1 mm below the cup
-      """)
+      Cut off from molten metal: every path to a reservoir narrows below the ratio of 0.8
+        flag (5 mm) needs 4 mm, but no path of metal leads to a reservoir
+        ribbon (5 mm) needs 4 mm, but no path of metal leads to a reservoir
+      7 troubled spots found.
+      """
+  })
+}
+
+test "a section that's cut off is named, with the neck that's to blame" with scenarios {
+  with_tool(() => {
+    expect trouble_in("{post}\npoint sole 0 0 -40\npiece plinth base sole 42.5") == """
+      Cut off from molten metal: every path to a reservoir narrows below the ratio of 0.8
+        plinth (42.5 mm) needs 34 mm, but its best path narrows to 20 mm at post
+      1 troubled spot found.
+      """
   })
 }

@@ -1,9 +1,10 @@
 // Puts the results into words.
 import unicode
+import ./feeding { Feeding, thickness_needed }
 import ./filling
 import ./findings { Findings }
 import ./metal
-import ./plan { Plan, Segment, height, to_millimeters }
+import ./plan { Amount, Plan, Segment, height, to_millimeters }
 import ./pockets { Pocket }
 
 pub fn describe(plan: Plan, found: Findings) -> Text {
@@ -25,6 +26,10 @@ pub fn describe(plan: Plan, found: Findings) -> Text {
     section(
       "Spills: metal runs out of an opening that's below the cup",
       found.spills.map(point => spill_line(plan, level, point)),
+    ),
+    section(
+      "Cut off from molten metal: every path to a reservoir narrows below the ratio of {plain(plan.ratio)}",
+      found.feeding.cut_off.map(index => cut_off_line(plan, found.feeding, plan.segments[index])),
     ),
   ]
 
@@ -71,6 +76,15 @@ fn pour_distance(plan: Plan, rise: Int) -> Text {
   "{millimeters.to_fixed(1).without_trailing_zeros()} mm"
 }
 
+fn cut_off_line(plan: Plan, supply: Feeding, part: Segment) -> Text {
+  need = "{part.name} ({plain(part.thickness)} mm) needs {plain(thickness_needed(plan, part))} mm"
+  index = supply.neck(part) else return "{need}, but no path of metal leads to a reservoir"
+  neck = plan.segments[index]
+  "{need}, but its best path narrows to {plain(neck.thickness)} mm at {neck.name}"
+}
+
+fn plain(number: Amount) -> Text { number.text().without_trailing_zeros() }
+
 fn verdict(trouble_count: Int) -> Text {
   if trouble_count == 0 { return "No trouble found." }
   "{trouble_count.with_noun("troubled spot", "troubled spots")} found."
@@ -85,7 +99,7 @@ fn metal_needed(plan: Plan) -> Text {
   ]
 
   table_text = unicode.format_table(rows, [:left, :right, :right])
-  "Metal needed, at {plan.density.text().without_trailing_zeros()} g/cm3\n{table_text}"
+  "Metal needed, at {plain(plan.density)} g/cm3\n{table_text}"
 }
 
 fn metal_row(plan: Plan, label: Str, volume: i128) -> List<Text> {
