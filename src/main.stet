@@ -1,4 +1,4 @@
-// castcheck [PLAN]
+// castcheck [--trace POINT]... [PLAN]
 //
 // Reads a casting plan from a file or standard input, and prints what it finds.
 import cli
@@ -13,9 +13,10 @@ import ./report
 // won't fill or will be cut off from molten metal.
 data Options {
   plan: cli.FileOrDash?,  // the plan to check; standard input if there's none
+  trace: List<Text>,  // also show the filling, venting, draining and feeding paths at this point
 }
 
-Options is cli.Cli { plan as "PLAN" }
+Options is cli.Cli { plan as "PLAN", trace as "-t --trace POINT" }
 
 // Why there's no verdict.
 data Refusal { message: Text }
@@ -30,10 +31,16 @@ fn load_plan(file: cli.FileOrDash?) -> Plan {
   }
 }
 
+fn find_point(plan: Plan, name: Str) -> Size {
+  plan.points.find_where(point => point.name == name)
+    else fail Refusal { message: "there's no point named '{name}' to trace" }
+}
+
 fn run(options: Options) -> u8 {
   plan = load_plan(options.plan)
+  traced_points = options.trace.map(name => find_point(plan, name))
   found = findings.examine(plan)
-  io.write_stdout(report.describe(plan, found))
+  io.write_stdout(report.describe(plan, found, traced_points))
   if found.trouble_count() == 0 { 0 } else { 1 }
 }
 

@@ -123,3 +123,28 @@ test "a section that's cut off is named, with the neck that's to blame" with sce
       """
   })
 }
+
+test "--trace shows the paths at a point" with scenarios {
+  with_tool(() => {
+    more = "{raised_arm}\npoint out 30 0 150 drain\nrod wax-way hand out 3"
+    outcome = run_command("--trace hand -t mouth", input: "{post}\n{more}")
+    expect outcome.exit_code == 1
+    expect outcome.stdout.contains("""
+      Paths at hand
+        filling   mouth -(sprue)-> top -(post)-> base -(upper-arm)-> elbow -(forearm)-> hand
+        venting   no path
+        draining  hand -(wax-way)-> out
+        feeding   from sprue, at least 8 mm thick: top -(post)-> base -(upper-arm)-> elbow -(forearm)-> hand
+
+      Paths at mouth
+        filling   mouth
+        venting   mouth
+        draining  mouth
+        feeding   from sprue, at least 30 mm thick: mouth
+
+      Metal needed
+      """)
+
+    expect run_command("post -t nose") == refused("there's no point named 'nose' to trace")
+  })
+}

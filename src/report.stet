@@ -6,10 +6,12 @@ import ./findings { Findings }
 import ./metal
 import ./plan { Amount, Plan, Segment, height, to_millimeters }
 import ./pockets { Pocket }
+import ./tracing
 
-pub fn describe(plan: Plan, found: Findings) -> Text {
+pub fn describe(plan: Plan, found: Findings, traced_points: [Size]) -> Text {
   touching = plan.segments_by_point()
   level = filling.metal_level(plan)
+  ratio = plain(plan.ratio)
   sections = [
     section(
       "Trapped air: in the pouring position, every path to open air descends",
@@ -28,12 +30,13 @@ pub fn describe(plan: Plan, found: Findings) -> Text {
       found.spills.map(point => spill_line(plan, level, point)),
     ),
     section(
-      "Cut off from molten metal: every path to a reservoir narrows below the ratio of {plain(plan.ratio)}",
+      "Cut off from molten metal: every path to a reservoir narrows below the ratio of {ratio}",
       found.feeding.cut_off.map(index => cut_off_line(plan, found.feeding, plan.segments[index])),
     ),
   ]
 
-  "{sections.join("")}{metal_needed(plan)}\n{verdict(found.trouble_count())}\n"
+  paths = traced_points.map(point => tracing.describe_paths(plan, found, point))
+  "{sections.join("")}{paths.join("")}{metal_needed(plan)}\n{verdict(found.trouble_count())}\n"
 }
 
 fn section(heading: Str, lines: [Text]) -> Text {
@@ -60,11 +63,13 @@ fn unfilled_line(plan: Plan, level: Int, segment: Segment) -> Text {
     return "{segment.name}: no path from the cup gets there without rising above it"
   }
 
-  "{segment.name}: its end at {plan.points[top].name} is {pour_distance(plan, excess)} above the cup"
+  distance = pour_distance(plan, excess)
+  "{segment.name}: its end at {plan.points[top].name} is {distance} above the cup"
 }
 
 fn spill_line(plan: Plan, level: Int, point: Size) -> Text {
-  "at {plan.points[point].name}, {pour_distance(plan, level - pour_height(plan, point))} below the cup"
+  distance = pour_distance(plan, level - pour_height(plan, point))
+  "at {plan.points[point].name}, {distance} below the cup"
 }
 
 fn pour_height(plan: Plan, point: Size) -> Int { height(plan.points[point].position, plan.pour) }

@@ -159,6 +159,24 @@ pub fn widest(plan: Plan, course: Course) -> List<Route> {
   routes
 }
 
+// A `Path` that the program can hold.
+pub data Walk { points: List<Size>, segments: List<Size> }
+
+pub fn Walk.end(self) -> Size { @points[@points.size - 1] }
+
+// The whole of the path that `widest` found from `start`, if it found one.
+pub fn follow(plan: Plan, routes: [Route], start: Size) -> Walk? {
+  if not routes[start].exists() { return none }
+
+  var walk = Walk { points: [start], segments: [] }
+  while routes[walk.end()].first_segment is some(index) {
+    walk.points.push(plan.segments[index].other_end(walk.end()))
+    walk.segments.push(index)
+  }
+
+  walk
+}
+
 // A route is at least as wide as is wanted exactly when some path is.
 pub proof fn is_as_wide(plan: Plan, course: Course, start: Int, found: Int, wanted: Int) {
   require any path: Path { leads(plan, course, path, start, found) }

@@ -23,5 +23,20 @@ test "a route is as wide as the widest path that a slow search finds" (
 
       expect (route.width >= wanted) == reached.any(point => goals[point] >= wanted)
     }
+
+    // Following the route leads along a path that's just that wide.
+    expect (follow(casting, routes, start) is not none) == (route.width > 0)
+    walk = follow(casting, routes, start) else continue
+    var narrowest: Int = goals[walk.end()]
+    for step, index in walk.segments {
+      segment = casting.segments[index]
+      ends = (walk.points[step], walk.points[step + 1])
+      expect ends == (segment.from, segment.to) or ends == (segment.to, segment.from)
+      passage = passages[index]
+      narrowest =
+        min(narrowest, if ends.0 == segment.from { passage.forward } else { passage.backward })
+    }
+
+    expect walk.points[0] == start and narrowest == route.width
   }
 }
