@@ -148,3 +148,22 @@ test "--trace shows the paths at a point" with scenarios {
     expect run_command("post -t nose") == refused("there's no point named 'nose' to trace")
   })
 }
+
+// Changes one byte of a valid plan, or cuts the plan short there.
+test "a damaged plan gets either a verdict or a refusal" (position: u16, new_byte: u8?)
+    with scenarios {
+  var damaged = copy "{post}\n{raised_arm} volume 2\ndensity 8.5".bytes
+  index = Int(position) % damaged.size
+  if new_byte is some(byte) { damaged[index] = byte } else { damaged.truncate(index) }
+  with_tool(() => {
+    write_file("damaged", damaged)
+    outcome = run_command("damaged")
+    if outcome.stdout == "" {
+      expect outcome.exit_code == 2 and outcome.stderr.starts_with("castcheck: damaged:")
+    } else {
+      expect outcome.exit_code
+        == if outcome.stdout.ends_with("No trouble found.\n") { 0 } else { 1 }
+      expect outcome.stderr == "" and outcome.stdout.ends_with(" found.\n")
+    }
+  })
+}

@@ -1,0 +1,39 @@
+#!/bin/sh
+# Plans have no size limit, so these are far larger than any real one, and shaped to be slow for a
+# search that recurses, or that starts again for each section.
+set -eu
+size=200000
+
+settings() { printf 'pour up +z\nmelt-out up -z\nratio 0.8\npoint p0 0 0 1 cup\n'; }
+
+check() {
+  code=0
+  "$PROGRAM" --trace "p$size" "$1" > out || code=$?
+  [ "$code" = "$2" ] && [ "$(tail -n 1 out)" = "$3" ] || { echo "$1: $code, $(tail -n 1 out)"; exit 1; }
+}
+
+# One long level bar, behind a neck that's too thin for every section of it.
+{ settings; awk -v n=$size 'BEGIN {
+  for (i = 1; i <= n; i++) {
+    printf "point p%d %.1f 0 0\n", i, i / 10
+    printf "piece s%d p%d p%d %.3f\n", i, i - 1, i, i == 1 ? 1 : 10 + i / 1000
+  }
+}'; } > chain
+check chain 1 "199,999 troubled spots found."
+
+# Spikes that all rise from one hub, so each holds both air and wax.
+{ settings; awk -v n=$size 'BEGIN {
+  print "point hub 0 0 -1\nrod sprue p0 hub 20"
+  for (i = 1; i <= n; i++) printf "point p%d %.1f 0 0\npiece s%d hub p%d 5\n", i, i / 10, i, i
+}'; } > star
+check star 1 "400,000 troubled spots found."
+
+# A level lattice with a great many paths, of many different widths.
+{ settings; awk -v n=$size 'BEGIN {
+  for (i = 1; i <= n; i++) {
+    printf "point p%d %d %d 0\n", i, i % 500, i / 500
+    printf "piece a%d p%d p%d %.3f\n", i, i - 1, i, 9 + (i * 7919 % 1000) / 1000
+    if (i > 500) printf "rod b%d p%d p%d %.3f\n", i, i - 500, i, 1 + (i * 613 % 20000) / 1000
+  }
+}'; } > lattice
+check lattice 0 "No trouble found."

@@ -1,0 +1,48 @@
+#!/bin/sh
+# Runs the built program, $PROGRAM, on the plans in examples/.
+set -eu
+examples=$(dirname "$0")/../examples
+
+# Runs the program, saves what it prints in the files out and err, and checks its exit code.
+expect_exit() {
+  expected=$1
+  shift
+  code=0
+  "$PROGRAM" "$@" > out 2> err || code=$?
+  [ "$code" = "$expected" ] || { echo "$*: exit code $code, not $expected: $(cat err)"; exit 1; }
+}
+
+expect_exit 1 "$examples/dancer.plan"
+diff - out <<'REPORT'
+Trapped air: in the pouring position, every path to open air descends
+  at hand (in forearm), reaching back to elbow
+
+Undrained wax: in the melt-out position, every path to an opening rises
+  at hand (in forearm), reaching back to elbow
+
+Cut off from molten metal: every path to a reservoir narrows below the ratio of 0.8
+  torso (30 mm) needs 24 mm, but its best path narrows to 14 mm at leg
+
+Metal needed, at 8.8 g/cm3
+  piece      69.5 cm3  0.612 kg
+  channels   37.2 cm3  0.327 kg
+  total     106.7 cm3  0.939 kg
+
+3 troubled spots found.
+REPORT
+
+expect_exit 0 --trace hand < "$examples/dancer-mended.plan"
+grep -qxF '  venting   hand -(hand-vent)-> air-hole' out
+grep -qxF 'No trouble found.' out
+
+expect_exit 2 missing.plan
+grep -qF 'no such file or folder' err
+[ ! -s out ]
+
+# A report that couldn't be written isn't taken for a verdict.
+if [ -w /dev/full ]; then
+  code=0
+  "$PROGRAM" "$examples/dancer-mended.plan" > /dev/full 2> err || code=$?
+  [ "$code" = 3 ]
+  grep -qF 'the report is incomplete' err
+fi
