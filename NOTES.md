@@ -24,3 +24,20 @@
    below the foundry's ratio.
 5. Each segment's volume is counted once, however many paths run through it.
 6. A plan with any trouble is never called sound, and a plan that can't be read gets no verdict.
+
+## Other rules that a user would notice
+- A level stretch neither descends nor rises, so air and wax both pass along it. Heights are compared
+  exactly, with no tolerance.
+- Rods and reservoirs are checked for trapped air and wax, just as the piece is.
+- A rod may stay empty, as the top of a tall vent does. A declared reservoir has to fill.
+- Metal is taken to stand at the highest cup. A lower cup or vent that it reaches is reported as a
+  spill, and the other checks go on as if that were mended.
+- A point that lies under several pockets' tops is named once, under the highest.
+- One fault can be several troubled spots: a part that's not attached is unvented, undrained, unfilled
+  and cut off.
+- A plan is refused, at its first mistake, if it has two points with one name or in one place, two
+  segments with one name or between the same points, a segment from a point to itself, a point that no
+  segment ends at, or a setting twice. A point and a segment may share a name.
+- Segments meet only at the points that they share, even if they cross or overlap in space.
+- The estimate has every segment in full, to the nearest cubic millimeter, whether or not it fills.
+  Nothing is taken off for overlap at joints, or added for loss in the crucible.
