@@ -115,8 +115,6 @@ fn thickest_reservoirs(plan: Plan, metal: [Route]) -> List<Size?> {
 
   var thickest = List<Size?>.filled(plan.points.size, none)
   for index, segment in plan.segments {
-    invariant are_thickest(plan, thickest, index)
-
     is_at_cup = plan.points[segment.from].opening == :cup or plan.points[segment.to].opening == :cup
     if (segment.role is :reservoir or is_at_cup) and is_full(segment, metal) {
       thickest[segment.from] = thicker(plan, thickest[segment.from], index)

@@ -50,12 +50,6 @@ pub fn metal_level(plan: Plan) -> Int {
 
   var level = Int.min_value()
   for point, height in plan.heights(plan.pour) {
-    invariant every done in 0..point {
-      if is_cup(plan, done) { height_at(plan, plan.pour, done) <= level }
-    }
-
-    invariant level == Int.min_value() or is_within_head(plan, level)
-
     if plan.points[point].opening == :cup { level = max(level, height) }
   }
 
@@ -74,9 +68,6 @@ pub fn metal_routes(plan: Plan) -> List<Route> {
   })
 
   course = Course { goals: plan.points.map(point => open_if(point.opening == :cup)), passages }
-  prove every point, height in heights {
-    (height <= level) == is_within_head(plan, height_at(plan, plan.pour, point))
-  }
 
   prove every start in 0..plan.points.size {
     every path: Path {

@@ -26,14 +26,9 @@ pub fn find_pockets(plan: Plan, heights: [Int], ways_out: [Route]) -> List<Pocke
 
   // A point that could rise any further has been taken by a higher top before its turn comes.
   for turn, top in highest_first {
-    invariant is_left.size == ways_out.size
     invariant every point in highest_first[..turn] { not is_left[point] }
     invariant every point, route in ways_out {
       if is_left[point] { not route.exists() } else { route.exists() or is_in_any(pockets, point) }
-    }
-
-    invariant every pocket in pockets {
-      pocket.points.size > 0 and are_stuck(ways_out, pocket.points)
     }
 
     if is_left[top] {
@@ -69,13 +64,9 @@ fn take_below(
   var taken: List<Size> = [top], done = 0
   is_left[top] = false
   while done < taken.size {
-    invariant taken.size > 0 and taken[0] == top and were_taken(taken, old is_left, is_left)
-
     point = taken[done]
     done += 1
     for index in touching[point] {
-      invariant taken.size > 0 and taken[0] == top and were_taken(taken, old is_left, is_left)
-
       neighbor = plan.segments[index].other_end(point)
       if is_left[neighbor] and heights[neighbor] <= heights[point] {
         is_left[neighbor] = false

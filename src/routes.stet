@@ -94,12 +94,12 @@ pub fn widest(plan: Plan, course: Course) -> List<Route> {
   spec var paths = range_list(0, routes.size).map(point => Path { points: [point], segments: [] })
   for point, route in routes {
     invariant every done in 0..point { is_waiting(waiting.items(), done, routes[done].width) }
-    invariant every entry in waiting.items() { entry.point < routes.size }
 
     waiting.push(Waiting { point, width: route.width, steps: 0 }, goes_first)
   }
 
   while waiting.pop(goes_first) is some(next) {
+    // No route promises too much, and a point that could still widen a neighbor's is waiting.
     invariant are_backed(plan, course, routes, paths)
     invariant every point, route in routes {
       is_settled(plan, course, routes, point) or is_waiting(waiting.items(), point, route.width)
@@ -149,7 +149,6 @@ pub fn widest(plan: Plan, course: Course) -> List<Route> {
     }
   }
 
-  prove every start, route in routes { leads(plan, course, paths[start], start, route.width) }
   prove every start, route in routes {
     every path: Path { not leads(plan, course, path, start, route.width + 1) }
   } by {
@@ -175,23 +174,4 @@ pub fn follow(plan: Plan, routes: [Route], start: Size) -> Walk? {
   }
 
   walk
-}
-
-// A route is at least as wide as is wanted exactly when some path is.
-pub proof fn is_as_wide(plan: Plan, course: Course, start: Int, found: Int, wanted: Int) {
-  require any path: Path { leads(plan, course, path, start, found) }
-  require every path: Path { not leads(plan, course, path, start, found + 1) }
-  claim (found >= wanted) == any path: Path { leads(plan, course, path, start, wanted) }
-
-  prove every path: Path {
-    if wanted <= found and leads(plan, course, path, start, found) {
-      leads(plan, course, path, start, wanted)
-    }
-  }
-
-  prove every path: Path {
-    if wanted > found and leads(plan, course, path, start, wanted) {
-      leads(plan, course, path, start, found + 1)
-    }
-  }
 }

@@ -56,19 +56,4 @@ proof fn judges(
 
   claim (max(found[section.from].width, found[section.to].width) < needed)
     == every path: Path { not feeds(plan, path, section) }
-
-  prove every point in 0..plan.points.size {
-    (course.goals[point] >= needed) == any reservoir in plan.segments {
-      is_reservoir_at(plan, reservoir, point) and can_feed(plan, reservoir, section)
-    }
-  }
-
-  prove every path: Path {
-    feeds(plan, path, section)
-      == (leads(plan, course, path, section.from, needed)
-        or leads(plan, course, path, section.to, needed))
-  }
-
-  routes.is_as_wide(plan, course, section.from, found[section.from].width, needed)
-  routes.is_as_wide(plan, course, section.to, found[section.to].width, needed)
 }

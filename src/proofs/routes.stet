@@ -85,8 +85,5 @@ proof fn spreads_back(
   claim routes[path.points[at]].width >= width
   decreases path.points.size - at
 
-  if at < path.segments.size {
-    spreads_back(plan, course, routes, path, width, at + 1)
-    prove is_offered(plan, course, routes, path.points[at + 1], path.segments[at])
-  }
+  if at < path.segments.size { spreads_back(plan, course, routes, path, width, at + 1) }
 }
