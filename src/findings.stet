@@ -1,9 +1,9 @@
 // Runs every check on a plan.
 import ./escape { lets_air_out, lets_wax_out }
-import ./feeding { Feeding, is_fed }
-import ./filling { holds_metal, is_filled }
+import ./feeding { Feeding, is_cut_off, is_fed }
+import ./filling { fills, holds_metal, is_filled, spills_at }
 import ./plan { Plan }
-import ./pockets { Pocket, find_pockets }
+import ./pockets { Pocket, find_pockets, is_in_any }
 import ./routes { Path, Route }
 
 pub data Findings {
@@ -41,6 +41,21 @@ pub fn examine(plan: Plan) -> Findings {
       and is_filled(plan)
       and holds_metal(plan)
       and is_fed(plan))
+
+  // Each troubled spot is listed under its own kind of trouble, and nothing else is.
+  claim every point in 0..plan.points.size {
+    is_in_any(result.trapped_air, point) == not any path: Path { lets_air_out(plan, path, point) }
+  }
+
+  claim every point in 0..plan.points.size {
+    is_in_any(result.undrained_wax, point) == not any path: Path { lets_wax_out(plan, path, point) }
+  }
+
+  claim every point in 0..plan.points.size { result.spills.has(point) == spills_at(plan, point) }
+  claim every index, segment in plan.segments {
+    result.unfilled.has(index) == (segment.role is not :rod and not fills(plan, segment))
+      and result.feeding.cut_off.has(index) == is_cut_off(plan, segment)
+  }
 
   air = escape.air_routes(plan)
   wax = escape.wax_routes(plan)
