@@ -33,6 +33,9 @@
 - Metal is taken to stand at the highest cup. A lower cup or vent that it reaches is reported as a
   spill, and the other checks go on as if that were mended.
 - A point that lies under several pockets' tops is named once, under the highest.
+- The neck that's blamed is the thinnest segment on a section's best path, and of several that tie,
+  the nearest to the reservoir. A section is its own neck only if it ends at a cup, and so is its own
+  reservoir.
 - One fault can be several troubled spots: a part that's not attached is unvented, undrained, unfilled
   and cut off.
 - A plan is refused, at its first mistake, if it has two points with one name or in one place, two

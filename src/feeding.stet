@@ -89,13 +89,12 @@ pub fn trace_feeding(plan: Plan, metal: [Route]) -> Feeding {
   Feeding { reservoirs, routes: found, cut_off }
 }
 
-// A section can be fed from either end.
+// A section can be fed from either end. A tie goes to the point that's listed first, so that it
+// doesn't matter which way round the section is written.
 fn better_route(section: Segment, found: [Route]) -> Route {
-  if found[section.from].width >= found[section.to].width {
-    found[section.from]
-  } else {
-    found[section.to]
-  }
+  first = found[min(section.from, section.to)]
+  second = found[max(section.from, section.to)]
+  if first.width >= second.width { first } else { second }
 }
 
 // The thinnest segment on the section's best path, or none if no path of metal leads to a

@@ -1,4 +1,6 @@
+import ./drawing { draw_plans }
 import ./helpers { Sketch, reached_from, upright }
+import ./model { Model }
 
 fn feeding_of(casting: Plan) -> Feeding { trace_feeding(casting, filling.metal_routes(casting)) }
 
@@ -66,6 +68,77 @@ test "a gradual taper is judged against the section, and not step by step" {
 test "a ratio above 1 asks for a path that's thicker than the section" {
   expect cut_off(Plan { ..bust("50"), ratio: 1.2 }) == ["head at neck"]
   expect cut_off(Plan { ..bust("50"), ratio: 1.201 }) == ["neck at sprue", "head at neck"]
+}
+
+// A thigh that's 20 thick hangs from a sprue that's 80 thick.
+fn leg(more: Str) -> Plan {
+  upright("""
+    point mouth 0 0 100 cup
+    point a 0 0 60
+    point b 0 0 40
+    point c 0 0 20
+    rod sprue mouth a 80
+    piece thigh a b 20
+    {more}
+    """)
+}
+
+test "a section isn't its own neck, whichever way round it's written" {
+  casting = Plan { ..leg("piece shin {each("b c", "c b")} 20"), ratio: 1.2 }
+  expect cut_off(casting) == ["shin at thigh"]
+}
+
+test "a thin segment isn't blamed if there's a thicker way around it" {
+  expect cut_off(leg("""
+    point bend 30 0 30
+    point toe 0 0 0
+    piece shin b c 20
+    rod out b bend 50
+    rod back bend c 50
+    piece foot c toe 50
+    """))
+    == ["foot at thigh"]
+}
+
+test "of equal necks in a row, the one nearest the reservoir is blamed" {
+  expect cut_off(leg("piece shin b c 20\npoint toe 0 0 0\npiece foot c toe 50"))
+    == ["foot at thigh"]
+}
+
+test "of equal necks at its two ends, the same one is blamed either way round" {
+  expect cut_off(leg("rod gate a c 20\npiece calf {each("b c", "c b")} 50")) == ["calf at thigh"]
+}
+
+test "a section at the cup is its own reservoir, which a ratio above 1 finds too thin" {
+  casting = upright("point mouth 0 0 100 cup\npoint base 0 0 0\npiece post mouth base 20")
+  expect cut_off(Plan { ..casting, ratio: 1 }) == []
+  expect cut_off(Plan { ..casting, ratio: 1.2 }) == ["post at post"]
+}
+
+test "the neck that's blamed is one that holds the section back" (seed: u64) {
+  for casting in draw_plans(seed, 10) {
+    slow = Model(casting)
+    feeding = feeding_of(casting)
+    for section in casting.segments {
+      if feeding.neck(section) is some(neck) {
+        expect slow.necks(section).has(neck)
+      } else {
+        expect slow.necks(section) == []
+      }
+    }
+  }
+}
+
+test "the neck that's blamed doesn't depend on which way round segments are written" (seed: u64) {
+  for casting in draw_plans(seed, 10) {
+    turned =
+      casting.segments.map(section => Segment { ..section, from: section.to, to: section.from })
+    feeding = feeding_of(casting)
+    turned_feeding = feeding_of(Plan { ..casting, segments: turned })
+    for index, section in casting.segments {
+      expect turned_feeding.neck(turned[index]) == feeding.neck(section)
+    }
+  }
 }
 
 test "a section is cut off just where a slow search says" (sketch: Sketch) {

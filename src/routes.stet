@@ -48,7 +48,8 @@ pub spec fn leads(plan: Plan, course: Course, path: Path, start: Int, width: Int
     and every i, index in path.segments { width_from(plan, course, index, path.points[i]) >= width }
 }
 
-// What limits a path's width. Of several that tie, it's the nearest to the start.
+// What limits a path's width. Of several that tie, it's the nearest to the goal, since there may be
+// a wider way around any of the others.
 pub type Narrowest = segment(Size) | goal(Size)
 
 // The widest path from one point. Its width is 0 if there's no path.
@@ -137,7 +138,7 @@ pub fn widest(plan: Plan, course: Course) -> List<Route> {
           width,
         )
         spec paths = paths.with_item_at(neighbor, extended(paths[next.point], index, neighbor))
-        narrowest: Narrowest = if own_width == width {
+        narrowest: Narrowest = if own_width < next.width {
           :segment(index)
         } else {
           routes[next.point].narrowest

@@ -1,0 +1,89 @@
+// Draws plans such as the reader accepts. Unlike a Sketch, most of them hang together and fill, and
+// they're tilted in all three axes, so the later checks and the report have something to get wrong.
+import random { Rng }
+import ./plan { Amount, Opening, Plan, Point, Positive, Role, Segment, Up, Vector }
+
+// With so few values, ties and level segments are common.
+const coordinates: List<Amount> = [-20, 0, 0, 12.5, 40]
+const slopes: List<Amount> = [-1, 0, 0, 0, 0.5, 2]
+const thicknesses: List<Amount> = [7.125, 20, 20, 25, 50]
+const ratios: List<Amount> = [0.333, 0.8, 1, 1.2]
+const densities: List<Amount> = [2.7, 8.5, 8.8, 10.49]
+const volumes: List<Positive?> = [none, none, none, 0.125, 140]
+const openings: List<Opening?> = [none, none, none, none, none, none, :vent, :vent, :drain, :cup]
+const roles: List<Role> = [:piece, :piece, :piece, :rod, :rod, :reservoir]
+
+pub fn draw_plans(seed: u64, count: Size) -> List<Plan> {
+  var rng = random.new(seed)
+  List.filled_by(count, _ => draw_plan(edit rng))
+}
+
+fn draw_plan(edit rng: Rng) -> Plan {
+  pour = draw_up(edit rng)
+  points = draw_points(edit rng, pour)
+  Plan {
+    points,
+    segments: draw_segments(edit rng, points.size),
+    pour,
+    melt_out: draw_up(edit rng),
+    ratio: pick(edit rng, ratios),
+    density: pick(edit rng, densities),
+  }
+}
+
+fn pick<T: Copy>(edit rng: Rng, choices: [T]) -> T { choices[rng.below(choices.size)] }
+
+fn draw_vector(edit rng: Rng, parts: [Amount]) -> Vector {
+  Vector { x: pick(edit rng, parts), y: pick(edit rng, parts), z: pick(edit rng, parts) }
+}
+
+fn draw_up(edit rng: Rng) -> Up {
+  Up.of(draw_vector(edit rng, slopes)) else Vector { x: 0, y: 0, z: 1 }
+}
+
+fn draw_points(edit rng: Rng, pour: Up) -> List<Point> {
+  count = 2 + rng.below(7)
+  var positions = List<Vector>()
+  while positions.size < count { positions.push_unique(draw_vector(edit rng, coordinates)) }
+
+  var points = List.filled_by(count, index => Point {
+    name: "p{index}",
+    position: positions[index],
+    opening: pick(edit rng, openings),
+  })
+
+  highest = positions.find_max_by(position => plan.height(position, pour)) else panic("no points")
+  points[if rng.below(4) == 0 { rng.below(count) } else { highest }].opening = :cup
+  points
+}
+
+fn draw_segments(edit rng: Rng, point_count: Size) -> List<Segment> {
+  // Each point is joined to an earlier one, or now and then to any, which may leave a part loose.
+  var pairs = List<(Int, Int)>()
+  pairs.push((0, 1))
+  for point in 2..point_count {
+    other = rng.below(if rng.below(4) == 0 { point_count } else { point })
+    pairs.push_unique(
+      if other == point { (0, point) } else { (min(point, other), max(point, other)) }
+    )
+  }
+
+  for _ in 0..rng.below(2 * point_count) {
+    (a, b) = (rng.below(point_count), rng.below(point_count))
+    if a != b { pairs.push_unique((min(a, b), max(a, b))) }
+  }
+
+  rng.shuffle(edit pairs)
+  List.filled_by(pairs.size, index => {
+    (a, b) = pairs[index]
+    (from, to) = if rng.below(2) == 0 { (a, b) } else { (b, a) }
+    Segment {
+      name: "s{index}",
+      role: if index == 0 { :piece } else { pick(edit rng, roles) },
+      from,
+      to,
+      thickness: pick(edit rng, thicknesses),
+      volume: pick(edit rng, volumes),
+    }
+  })
+}
