@@ -2,7 +2,9 @@
 // so a section is cut off if every path to a reservoir has a segment that's too thin for it.
 import ./filling { are_metal_routes, fills, is_cup, is_full }
 import ./plan { Amount, Plan, Segment, indexes }
-import ./routes { Course, Passage, Path, Route, end_of, is_path, leads, widest }
+import ./routes {
+  Course, Passage, Path, Route, end_of, is_limited, is_path, leads, narrows_to, widest,
+}
 
 part proofs/feeding
 
@@ -35,6 +37,59 @@ pub spec fn is_fed(plan: Plan) -> Bool {
   every section in plan.segments { not is_cut_off(plan, section) }
 }
 
+// Whether `segment` is full of metal, and at least `width` thick, in an Amount's units.
+pub spec fn carries(plan: Plan, segment: Segment, width: Int) -> Bool {
+  fills(plan, segment) and segment.thickness.units >= width
+}
+
+// A path from `start` to a reservoir, where neither narrows below `width`.
+pub spec fn supplies(plan: Plan, path: Path, start: Int, width: Int) -> Bool {
+  is_path(plan, path)
+    and path.points[0] == start
+    and (every index in path.segments { carries(plan, plan.segments[index], width) })
+    and any reservoir in plan.segments {
+      is_reservoir_at(plan, reservoir, end_of(path)) and carries(plan, reservoir, width)
+    }
+}
+
+// Whether either end of `segment` has such a path.
+pub spec fn has_supply(plan: Plan, segment: Segment, width: Int) -> Bool {
+  any path: Path {
+    supplies(plan, path, segment.from, width) or supplies(plan, path, segment.to, width)
+  }
+}
+
+// The section has a path as thick as the neck, and none that's thicker. The neck is that path's
+// reservoir, or else is on it and has a thicker supply of its own.
+pub spec fn holds_back(plan: Plan, neck: Int, section: Segment) -> Bool {
+  if not 0 <= neck < plan.segments.size { return false }
+
+  segment = plan.segments[neck]
+  width = segment.thickness.units
+  not has_supply(plan, section, width + 1) and any path: Path {
+    (supplies(plan, path, section.from, width) or supplies(plan, path, section.to, width))
+      and ((is_reservoir_at(plan, segment, end_of(path)) and fills(plan, segment))
+        or (path.segments.has(neck) and has_supply(plan, segment, width + 1)))
+  }
+}
+
+// No neck is blamed only if no path of metal leads to a reservoir at all.
+pub spec fn is_to_blame(plan: Plan, neck: Size?, section: Segment) -> Bool {
+  if neck is some(index) {
+    holds_back(plan, index, section)
+  } else {
+    not has_supply(plan, section, 1)
+  }
+}
+
+// Nobody is sent to thicken a segment that's thick enough already, or told that a section is in its
+// own way when it draws its metal from elsewhere.
+pub proof fn blame_is_fair(plan: Plan, neck: Int, section: Segment) {
+  require holds_back(plan, neck, section) and is_cut_off(plan, section)
+  claim not can_feed(plan, plan.segments[neck], section)
+  claim if plan.segments[neck] == section { is_cup(plan, section.from) or is_cup(plan, section.to) }
+}
+
 // The least thickness that can feed `section`.
 pub fn thickness_needed(plan: Plan, section: Segment) -> Amount {
   claim (result.units - 1) * 1000
@@ -57,6 +112,8 @@ pub fn trace_feeding(plan: Plan, metal: [Route]) -> Feeding {
   claim every index, section in plan.segments {
     result.cut_off.has(index) == is_cut_off(plan, section)
   }
+
+  claim every section in plan.segments { is_to_blame(plan, result.neck(section), section) }
 
   reservoirs = thickest_reservoirs(plan, metal)
   course = Course {
@@ -86,7 +143,29 @@ pub fn trace_feeding(plan: Plan, metal: [Route]) -> Feeding {
       and better_route(section, found).width < thickness_needed(plan, section).units
   })
 
-  Feeding { reservoirs, routes: found, cut_off }
+  feeding = Feeding { reservoirs, routes: found, cut_off }
+  prove every section in plan.segments { is_to_blame(plan, feeding.neck(section), section) } by {
+    blames(
+      plan,
+      feeding.reservoirs,
+      course,
+      feeding.routes,
+      section,
+      section.from,
+      feeding.neck(section),
+    )
+    blames(
+      plan,
+      feeding.reservoirs,
+      course,
+      feeding.routes,
+      section,
+      section.to,
+      feeding.neck(section),
+    )
+  }
+
+  feeding
 }
 
 // A section can be fed from either end. A tie goes to the point that's listed first, so that it

@@ -1,6 +1,6 @@
 // Runs every check on a plan.
 import ./escape { lets_air_out, lets_wax_out }
-import ./feeding { Feeding, is_cut_off, is_fed }
+import ./feeding { Feeding, is_cut_off, is_fed, is_to_blame }
 import ./filling { fills, holds_metal, is_filled, spills_at }
 import ./plan { Plan }
 import ./pockets { Pocket, find_pockets, is_in_any }
@@ -56,6 +56,8 @@ pub fn examine(plan: Plan) -> Findings {
     result.unfilled.has(index) == (segment.role is not :rod and not fills(plan, segment))
       and result.feeding.cut_off.has(index) == is_cut_off(plan, segment)
   }
+
+  claim every section in plan.segments { is_to_blame(plan, result.feeding.neck(section), section) }
 
   air = escape.air_routes(plan)
   wax = escape.wax_routes(plan)

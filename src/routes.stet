@@ -59,6 +59,26 @@ pub data Route {
   first_segment: Size? = none,  // None if the path ends where it starts.
 }
 
+// Whether `path` is held to the route's width by what the route names as narrowest. If that's a
+// segment, there's a wider way on from one of its ends.
+pub spec fn is_limited(plan: Plan, course: Course, path: Path, route: Route) -> Bool {
+  match route.narrowest {
+    :goal(point) => end_of(path) == point and course.goals.get(point) == route.width
+    :segment(index) =>
+      route.width > 0 and path.segments.has(index) and narrows_to(plan, course, index, route.width)
+  }
+}
+
+pub spec fn narrows_to(plan: Plan, course: Course, index: Int, width: Int) -> Bool {
+  fits(plan, course)
+    and 0 <= index < plan.segments.size
+    and (course.passages[index].forward == width or course.passages[index].backward == width)
+    and any onward: Path {
+      leads(plan, course, onward, plan.segments[index].from, width + 1)
+        or leads(plan, course, onward, plan.segments[index].to, width + 1)
+    }
+}
+
 pub fn Route.exists(self) -> Bool { @width > 0 }
 
 // The width to use where all that matters is whether there's a way.
@@ -76,9 +96,11 @@ pub fn widest(plan: Plan, course: Course) -> List<Route> {
   proved require fits(plan, course)
   claim result.size == plan.points.size
 
-  // There is a path as wide as each route says, and there's none that is wider.
+  // There is a path that's as wide and as limited as each route says, and none that is wider.
   claim every start, route in result {
-    any path: Path { leads(plan, course, path, start, route.width) }
+    any path: Path {
+      leads(plan, course, path, start, route.width) and is_limited(plan, course, path, route)
+    }
   }
 
   claim every start, route in result {

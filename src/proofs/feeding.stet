@@ -22,6 +22,33 @@ spec fn are_thickest(plan: Plan, thickest: [Size?], count: Int) -> Bool {
     }
 }
 
+// The course's widths are the thicknesses of the segments and reservoirs that fill.
+spec fn is_feeding_course(plan: Plan, reservoirs: [Size?], course: Course) -> Bool {
+  routes.fits(plan, course)
+    and are_thickest(plan, reservoirs, plan.segments.size)
+    and (every point, reservoir in reservoirs {
+      course.goals[point]
+        == if reservoir is some(index) { plan.segments[index].thickness.units } else { 0 }
+    })
+    and every index, segment in plan.segments {
+      width = if fills(plan, segment) { segment.thickness.units } else { 0 }
+      course.passages[index].forward == width and course.passages[index].backward == width
+    }
+}
+
+// What `widest` claims.
+spec fn are_widest(plan: Plan, course: Course, found: [Route]) -> Bool {
+  found.size == plan.points.size
+    and (every start, route in found {
+      any path: Path {
+        leads(plan, course, path, start, route.width) and is_limited(plan, course, path, route)
+      }
+    })
+    and every start, route in found {
+      every path: Path { not leads(plan, course, path, start, route.width + 1) }
+    }
+}
+
 // The search's widths say whether any path feeds `section`.
 proof fn judges(
   plan: Plan,
@@ -34,26 +61,102 @@ proof fn judges(
   require section.from < plan.points.size and section.to < plan.points.size
   require needed > 0
     and (needed - 1) * 1000 < plan.ratio.units * section.thickness.units <= needed * 1000
-  require routes.fits(plan, course) and found.size == plan.points.size
-  require are_thickest(plan, reservoirs, plan.segments.size)
-  require every point, reservoir in reservoirs {
-    course.goals[point]
-      == if reservoir is some(index) { plan.segments[index].thickness.units } else { 0 }
-  }
-
-  require every index, segment in plan.segments {
-    width = if fills(plan, segment) { segment.thickness.units } else { 0 }
-    course.passages[index].forward == width and course.passages[index].backward == width
-  }
-
-  require every start, route in found {
-    any path: Path { leads(plan, course, path, start, route.width) }
-  }
-
-  require every start, route in found {
-    every path: Path { not leads(plan, course, path, start, route.width + 1) }
-  }
-
+  require is_feeding_course(plan, reservoirs, course) and are_widest(plan, course, found)
   claim (max(found[section.from].width, found[section.to].width) < needed)
     == every path: Path { not feeds(plan, path, section) }
+}
+
+proof fn leads_is_supplies(
+  plan: Plan,
+  reservoirs: [Size?],
+  course: Course,
+  path: Path,
+  start: Int,
+  width: Int,
+) {
+  require is_feeding_course(plan, reservoirs, course) and width > 0
+  claim leads(plan, course, path, start, width) == supplies(plan, path, start, width)
+}
+
+// What limits the route from the section's better end is the neck to blame.
+proof fn blames(
+  plan: Plan,
+  reservoirs: [Size?],
+  course: Course,
+  found: [Route],
+  section: Segment,
+  end: Int,
+  neck: Size?,
+) {
+  require section.from < plan.points.size and section.to < plan.points.size
+  require end == section.from or end == section.to
+  require is_feeding_course(plan, reservoirs, course) and are_widest(plan, course, found)
+  claim if found[end].width == max(found[section.from].width, found[section.to].width)
+      and names(reservoirs, found[end], neck) {
+    is_to_blame(plan, neck, section)
+  }
+
+  route = found[end]
+  if route.width == max(found[section.from].width, found[section.to].width)
+      and names(reservoirs, route, neck) {
+    prove every path: Path {
+      not supplies(plan, path, section.from, route.width + 1)
+        and not supplies(plan, path, section.to, route.width + 1)
+    } by {
+      leads_is_supplies(plan, reservoirs, course, path, section.from, route.width + 1)
+      leads_is_supplies(plan, reservoirs, course, path, section.to, route.width + 1)
+    }
+
+    prove every path: Path {
+      if leads(plan, course, path, end, route.width) and is_limited(plan, course, path, route) {
+        is_to_blame(plan, neck, section)
+      }
+    } by {
+      blames_along(plan, reservoirs, course, route, section, path, end, neck)
+    }
+  }
+}
+
+// Whether `neck` is the segment, or the reservoir, that `route` has as its narrowest.
+spec fn names(reservoirs: [Size?], route: Route, neck: Size?) -> Bool {
+  match route.narrowest {
+    :segment(index) => neck == index
+    :goal(point) => point < reservoirs.size and neck == reservoirs[point]
+  }
+}
+
+proof fn blames_along(
+  plan: Plan,
+  reservoirs: [Size?],
+  course: Course,
+  route: Route,
+  section: Segment,
+  path: Path,
+  end: Int,
+  neck: Size?,
+) {
+  require is_feeding_course(plan, reservoirs, course) and names(reservoirs, route, neck)
+  require end == section.from or end == section.to
+  require leads(plan, course, path, end, route.width) and is_limited(plan, course, path, route)
+  require not has_supply(plan, section, route.width + 1)
+  claim is_to_blame(plan, neck, section)
+
+  if route.width > 0 {
+    leads_is_supplies(plan, reservoirs, course, path, end, route.width)
+  }
+
+  if route.narrowest is :segment(index) {
+    segment = plan.segments[index]
+    prove every onward: Path {
+      leads(plan, course, onward, segment.from, route.width + 1)
+          == supplies(plan, onward, segment.from, route.width + 1)
+        and leads(plan, course, onward, segment.to, route.width + 1)
+          == supplies(plan, onward, segment.to, route.width + 1)
+    } by {
+      leads_is_supplies(plan, reservoirs, course, onward, segment.from, route.width + 1)
+      leads_is_supplies(plan, reservoirs, course, onward, segment.to, route.width + 1)
+    }
+
+    prove has_supply(plan, segment, route.width + 1)
+  }
 }

@@ -11,7 +11,9 @@ spec fn are_backed(plan: Plan, course: Course, routes: [Route], paths: [Path]) -
     and routes.size == plan.points.size
     and paths.size == routes.size
     and every point, route in routes {
-      route.width >= course.goals[point] and leads(plan, course, paths[point], point, route.width)
+      route.width >= course.goals[point]
+        and leads(plan, course, paths[point], point, route.width)
+        and is_limited(plan, course, paths[point], route)
     }
 }
 
