@@ -1,7 +1,7 @@
 // Which sections of the piece can draw molten metal as they freeze. Thinner segments freeze first,
 // so a section is cut off if every path to a reservoir has a segment that's too thin for it.
 import ./filling { are_metal_routes, fills, is_cup, is_full }
-import ./plan { Amount, Plan, Segment, indexes }
+import ./plan { Amount, Plan, Segment, indexes, is_ascending }
 import ./routes {
   Course, Passage, Path, Route, end_of, is_limited, is_path, leads, narrows_to, widest,
 }
@@ -113,6 +113,9 @@ pub fn trace_feeding(plan: Plan, metal: [Route]) -> Feeding {
     result.cut_off.has(index) == is_cut_off(plan, section)
   }
 
+  claim every index in result.cut_off { index < plan.segments.size }
+  claim is_ascending(result.cut_off)
+  claim result.cut_off.size == plan.segments.count(section => is_cut_off(plan, section))
   claim every section in plan.segments { is_to_blame(plan, result.neck(section), section) }
 
   reservoirs = thickest_reservoirs(plan, metal)
@@ -143,6 +146,7 @@ pub fn trace_feeding(plan: Plan, metal: [Route]) -> Feeding {
       and better_route(section, found).width < thickness_needed(plan, section).units
   })
 
+  prove every index, section in plan.segments { cut_off.has(index) == is_cut_off(plan, section) }
   feeding = Feeding { reservoirs, routes: found, cut_off }
   prove every section in plan.segments { is_to_blame(plan, feeding.neck(section), section) } by {
     blames(

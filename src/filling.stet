@@ -1,6 +1,6 @@
 // Where the metal gets to. It runs down and up again through any channel, but never above the cup.
 import ./escape { is_open_in_pour }
-import ./plan { Plan, Segment, height_at, indexes }
+import ./plan { Plan, Segment, height_at, indexes, is_ascending }
 import ./routes { Course, Passage, Path, Route, end_of, is_path, leads, open_if, widest }
 
 pub spec fn is_cup(plan: Plan, point: Int) -> Bool { plan.points[point].opening == :cup }
@@ -34,6 +34,10 @@ pub spec fn spills_at(plan: Plan, point: Int) -> Bool {
   gets_metal(plan, point)
     and plan.points[point].opening is some(:cup | :vent)
     and is_within_head(plan, height_at(plan, plan.pour, point) + 1)
+}
+
+pub spec fn is_unfilled(plan: Plan, segment: Segment) -> Bool {
+  segment.role is not :rod and not fills(plan, segment)
 }
 
 pub spec fn is_filled(plan: Plan) -> Bool {
@@ -87,9 +91,10 @@ pub fn unfilled(plan: Plan, metal: [Route]) -> List<Size> {
   proved require are_metal_routes(plan, metal)
   claim result.is_empty() == is_filled(plan)
   claim every index in result { index < plan.segments.size }
-  claim every index, segment in plan.segments {
-    result.has(index) == (segment.role is not :rod and not fills(plan, segment))
-  }
+  claim every index, segment in plan.segments { result.has(index) == is_unfilled(plan, segment) }
+
+  claim is_ascending(result)
+  claim result.size == plan.segments.count(segment => is_unfilled(plan, segment))
 
   indexes(plan.segments.size).filter(index => {
     plan.segments[index].role is not :rod and not is_full(plan.segments[index], metal)
@@ -102,6 +107,8 @@ pub fn spills(plan: Plan, metal: [Route]) -> List<Size> {
   claim result.is_empty() == holds_metal(plan)
   claim every point in result { point < plan.points.size }
   claim every point in 0..plan.points.size { result.has(point) == spills_at(plan, point) }
+  claim is_ascending(result)
+  claim result.size == range_list(0, plan.points.size).count(point => spills_at(plan, point))
 
   level = metal_level(plan)
   heights = plan.heights(plan.pour)

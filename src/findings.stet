@@ -1,9 +1,9 @@
 // Runs every check on a plan.
 import ./escape { lets_air_out, lets_wax_out }
 import ./feeding { Feeding, is_cut_off, is_fed, is_to_blame }
-import ./filling { fills, holds_metal, is_filled, spills_at }
-import ./plan { Plan }
-import ./pockets { Pocket, find_pockets, is_in_any }
+import ./filling { holds_metal, is_filled, is_unfilled, spills_at }
+import ./plan { Plan, is_ascending }
+import ./pockets { Pocket, find_pockets, is_in_any, times_listed }
 import ./routes { Path, Route }
 
 pub data Findings {
@@ -53,9 +53,24 @@ pub fn examine(plan: Plan) -> Findings {
 
   claim every point in 0..plan.points.size { result.spills.has(point) == spills_at(plan, point) }
   claim every index, segment in plan.segments {
-    result.unfilled.has(index) == (segment.role is not :rod and not fills(plan, segment))
+    result.unfilled.has(index) == is_unfilled(plan, segment)
       and result.feeding.cut_off.has(index) == is_cut_off(plan, segment)
   }
+
+  // Nothing is listed twice, and the count is of just those spots.
+  claim every point in 0..plan.points.size {
+    times_listed(result.trapped_air, point) <= 1 and times_listed(result.undrained_wax, point) <= 1
+  }
+
+  claim is_ascending(result.unfilled)
+    and is_ascending(result.spills)
+    and is_ascending(result.feeding.cut_off)
+  claim result.trouble_count()
+    == result.trapped_air.size
+      + result.undrained_wax.size
+      + plan.segments.count(segment => is_unfilled(plan, segment))
+      + range_list(0, plan.points.size).count(point => spills_at(plan, point))
+      + plan.segments.count(section => is_cut_off(plan, section))
 
   claim every section in plan.segments { is_to_blame(plan, result.feeding.neck(section), section) }
 

@@ -86,5 +86,12 @@ pub fn Plan.heights(self, up: Up) -> List<Int> {
   @points.map(point => height(point.position, up))
 }
 
+// Whether `listed` is in the plan's own order, and so has nothing twice.
+pub spec fn is_ascending(listed: [Size]) -> Bool {
+  every i in 0..listed.size {
+    every j in i + 1..listed.size { listed[i] < listed[j] }
+  }
+}
+
 // The indexes of a list that has `count` items.
 pub fn indexes(count: Size) -> List<Size> { List.filled_by(count, index => Size(index)) }

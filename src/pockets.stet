@@ -17,6 +17,7 @@ pub fn find_pockets(plan: Plan, heights: [Int], ways_out: [Route]) -> List<Pocke
     pocket.points.size > 0 and are_stuck(ways_out, pocket.points)
   }
 
+  claim every point in 0..plan.points.size { times_listed(result, point) <= 1 }
   claim result.is_empty() == every route in ways_out { route.exists() }
 
   touching = plan.segments_by_point()
@@ -31,6 +32,10 @@ pub fn find_pockets(plan: Plan, heights: [Int], ways_out: [Route]) -> List<Pocke
       if is_left[point] { not route.exists() } else { route.exists() or is_in_any(pockets, point) }
     }
 
+    invariant every point in 0..plan.points.size {
+      times_listed(pockets, point) <= if is_left[point] { 0 } else { 1 }
+    }
+
     if is_left[top] {
       pockets.push(Pocket { points: take_below(plan, touching, heights, top, edit is_left) })
     }
@@ -43,6 +48,10 @@ pub spec fn is_in_any(pockets: [Pocket], point: Int) -> Bool {
   any pocket in pockets {
     any member in pocket.points { member == point }
   }
+}
+
+pub spec fn times_listed(pockets: [Pocket], point: Int) -> Int {
+  pockets.sum(pocket => pocket.points.count(member => member == point))
 }
 
 pub spec fn are_stuck(ways_out: [Route], points: [Size]) -> Bool {
@@ -81,7 +90,10 @@ fn take_below(
 spec fn were_taken(taken: [Size], before: [Bool], after: [Bool]) -> Bool {
   after.size == before.size
     and (every point in taken { point < before.size and before[point] and not after[point] })
-    and every point in 0..before.size {
+    and (every point in 0..before.size {
       after[point] == before[point] or any member in taken { member == point }
+    })
+    and every point in 0..before.size {
+      taken.count(member => member == point) == if after[point] == before[point] { 0 } else { 1 }
     }
 }
