@@ -1,5 +1,6 @@
 // How air gets out of the mold during the pour, and how wax gets out during the melt-out.
 import ./plan { Opening, Plan, height_at }
+import ./pockets { ways_lead_up }
 import ./routes { Course, Passage, Path, Route, end_of, is_path, leads, open_if, widest }
 
 // A path from `start` to open air that never descends in the pouring position.
@@ -34,6 +35,8 @@ pub fn air_routes(plan: Plan) -> List<Route> {
     route.exists() == any path: Path { lets_air_out(plan, path, start) }
   }
 
+  claim ways_lead_up(plan, plan.heights(plan.pour), result)
+
   exits = plan.points.map(point => open_if(is_open_in_pour(point.opening)))
   course = uphill(plan, plan.heights(plan.pour), exits)
   prove every start in 0..plan.points.size {
@@ -51,6 +54,8 @@ pub fn wax_routes(plan: Plan) -> List<Route> {
     route.exists() == any path: Path { lets_wax_out(plan, path, start) }
   }
 
+  claim ways_lead_up(plan, melt_out_depths(plan), result)
+
   exits = plan.points.map(point => open_if(point.opening is not none))
   course = uphill(plan, melt_out_depths(plan), exits)
   prove every start in 0..plan.points.size {
@@ -64,6 +69,9 @@ pub fn wax_routes(plan: Plan) -> List<Route> {
 
 // Wax moves toward greater depth just as air moves toward greater height.
 pub fn melt_out_depths(plan: Plan) -> List<Int> {
+  claim result.size == plan.points.size
+  claim every point, depth in result { depth == -height_at(plan, plan.melt_out, point) }
+
   plan.heights(plan.melt_out).map(height => -height)
 }
 

@@ -3,7 +3,7 @@ import ./escape { lets_air_out, lets_wax_out }
 import ./feeding { Feeding, is_cut_off, is_fed, is_to_blame }
 import ./filling { holds_metal, is_filled, is_unfilled, spills_at }
 import ./plan { Plan, is_ascending }
-import ./pockets { Pocket, find_pockets, is_in_any, times_listed }
+import ./pockets { Pocket, find_pockets, is_in_any, is_pocket, times_listed }
 import ./routes { Path, Route }
 
 pub data Findings {
@@ -55,6 +55,15 @@ pub fn examine(plan: Plan) -> Findings {
   claim every index, segment in plan.segments {
     result.unfilled.has(index) == is_unfilled(plan, segment)
       and result.feeding.cut_off.has(index) == is_cut_off(plan, segment)
+  }
+
+  // Each pocket needs a vent or a drain of its own, and one at its top is enough.
+  claim every pocket in result.trapped_air {
+    is_pocket(plan, plan.heights(plan.pour), pocket.points)
+  }
+
+  claim every pocket in result.undrained_wax {
+    is_pocket(plan, escape.melt_out_depths(plan), pocket.points)
   }
 
   // Nothing is listed twice, and the count is of just those spots.

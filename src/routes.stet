@@ -24,6 +24,11 @@ pub spec fn is_path(plan: Plan, path: Path) -> Bool {
 
 pub spec fn end_of(path: Path) -> Int { path.points[path.points.size - 1] }
 
+// The path that goes from `start` along the segment `index`, and then follows `path`.
+pub spec fn extended(path: Path, index: Int, start: Int) -> Path {
+  Path { points: [start] + path.points, segments: [index] + path.segments }
+}
+
 // How wide a segment is going from its `from` to its `to`, and going the other way.
 pub data Passage { forward: Size, backward: Size }
 
@@ -105,6 +110,13 @@ pub fn widest(plan: Plan, course: Course) -> List<Route> {
 
   claim every start, route in result {
     every path: Path { not leads(plan, course, path, start, route.width + 1) }
+  }
+
+  // No route would be any wider for going through a neighbor.
+  claim every index, segment in plan.segments {
+    passage = course.passages[index]
+    result[segment.from].width >= min(result[segment.to].width, passage.forward)
+      and result[segment.to].width >= min(result[segment.from].width, passage.backward)
   }
 
   touching = plan.segments_by_point()

@@ -32,10 +32,6 @@ spec fn is_settled(plan: Plan, course: Course, routes: [Route], point: Int) -> B
   }
 }
 
-spec fn extended(path: Path, index: Int, start: Int) -> Path {
-  Path { points: [start] + path.points, segments: [index] + path.segments }
-}
-
 proof fn extends(
   plan: Plan,
   course: Course,
