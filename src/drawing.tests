@@ -87,3 +87,22 @@ fn draw_segments(edit rng: Rng, point_count: Size) -> List<Segment> {
     }
   })
 }
+
+// The text of a plan. The segments come first, so they name points that are yet to be read.
+pub fn written(casting: Plan) -> Text {
+  var text = ""
+  for segment in casting.segments {
+    ends = "{casting.points[segment.from].name} {casting.points[segment.to].name}"
+    volume = if segment.volume is some(given) { " volume {given}" } else { "" }
+    text.add("{segment.role.name} {segment.name} {ends} {segment.thickness}{volume}\n")
+  }
+
+  for point in casting.points {
+    text.add("point {point.name} {spelled(point.position)} {point.opening?.name else ""}\n")
+  }
+
+  text.add("pour up {spelled(casting.pour)}\nmelt-out up {spelled(casting.melt_out)}\n")
+  text + "ratio {casting.ratio}\ndensity {casting.density}\n"
+}
+
+fn spelled(vector: Vector) -> Text { "{vector.x} {vector.y} {vector.z}" }

@@ -1,6 +1,8 @@
 // Reads a plan from its text, which has one statement on each line. README.md has the format.
 import ./plan { Amount, Coordinate, Opening, Plan, Point, Positive, Role, Segment, Up, Vector }
 
+part proofs/reader
+
 // The first thing found wrong with a plan. It has no line if something is missing altogether.
 pub data BadPlan { line: Int?, message: Text }
 
@@ -29,10 +31,85 @@ type Draft {
   density: Positive? = none,
   settings_seen: Set<Text> = Set(),
 }
+  claim every name, index in @point_indexes { index < @points.size and @points[index].name == name }
+  claim every point in @points {
+    @point_indexes.has(point.name) and @point_names_by_position.has(point.position)
+  }
+  claim @points.all_distinct(point => point.name) and @points.all_distinct(point => point.position)
+  claim every _, written in @segments { written.from != written.to }
+
+pub spec fn words_of(line: [u8]) -> List<List<u8>> { line.cut('#').0.word_list() }
+
+pub spec fn is_segment_statement(words: [[u8]]) -> Bool {
+  words.size > 0 and (words[0] == "piece" or words[0] == "rod" or words[0] == "reservoir")
+}
+
+pub spec fn segment_statements(lines: [Str]) -> List<List<List<u8>>> {
+  lines.map(line => words_of(line)).filter(words => is_segment_statement(words))
+}
+
+pub spec fn spells(word: [u8], number: Amount) -> Bool {
+  any text: Text { text == word and Amount.read(text) == number }
+}
+
+// Whether `words` are the statement of a segment with just this role, name, ends and size.
+pub spec fn states(
+  words: [[u8]],
+  role: Role,
+  name: Str,
+  from: Str,
+  to: Str,
+  thickness: Positive,
+  volume: Positive?,
+) -> Bool {
+  words.size == (if volume is none { 5 } else { 7 })
+    and words[0] == role.name
+    and words[1] == name
+    and words[2] == from
+    and words[3] == to
+    and spells(words[4], thickness)
+    and if volume is some(given) { spells(words[6], given) }
+}
+
+// The plan has one segment for each of `statements`, as it's written there, and no others.
+pub spec fn has_segments(plan: Plan, statements: [[[u8]]]) -> Bool {
+  plan.segments.size == statements.size and every index, segment in plan.segments {
+    states(
+      statements[index],
+      segment.role,
+      segment.name,
+      plan.points[segment.from].name,
+      plan.points[segment.to].name,
+      segment.thickness,
+      segment.volume,
+    )
+  }
+}
+
+// No two segments run between the same two places, in either direction.
+pub spec fn has_each_stretch_once(plan: Plan) -> Bool {
+  every i, one in plan.segments {
+    every j, other in plan.segments {
+      (a, b) = (plan.points[one.from].position, plan.points[one.to].position)
+      (c, d) = (plan.points[other.from].position, plan.points[other.to].position)
+      a != b and if (a == c and b == d) or (a == d and b == c) { i == j }
+    }
+  }
+}
 
 pub fn read_plan(text: Str) -> Plan {
+  // The list that's checked and weighed is the list that was written, and has no wax in it twice.
+  claim if succeeds { has_segments(result, segment_statements(text.lines())) }
+  claim if succeeds { has_each_stretch_once(result) }
+
+  // A name in the report can only mean one point, or one segment.
+  claim if succeeds { result.points.all_distinct(point => point.name) }
+  claim if succeeds { result.segments.all_distinct(segment => segment.name) }
+
   var draft = Draft {}
   for index, line in text.lines() {
+    invariant are_written(draft.segments, segment_statements(text.lines()[..index]))
+
     draft.line = index + 1
     (statement, _) = line.cut('#')
     draft.add_statement(statement.words().list())
@@ -44,6 +121,14 @@ pub fn read_plan(text: Str) -> Plan {
 fn Draft.mistake(self, message: Str) -> BadPlan { BadPlan { line: @line, message } }
 
 fn Draft.add_statement(edit self, words: [Str]) {
+  claim if succeeds {
+    if is_segment_statement(words.map(word => word.bytes)) {
+      is_added(old @segments, @segments, words.map(word => word.bytes))
+    } else {
+      identical(@segments, old @segments)
+    }
+  }
+
   keyword = words.first() else return
   rest = words[1..]
   if keyword == "point" { return @add_point(rest) }
@@ -171,6 +256,12 @@ fn Draft.bad_number(self, what: Str, least: Str, word: Str) -> BadPlan {
 fn missing(what: Str) -> BadPlan { BadPlan { line: none, message: "the plan has no {what}" } }
 
 fn Draft.finish(self) -> Plan {
+  claim if succeeds {
+    result.points == @points and are_joined(result.segments, @segments, @points)
+  }
+
+  claim if succeeds { has_each_stretch_once(result) }
+
   segments = @joined_segments()
   @check_points_are_used(segments)
   if not segments.any(segment => segment.role is :piece) { fail missing("piece") }
@@ -191,6 +282,11 @@ fn Draft.finish(self) -> Plan {
 // Looks up the ends of each segment. A second segment between two points would be the same stretch
 // of wax, and its volume would be counted again.
 fn Draft.joined_segments(self) -> List<Segment> {
+  claim if succeeds { are_joined(result, @segments, @points) }
+  claim if succeeds {
+    result.all_distinct(segment => (min(segment.from, segment.to), max(segment.from, segment.to)))
+  }
+
   var segments = List<Segment>(), names_by_ends = Map<(Size, Size), Text>()
   for name, written in @segments {
     from = @find_point(written.from, written.line)

@@ -1,3 +1,5 @@
+import ./drawing { draw_plans, written }
+
 const smallest = """
   pour up +z
   melt-out up -z
@@ -67,6 +69,23 @@ test "the same stretch of wax can't be listed twice" {
   expect with_line("point foot 0.0 -0 0") == "7: 'foot' is in the same place as 'base'"
 }
 
+test "a drawn plan reads back just as it was written" (seed: u64) {
+  for casting in draw_plans(seed, 5) { expect read_plan(written(casting)) == casting }
+}
+
+test "none of a drawn plan's segments can be listed again, either way round" (seed: u64) {
+  casting = draw_plans(seed, 1)[0]
+  text = written(casting)
+  line = text.lines().size + 1
+  for segment in casting.segments {
+    (from, to) = (casting.points[segment.from].name, casting.points[segment.to].name)
+    for ends in ["{from} {to}", "{to} {from}"] {
+      expect message_for("{text}rod again {ends} 3")
+        == "{line}: 'again' joins the same points as '{segment.name}'"
+    }
+  }
+}
+
 test "points and segments have to fit together" {
   expect with_line("point top 1 1 1") == "7: there's already a point named 'top'"
   expect with_line("point stray 1 1 1") == "7: no segment ends at 'stray'"
@@ -85,6 +104,9 @@ test "a malformed statement is refused" {
   expect with_change("0.8", "0.8 0.9") == "3: expected 'ratio NUMBER'"
   expect with_line("point a\u{1b}b 1 1 1") == "7: a name can't have control characters"
   expect with_line("ratio 0.9") == "7: ratio is given twice"
+  expect with_line("pour up -z") == "7: pour is given twice"
+  expect with_line("melt-out up +z") == "7: melt-out is given twice"
+  expect with_line("density 8\ndensity 9") == "8: density is given twice"
 }
 
 test "a number has to be in range, and isn't rounded" {
