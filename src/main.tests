@@ -1,5 +1,7 @@
 // These tests run the real main on a simulated machine.
 import server/scenarios { CommandResult, run_command, write_file }
+import ./drawing { draw_plans, written }
+import ./model { Model }
 
 const post = """
   pour up +z
@@ -122,6 +124,63 @@ test "a section that's cut off is named, with the neck that's to blame" with sce
       1 troubled spot found.
       """
   })
+}
+
+test "the metal is weighed at the plan's own density" with scenarios {
+  with_tool(() => {
+    expect run_command("", input: "{post}\ndensity 2.7").stdout == """
+      Metal needed, at 2.7 g/cm3
+        piece     31.4 cm3  0.085 kg
+        channels  35.3 cm3  0.095 kg
+        total     66.8 cm3  0.180 kg
+
+      No trouble found.
+
+      """
+  })
+}
+
+// Up is 3 parts x to 4 parts z, so a point's height is 0.6 x + 0.8 z, and the cup's is 120.
+test "in a tilted mold, distances from the cup are along the pouring direction" with scenarios {
+  with_tool(() => {
+    more = """
+      point tip 100 0 100 vent
+      point low -50 0 150 vent
+      piece spear top tip 5
+      rod short top low 3
+      """
+
+    expect trouble_in("{post.replace("pour up +z", "pour up 3 0 4")}\n{more}") == """
+      Unfilled: metal rises no higher than the cup
+        spear: its end at tip is 20 mm above the cup
+      Spills: metal runs out of an opening that's below the cup
+        at low, 30 mm below the cup
+      2 troubled spots found.
+      """
+  })
+}
+
+// The order of the points that a pocket reaches back to is no rule of the report's.
+fn with_extent_sorted(line: Str) -> Text {
+  (start, some(extent)) = line.cut_text(", reaching back to ") else return line
+  "{start}, reaching back to {extent.split_text(", ").sorted().join(", ")}"
+}
+
+test "a drawn plan gets the report and the exit code that a slow model gives" (seed: u64)
+    with scenarios {
+  with_tool(
+    () => for casting in draw_plans(seed, 5) {
+      expected = Model(casting).report()
+      outcome = run_command("", input: written(casting))
+      lines = outcome.stdout.lines()
+      for index, line in expected {
+        expect line.choices.has(with_extent_sorted(lines.get(index) else "(the end of the report)"))
+      }
+
+      expect lines.size == expected.size and outcome.stderr == ""
+      expect outcome.exit_code == if lines.last() == "No trouble found." { 0 } else { 1 }
+    }
+  )
 }
 
 test "--trace shows the paths at a point" with scenarios {

@@ -1,7 +1,8 @@
 // Slow, plain answers to what the checker works out, written from SPEC.md and NOTES.md. They
 // mustn't call the real code, or a slip there would be in both.
+import math { pi }
 import ./helpers { reached_from }
-import ./plan { Plan, Segment, Up }
+import ./plan { Amount, Plan, Segment, Up }
 
 pub type Model { casting: Plan, gets_metal: List<Bool>, supply: List<Int> }
 
@@ -86,4 +87,163 @@ pub fn Model.necks(self, section: Segment) -> List<Int> {
   }
 
   necks
+}
+
+// The points that can be reached from `start` by a path that never descends, or never rises if
+// `sign` is -1.
+fn Model.above(self, up: Up, sign: Int, start: Int) -> List<Int> {
+  reached_from(@casting, start, (_, from, to) => {
+    sign * height(@casting, up, to) >= sign * height(@casting, up, from)
+  })
+}
+
+pub fn Model.is_vented(self, start: Int) -> Bool {
+  @above(@casting.pour, 1, start).any(point => @casting.points[point].opening is some(:cup | :vent))
+}
+
+pub fn Model.is_drained(self, start: Int) -> Bool {
+  @above(@casting.melt_out, -1, start).any(point => @casting.points[point].opening is not none)
+}
+
+// A line of the report, as each way that it may read. There's a choice only where necks tie.
+pub data Line { choices: List<Text> }
+
+fn exactly(text: Str) -> Line { Line { choices: [text] } }
+
+// The whole report, with the points that a pocket reaches back to in the plan's order.
+pub fn Model.report(self) -> List<Line> {
+  points = points_of(@casting)
+  unvented = points.filter(point => not @is_vented(point))
+  undrained = points.filter(point => not @is_drained(point))
+  sections: List<(Text, List<Line>)> = [
+    (
+      "Trapped air: in the pouring position, every path to open air descends",
+      @pockets(@casting.pour, 1, unvented),
+    ),
+    (
+      "Undrained wax: in the melt-out position, every path to an opening rises",
+      @pockets(@casting.melt_out, -1, undrained),
+    ),
+    (
+      "Unfilled: metal rises no higher than the cup",
+      @casting.segments.filter_map(segment => @unfilled(segment)),
+    ),
+    (
+      "Spills: metal runs out of an opening that's below the cup",
+      points.filter_map(point => @spill(point)),
+    ),
+    (
+      "Cut off from molten metal: every path to a reservoir narrows below the ratio of {plain(@casting.ratio)}",
+      @casting.segments.filter_map(segment => @cut_off(segment)),
+    ),
+  ]
+
+  var lines = List<Line>(), count = 0
+  for (heading, spots) in sections {
+    if not spots.is_empty() { lines += [exactly(heading)] + spots + [exactly("")] }
+    count += spots.size
+  }
+
+  verdict = match count {
+    0 => "No trouble found."
+    1 => "1 troubled spot found."
+    else => "{count} troubled spots found."
+  }
+
+  lines + @metal() + [exactly(""), exactly(verdict)]
+}
+
+// Each point that's stuck belongs to the highest that it can get to, or the first of those.
+fn Model.pockets(self, up: Up, sign: Int, stuck: [Int]) -> List<Line> {
+  tops = stuck.map(start => {
+    @above(up, sign, start).sorted_by(point => (-sign * height(@casting, up, point), point))[0]
+  })
+
+  Set.of(tops).keys().sorted_by(top => (-sign * height(@casting, up, top), top)).map(top => {
+    segments = @casting.segments.filter(segment => segment.from == top or segment.to == top)
+    var line = "  at {@name(top)} (in {segments.map(segment => segment.name).join(", ")})"
+    var lead = ", reaching back to "
+    for index, point in stuck {
+      if tops[index] == top and point != top {
+        line.add("{lead}{@name(point)}")
+        lead = ", "
+      }
+    }
+
+    exactly(line)
+  })
+}
+
+fn Model.name(self, point: Int) -> Text { @casting.points[point].name }
+
+// How far above the highest cup a point is, in the units of `height`.
+fn Model.excess(self, point: Int) -> Int {
+  height(@casting, @casting.pour, point) - cup_level(@casting)
+}
+
+// How far a point is from the level of the highest cup. No drawn point is within 0.1 mm of it.
+fn Model.distance(self, point: Int) -> Text {
+  up = @casting.pour
+  length = (F64(up.x).powi(2) + F64(up.y).powi(2) + F64(up.z).powi(2)).sqrt()
+  "{(F64(@excess(point).abs()) / 1e6 / length).to_fixed(1).trim_suffix(".0")} mm"
+}
+
+fn Model.unfilled(self, segment: Segment) -> Line? {
+  if segment.role is :rod or @fills(segment) { return none }
+
+  top = if @excess(segment.to) > @excess(segment.from) { segment.to } else { segment.from }
+  if @excess(top) > 0 {
+    exactly("  {segment.name}: its end at {@name(top)} is {@distance(top)} above the cup")
+  } else {
+    exactly("  {segment.name}: no path from the cup gets there without rising above it")
+  }
+}
+
+fn Model.spill(self, point: Int) -> Line? {
+  is_open = @casting.points[point].opening is some(:cup | :vent)
+  if not (is_open and @gets_metal[point] and @excess(point) < 0) { return none }
+  exactly("  at {@name(point)}, {@distance(point)} below the cup")
+}
+
+fn Model.cut_off(self, section: Segment) -> Line? {
+  best = max(@supply[section.from], @supply[section.to])
+  millionths = @casting.ratio.units * section.thickness.units
+  if section.role is not :piece or best * 1000 >= millionths { return none }
+
+  needed = Amount.units((millionths + 999) / 1000)
+  need = "  {section.name} ({plain(section.thickness)} mm) needs {plain(needed)} mm, but"
+  if best == 0 {
+    return exactly("{need} no path of metal leads to a reservoir")
+  }
+
+  narrows = "{need} its best path narrows to {plain(Amount.units(best))} mm"
+  Line { choices: @necks(section).map(neck => "{narrows} at {@casting.segments[neck].name}") }
+}
+
+fn plain(number: Amount) -> Text { "{F64(number)}" }
+
+fn Model.metal(self) -> List<Line> {
+  total = @casting.segments.sum(segment => @cubic_millimeters(segment))
+  piece = @casting.segments
+    .filter(segment => segment.role is :piece)
+    .sum(segment => @cubic_millimeters(segment))
+  volumes = [piece, total - piece, total].map(volume => F64(volume) / 1000.0)
+  sizes = volumes.map(volume => volume.to_fixed(1))
+  weights = volumes.map(volume => (volume * F64(@casting.density) / 1000.0).to_fixed(3))
+
+  var lines: List<Line> = [exactly("Metal needed, at {plain(@casting.density)} g/cm3")]
+  for row, label in ["piece   ", "channels", "total   "] {
+    size = sizes[row].pad_start(sizes[2].size)
+    lines.push(exactly("  {label}  {size} cm3  {weights[row].pad_start(weights[2].size)} kg"))
+  }
+
+  lines
+}
+
+fn Model.cubic_millimeters(self, segment: Segment) -> Int {
+  if segment.volume is some(given) { return given.units }
+
+  (a, b) = (@casting.points[segment.from].position, @casting.points[segment.to].position)
+  length = F64(a.x - b.x).hypot(F64(a.y - b.y)).hypot(F64(a.z - b.z))
+  (pi / 4.0 * F64(segment.thickness).powi(2) * length).round().to_int() else panic("too large")
 }
