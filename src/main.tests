@@ -41,6 +41,13 @@ test "a plan comes from a file or from standard input" with scenarios {
   })
 }
 
+test "a command line that can't be read gets no verdict" with scenarios {
+  with_tool(() => {
+    outcome = run_command(each("post --ratio 1", "post post", "post --trace"))
+    expect outcome.exit_code == 2 and outcome.stdout == "" and outcome.stderr != ""
+  })
+}
+
 test "a plan that can't be read gets no verdict" with scenarios {
   with_tool(() => {
     write_file("typo", post.replace("top base", "top bass"))

@@ -4,7 +4,11 @@ import math { pi }
 import ./helpers { reached_from }
 import ./plan { Amount, Plan, Segment, Up }
 
-pub type Model { casting: Plan, gets_metal: List<Bool>, supply: List<Int> }
+pub data Model {
+  casting: Plan,
+  gets_metal: List<Bool>,  // For each point.
+  supply: List<Int>,       // For each point, its `thickest_supply`.
+}
 
 pub fn Model.new(casting: Plan) -> Model {
   cups = points_of(casting).filter(point => casting.points[point].opening == :cup)
@@ -25,12 +29,12 @@ pub fn Model.new(casting: Plan) -> Model {
 
 fn points_of(casting: Plan) -> List<Int> { List.filled_by(casting.points.size, point => point) }
 
-fn height(casting: Plan, up: Up, point: Int) -> Int {
+pub fn height(casting: Plan, up: Up, point: Int) -> Int {
   at = casting.points[point].position
   at.x.units * up.x.units + at.y.units * up.y.units + at.z.units * up.z.units
 }
 
-fn cup_level(casting: Plan) -> Int {
+pub fn cup_level(casting: Plan) -> Int {
   cups = points_of(casting).filter(point => casting.points[point].opening == :cup)
   cups.map(cup => height(casting, casting.pour, cup)).max() else panic("a plan has a cup")
 }
@@ -39,12 +43,12 @@ fn Model.fills(self, segment: Segment) -> Bool {
   @gets_metal[segment.from] and @gets_metal[segment.to]
 }
 
-fn Model.is_reservoir(self, segment: Segment) -> Bool {
+pub fn Model.is_reservoir(self, segment: Segment) -> Bool {
   segment.role is :reservoir
     or [segment.from, segment.to].any(end => @casting.points[end].opening == :cup)
 }
 
-fn Model.carries(self, segment: Segment, width: Int) -> Bool {
+pub fn Model.carries(self, segment: Segment, width: Int) -> Bool {
   @fills(segment) and segment.thickness.units >= width
 }
 

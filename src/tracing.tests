@@ -1,0 +1,105 @@
+// These read the printed paths back, and walk them through the plan.
+import ./drawing { draw_plans }
+import ./model { Model, cup_level, height }
+import ./plan { Segment }
+
+// What's printed after `label` in the paths at `point`, or none for "no path".
+fn traced(casting: Plan, found: Findings, point: Size, label: Str) -> Text? {
+  text = describe_paths(casting, found, point)
+  expect text.starts_with("Paths at {casting.points[point].name}\n")
+  [row] =
+    text.lines().filter_map(line => line.strip_prefix("  {label} ")) else panic("one row each")
+  if row.trim() == "no path" { none } else { row.trim() }
+}
+
+fn segment_named(casting: Plan, name: Str) -> Segment {
+  casting.segments.first_where(segment => segment.name == name) else panic("no segment {name}")
+}
+
+// Reads a path such as "a -(s)-> b", and checks that each segment joins the points around it.
+fn read_walk(casting: Plan, text: Str) -> Walk {
+  var walk = Walk { points: [], segments: [] }
+  for index, word in text.words().list() {
+    if index % 2 == 0 {
+      walk.points.push(
+        casting.points.find_where(point => point.name == word) else panic("no point {word}")
+      )
+    } else {
+      walk.segments.push(
+        casting.segments.find_where(segment => "-({segment.name})->" == word)
+          else panic("no segment {word}")
+      )
+    }
+  }
+
+  expect walk.points.size == walk.segments.size + 1 and Set.of(walk.points).size == walk.points.size
+  for step, index in walk.segments {
+    segment = casting.segments[index]
+    expect [segment.from, segment.to].sorted() == walk.points[step..step + 2].sorted()
+  }
+
+  walk
+}
+
+// Passes `check` each point of some drawn plans.
+fn at_each_point(seed: u64, check: fn(Model, Findings, Size)) {
+  for casting in draw_plans(seed, 5) {
+    slow = Model(casting)
+    found = findings.examine(casting)
+    for point in 0..casting.points.size { check(slow, found, point) }
+  }
+}
+
+test "a filling path comes from a cup, and is never above the highest" (seed: u64) {
+  at_each_point(seed, (slow, found, point) => {
+    casting = slow.casting
+    text = traced(casting, found, point, "filling")
+    expect (text is not none) == slow.gets_metal[point]
+
+    walk = read_walk(casting, text else return)
+    expect casting.points[walk.points[0]].opening == :cup and walk.end() == point
+    expect walk.points.all(stop => height(casting, casting.pour, stop) <= cup_level(casting))
+  })
+}
+
+test "a venting path leads to open air, and never descends" (seed: u64) {
+  at_each_point(seed, (slow, found, point) => {
+    casting = slow.casting
+    text = traced(casting, found, point, "venting")
+    expect (text is not none) == slow.is_vented(point)
+
+    walk = read_walk(casting, text else return)
+    expect walk.points[0] == point and casting.points[walk.end()].opening is some(:cup | :vent)
+    expect walk.points.map(stop => height(casting, casting.pour, stop)).is_sorted()
+  })
+}
+
+test "a draining path leads to an opening, and never rises" (seed: u64) {
+  at_each_point(seed, (slow, found, point) => {
+    casting = slow.casting
+    text = traced(casting, found, point, "draining")
+    expect (text is not none) == slow.is_drained(point)
+
+    walk = read_walk(casting, text else return)
+    expect walk.points[0] == point and casting.points[walk.end()].opening is not none
+    expect walk.points.map(stop => -height(casting, casting.melt_out, stop)).is_sorted()
+  })
+}
+
+test "a feeding path comes from a reservoir, and is as thick as any" (seed: u64) {
+  at_each_point(seed, (slow, found, point) => {
+    casting = slow.casting
+    best = slow.supply[point]
+    text = traced(casting, found, point, "feeding")
+    expect (text is not none) == (best > 0)
+
+    row = text else return
+    thickness = ", at least {F64(Amount.units(best))} mm thick: "
+    (source, some(path)) = row.cut_text(thickness) else panic("'{row}' lacks '{thickness}'")
+    reservoir = segment_named(casting, source.trim_prefix("from "))
+    walk = read_walk(casting, path)
+    expect slow.is_reservoir(reservoir) and slow.carries(reservoir, best)
+    expect [reservoir.from, reservoir.to].has(walk.points[0]) and walk.end() == point
+    expect walk.segments.all(index => slow.carries(casting.segments[index], best))
+  })
+}
