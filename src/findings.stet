@@ -33,14 +33,13 @@ pub spec fn is_drained(plan: Plan) -> Bool {
   }
 }
 
+pub spec fn is_sound(plan: Plan) -> Bool {
+  is_vented(plan) and is_drained(plan) and is_filled(plan) and holds_metal(plan) and is_fed(plan)
+}
+
 pub fn examine(plan: Plan) -> Findings {
   // A plan with any trouble never passes, and one with none always does.
-  claim (result.trouble_count() == 0)
-    == (is_vented(plan)
-      and is_drained(plan)
-      and is_filled(plan)
-      and holds_metal(plan)
-      and is_fed(plan))
+  claim (result.trouble_count() == 0) == is_sound(plan)
 
   // Each troubled spot is listed under its own kind of trouble, and nothing else is.
   claim every point in 0..plan.points.size {

@@ -37,6 +37,19 @@ fn find_point(plan: Plan, name: Str) -> Size {
 }
 
 fn run(options: Options) -> u8 {
+  // What's printed is the report on the plan that was read, and only a sound plan exits with 0.
+  claim if succeeds {
+    any reader.read_plan(_) returned plan {
+      result == (if findings.is_sound(plan) { 0 } else { 1 })
+        and any findings.examine(examined) returned found {
+          examined == plan and io.printed() is some(out) and report.tells(out, plan, found)
+        }
+    }
+  }
+
+  // A plan that can't be read gets no verdict.
+  claim if load_plan failed _ { fails and io.printed() == "" }
+
   plan = load_plan(options.plan)
   traced_points = options.trace.map(name => find_point(plan, name))
   found = findings.examine(plan)
@@ -45,6 +58,10 @@ fn run(options: Options) -> u8 {
 }
 
 fn main() -> u8 {
+  // A refusal or a lost report is never taken for a verdict.
+  claim every run(_) returned code { result == code }
+  claim if run failed _ { result == 2 or result == 3 }
+
   options = cli.read<Options>("castcheck") catch e { return cli.report(e) }
   run(options) catch e {
     match e {

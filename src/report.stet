@@ -8,38 +8,138 @@ import ./plan { Amount, Plan, Segment, height, to_millimeters }
 import ./pockets { Pocket }
 import ./tracing
 
+const air_heading = "Trapped air: in the pouring position, every path to open air descends"
+const wax_heading = "Undrained wax: in the melt-out position, every path to an opening rises"
+const unfilled_heading = "Unfilled: metal rises no higher than the cup"
+const spills_heading = "Spills: metal runs out of an opening that's below the cup"
+
+const cut_off_heading =
+  "Cut off from molten metal: every path to a reservoir narrows below the ratio of"
+
+// A report, taken apart into the lines under each heading, and what comes before the verdict.
+pub spec data Layout {
+  trapped_air: List<List<u8>>,
+  undrained_wax: List<List<u8>>,
+  unfilled: List<List<u8>>,
+  spills: List<List<u8>>,
+  cut_off: List<List<u8>>,
+  ratio: List<u8>,
+  paths_and_metal: List<u8>,
+}
+
+// Whether `text` has a line for each spot, under the heading of its kind, and ends with their
+// count.
+pub spec fn tells(text: [u8], plan: Plan, found: Findings) -> Bool {
+  any layout: Layout { lays_out(text, layout, plan, found) }
+}
+
+spec fn lays_out(text: [u8], layout: Layout, plan: Plan, found: Findings) -> Bool {
+  text
+      == under(air_heading, layout.trapped_air)
+        + under(wax_heading, layout.undrained_wax)
+        + under(unfilled_heading, layout.unfilled)
+        + under(spills_heading, layout.spills)
+        + under(cut_off_heading + " " + layout.ratio, layout.cut_off)
+        + layout.paths_and_metal
+        + "\n"
+        + count_in_words(found.trouble_count())
+        + "\n"
+    and name_tops(layout.trapped_air, plan, found.trapped_air)
+    and name_tops(layout.undrained_wax, plan, found.undrained_wax)
+    and name_unfilled(layout.unfilled, plan, found.unfilled)
+    and name_spills(layout.spills, plan, found.spills)
+    and name_cut_off(layout.cut_off, plan, found.feeding)
+}
+
+spec fn under(heading: [u8], lines: [[u8]]) -> [u8] {
+  if lines.size == 0 { "" } else { heading + "\n  " + lines.join("\n  ") + "\n\n" }
+}
+
+spec fn count_in_words(count: Int) -> [u8] {
+  if count == 0 { return "No trouble found." }
+  decimal_with_commas(count)
+    + if count == 1 { " troubled spot found." } else { " troubled spots found." }
+}
+
+spec fn name_tops(lines: [[u8]], plan: Plan, pockets: [Pocket]) -> Bool {
+  lines.size == pockets.size and every i, pocket in pockets {
+    pocket.points.size > 0
+      and pocket.points[0] < plan.points.size
+      and lines[i].starts_with("at " + plan.points[pocket.points[0]].name + " (in ")
+  }
+}
+
+spec fn name_unfilled(lines: [[u8]], plan: Plan, segments: [Size]) -> Bool {
+  lines.size == segments.size and every i, index in segments {
+    index < plan.segments.size and lines[i].starts_with(plan.segments[index].name + ": ")
+  }
+}
+
+spec fn name_spills(lines: [[u8]], plan: Plan, points: [Size]) -> Bool {
+  lines.size == points.size and every i, point in points {
+    point < plan.points.size and lines[i].starts_with("at " + plan.points[point].name + ", ")
+  }
+}
+
+spec fn name_cut_off(lines: [[u8]], plan: Plan, supply: Feeding) -> Bool {
+  lines.size == supply.cut_off.size and every i, index in supply.cut_off {
+    index < plan.segments.size
+      and names_neck(lines[i], plan, plan.segments[index], supply.neck(plan.segments[index]))
+  }
+}
+
+spec fn names_neck(line: [u8], plan: Plan, part: Segment, neck: Size?) -> Bool {
+  line.starts_with(part.name + " (")
+    and if neck is some(index) {
+      index < plan.segments.size and line.ends_with(" at " + plan.segments[index].name)
+    } else {
+      line.ends_with("no path of metal leads to a reservoir")
+    }
+}
+
 pub fn describe(plan: Plan, found: Findings, traced_points: [Size]) -> Text {
+  claim tells(result, plan, found)
+
   touching = plan.segments_by_point()
   level = filling.metal_level(plan)
   ratio = plain(plan.ratio)
-  sections = [
-    section(
-      "Trapped air: in the pouring position, every path to open air descends",
-      found.trapped_air.map(pocket => pocket_line(plan, touching, pocket)),
-    ),
-    section(
-      "Undrained wax: in the melt-out position, every path to an opening rises",
-      found.undrained_wax.map(pocket => pocket_line(plan, touching, pocket)),
-    ),
-    section(
-      "Unfilled: metal rises no higher than the cup",
-      found.unfilled.map(index => unfilled_line(plan, level, plan.segments[index])),
-    ),
-    section(
-      "Spills: metal runs out of an opening that's below the cup",
-      found.spills.map(point => spill_line(plan, level, point)),
-    ),
-    section(
-      "Cut off from molten metal: every path to a reservoir narrows below the ratio of {ratio}",
-      found.feeding.cut_off.map(index => cut_off_line(plan, found.feeding, plan.segments[index])),
-    ),
-  ]
+  trapped_air = found.trapped_air.map(pocket => pocket_line(plan, touching, pocket))
+  undrained_wax = found.undrained_wax.map(pocket => pocket_line(plan, touching, pocket))
+  unfilled = found.unfilled.map(index => unfilled_line(plan, level, plan.segments[index]))
+  spills = found.spills.map(point => spill_line(plan, level, point))
+  cut_off =
+    found.feeding.cut_off.map(index => cut_off_line(plan, found.feeding, plan.segments[index]))
+  trouble = section(air_heading, trapped_air)
+    + section(wax_heading, undrained_wax)
+    + section(unfilled_heading, unfilled)
+    + section(spills_heading, spills)
+    + section("{cut_off_heading} {ratio}", cut_off)
 
   paths = traced_points.map(point => tracing.describe_paths(plan, found, point))
-  "{sections.join("")}{paths.join("")}{metal_needed(plan)}\n{verdict(found.trouble_count())}\n"
+  paths_and_metal = "{paths.join("")}{metal_needed(plan)}"
+  text = "{trouble}{paths_and_metal}\n{verdict(found.trouble_count())}\n"
+  spec layout = Layout {
+    trapped_air,
+    undrained_wax,
+    unfilled,
+    spills,
+    cut_off,
+    ratio,
+    paths_and_metal,
+  }
+
+  prove name_tops(layout.trapped_air, plan, found.trapped_air)
+  prove name_tops(layout.undrained_wax, plan, found.undrained_wax)
+  prove name_unfilled(layout.unfilled, plan, found.unfilled)
+  prove name_spills(layout.spills, plan, found.spills)
+  prove name_cut_off(layout.cut_off, plan, found.feeding)
+  prove lays_out(text, layout, plan, found)
+  text
 }
 
 fn section(heading: Str, lines: [Text]) -> Text {
+  claim result == under(heading, lines)
+
   if lines.is_empty() { "" } else { "{heading}\n  {lines.join("\n  ")}\n\n" }
 }
 
@@ -52,6 +152,8 @@ fn pocket_line(plan: Plan, touching: [List<Size>], pocket: Pocket) -> Text {
 }
 
 fn unfilled_line(plan: Plan, level: Int, segment: Segment) -> Text {
+  claim result.starts_with(segment.name + ": ")
+
   top = if pour_height(plan, segment.from) >= pour_height(plan, segment.to) {
     segment.from
   } else {
@@ -82,6 +184,8 @@ fn pour_distance(plan: Plan, rise: Int) -> Text {
 }
 
 fn cut_off_line(plan: Plan, supply: Feeding, part: Segment) -> Text {
+  claim names_neck(result, plan, part, supply.neck(part))
+
   need = "{part.name} ({plain(part.thickness)} mm) needs {plain(thickness_needed(plan, part))} mm"
   index = supply.neck(part) else return "{need}, but no path of metal leads to a reservoir"
   neck = plan.segments[index]
@@ -91,6 +195,8 @@ fn cut_off_line(plan: Plan, supply: Feeding, part: Segment) -> Text {
 fn plain(number: Amount) -> Text { number.text().without_trailing_zeros() }
 
 fn verdict(trouble_count: Int) -> Text {
+  claim result == count_in_words(trouble_count)
+
   if trouble_count == 0 { return "No trouble found." }
   "{trouble_count.with_noun("troubled spot", "troubled spots")} found."
 }
