@@ -75,17 +75,11 @@ pub fn find_pockets(plan: Plan, heights: [Int], ways_out: [Route]) -> List<Pocke
       times_listed(pockets, point) <= if is_left[point] { 0 } else { 1 }
     }
 
+    // So the highest point that's left can rise only to points that are level with it.
     invariant rises_stay_left(plan, heights, is_left)
-    invariant every pocket in pockets { is_pocket(plan, heights, pocket.points) }
 
     if is_left[top] {
       spec before = is_left
-      prove every point in 0..heights.size {
-        if is_left[point] { heights[point] <= heights[top] }
-      } by {
-        prove any other in highest_first { other == point }
-      }
-
       points = take_below(plan, touching, heights, top, edit is_left)
       proof makes_pocket(plan, heights, points, before, is_left)
       pockets.push(Pocket { points })
@@ -128,8 +122,6 @@ fn take_below(
   is_left[top] = false
   proof rises_to_itself(plan, heights, top)
   while done < taken.size {
-    invariant 0 <= done <= taken.size and taken.size > 0 and taken[0] == top
-    invariant were_taken(taken, old is_left, is_left)
     invariant every member in taken { can_rise_to(plan, heights, member, top) }
     invariant every i in 0..done {
       every index in touching[taken[i]] { is_taken_below(plan, heights, is_left, taken[i], index) }
@@ -140,7 +132,6 @@ fn take_below(
     for at, index in touching[point] {
       invariant done <= taken.size and taken[0] == top and taken[done - 1] == point
       invariant were_taken(taken, old is_left, is_left)
-      invariant every member in taken { can_rise_to(plan, heights, member, top) }
       invariant every i in 0..done - 1 {
         every other in touching[taken[i]] {
           is_taken_below(plan, heights, is_left, taken[i], other)

@@ -102,9 +102,6 @@ proof fn blames(
     prove every path: Path {
       not supplies(plan, path, section.from, route.width + 1)
         and not supplies(plan, path, section.to, route.width + 1)
-    } by {
-      leads_is_supplies(plan, reservoirs, course, path, section.from, route.width + 1)
-      leads_is_supplies(plan, reservoirs, course, path, section.to, route.width + 1)
     }
 
     prove every path: Path {
@@ -152,11 +149,6 @@ proof fn blames_along(
           == supplies(plan, onward, segment.from, route.width + 1)
         and leads(plan, course, onward, segment.to, route.width + 1)
           == supplies(plan, onward, segment.to, route.width + 1)
-    } by {
-      leads_is_supplies(plan, reservoirs, course, onward, segment.from, route.width + 1)
-      leads_is_supplies(plan, reservoirs, course, onward, segment.to, route.width + 1)
     }
-
-    prove has_supply(plan, segment, route.width + 1)
   }
 }

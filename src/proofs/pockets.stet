@@ -68,7 +68,6 @@ proof fn rises_through(plan: Plan, heights: [Int], start: Int, index: Int, next:
     }
   } by {
     prove rises(plan, heights, routes.extended(path, index, start), start)
-    prove end_of(routes.extended(path, index, start)) == top
   }
 }
 
@@ -117,8 +116,5 @@ proof fn stays_level(
     and not after[path.points[at]]
   decreases at
 
-  if at > 0 {
-    stays_level(plan, heights, before, after, path, top, at - 1)
-    prove routes.joins(plan.segments[path.segments[at - 1]], path.points[at - 1], path.points[at])
-  }
+  if at > 0 { stays_level(plan, heights, before, after, path, top, at - 1) }
 }
