@@ -167,6 +167,14 @@ test "in a tilted mold, distances from the cup are along the pouring direction" 
   })
 }
 
+test "a distance is given in figures from 0.1 mm up" with scenarios {
+  (height, distance) = each(("149.9", "0.1"), ("149.901", "less than 0.1"))
+  with_tool(() => {
+    expect trouble_in("{post}\npoint low 9 0 {height} vent\nrod short top low 3")
+      .contains("\n  at low, {distance} mm below the cup\n")
+  })
+}
+
 // The order of the points that a pocket reaches back to is no rule of the report's.
 fn with_extent_sorted(line: Str) -> Text {
   (start, some(extent)) = line.cut_text(", reaching back to ") else return line
@@ -212,6 +220,15 @@ test "--trace shows the paths at a point" with scenarios {
       """)
 
     expect run_command("post -t nose") == refused("there's no point named 'nose' to trace")
+  })
+}
+
+test "--trace shows each point that's asked for, by its whole name" with scenarios {
+  with_tool(() => {
+    output = run_command("post -t base -t mouth -t top").stdout
+    expect output.lines().filter_map(line => line.strip_prefix("Paths at "))
+      == ["base", "mouth", "top"]
+    expect run_command("post -t bas") == refused("there's no point named 'bas' to trace")
   })
 }
 
