@@ -61,6 +61,7 @@ fn main() -> u8 {
   // A refusal or a lost report is never taken for a verdict.
   claim every run(_) returned code { result == code }
   claim if run failed _ { result == 2 or result == 3 }
+  claim if reader.read_plan failed _ { (result == 2 or result == 3) and io.printed() == "" }
 
   options = cli.read<Options>("castcheck") catch e { return cli.report(e) }
   run(options) catch e {
