@@ -24,6 +24,9 @@
    below the foundry's ratio.
 5. Each segment's volume is counted once, however many paths run through it.
 6. A plan with any trouble is never called sound, and a plan that can't be read gets no verdict.
+7. The report names every troubled spot, once under each kind of trouble that it has, and counts them.
+8. The neck that's blamed for a section is one that holds it back, whichever way round the segments
+   are written.
 
 ## Other rules that a user would notice
 - A level stretch neither descends nor rises, so air and wax both pass along it. Heights are compared
@@ -38,9 +41,11 @@
   reservoir.
 - One fault can be several troubled spots: a part that's not attached is unvented, undrained, unfilled
   and cut off.
-- A plan is refused, at its first mistake, if it has two points with one name or in one place, two
-  segments with one name or between the same points, a segment from a point to itself, a point that no
-  segment ends at, or a setting twice. A point and a segment may share a name.
+- A plan is refused if it has two points with one name or in one place, two segments with one name or
+  between the same points, a segment from a point to itself, a point that no segment ends at, or a
+  setting twice. A point and a segment may share a name.
+- A refusal gives one mistake. An unknown or unused point, or a second segment between two points, is
+  looked for only once every line has been read.
 - Segments meet only at the points that they share, even if they cross or overlap in space.
 - The estimate has every segment in full, to the nearest cubic millimeter, whether or not it fills.
   Nothing is taken off for overlap at joints, or added for loss in the crucible.

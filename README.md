@@ -54,23 +54,51 @@ thickness and add the volume in cm3, as in `piece skirt waist hem 5 volume 140`.
 three decimals, and are at most 100000 in size.
 
 ## What's proved, and what's only tested
-These are proved for every plan, once it has been read:
+The proofs cover every plan, in any run that finishes.
+
+**Reading.** A plan that's accepted has one segment for each `piece`, `rod` or `reservoir` line, with
+the role, name, ends, thickness and volume that are written there, and has no others. No two segments
+run between the same two places, and no two segments or two points have the same name.
+
+**Checking.**
 - A point is in an air pocket exactly when every path from it to a cup or a vent descends somewhere in
   the pouring position. It's in a wax pocket exactly when every path to an opening rises somewhere in
   the melt-out position.
+- Air can rise from every point of a pocket to its top, and from there it can neither get higher nor
+  leave the pocket. So each pocket needs a vent of its own, and one at its top is enough. The same
+  goes for wax and drains.
 - A section or a declared reservoir is unfilled exactly when one of its ends has no path from a cup
   that stays at or below the highest cup. A cup or a vent spills exactly when it has such a path and
   is below the highest cup.
 - A section is cut off exactly when it has no path of full segments to a full reservoir in which each
   of them, and the reservoir, is at least the ratio times the section's thickness.
-- The count of troubled spots is zero exactly when the plan has none of those troubles.
-- The metal's total has each segment's volume once.
+- The neck that's blamed is just as thick as the section's best path. It's that path's reservoir, or
+  else it's on that path and has a thicker supply of its own. It's never thick enough already, and is
+  the section itself only if it ends at a cup. None is blamed exactly when no path of metal leads to
+  a reservoir.
+- Nothing is listed twice under one kind of trouble. The count is the number of pockets, unfilled
+  parts, spills and sections that are cut off, so it's zero exactly when the plan has none of those.
+- The metal's total has each segment's volume once, and the piece's has just the piece's segments.
 
-These are only tested: reading the plan, and refusing a segment that's listed twice; each segment's own
-volume, and the weights; how points are divided among pockets, and which is a pocket's top; the neck
-that's blamed for a section; the paths that `--trace` shows; the report's text; and the exit code. That
-the checks finish, and without overflow, is tested on plans of up to 400,000 segments, and any overflow
-would stop the program rather than give a wrong verdict.
+**Reporting.** What's printed has a line for each of those spots, under the heading of its kind, and
+ends with their count. Each line starts with the spot's name, which for a pocket is its top, and that
+of a section that's cut off ends with its neck. Once the report is written, the exit code is 0 for a
+plan with no trouble and 1 for any other. A plan that's refused exits with neither, and nothing is
+printed on standard output.
+
+**The proofs stop there.** These are only tested, by examples and on drawn plans, whose whole report
+is compared with that of a slow model in src/model.tests:
+- Loading the file, reading its points and settings, that a valid plan is accepted, and why another
+  is refused.
+- Each segment's own volume, the weights, and the table that shows them.
+- The rest of each line: distances from the cup, thicknesses, and the other points of a pocket. And
+  that the report has no other lines.
+- Which pocket gets a point that lies under several tops, and that the neck that's blamed doesn't
+  depend on which way round a segment is written.
+- The paths that `--trace` shows, and which failure exits with 2 and which with 3.
+
+That the checks finish, and without overflow, is tested on plans of up to 400,000 segments. Overflow is
+checked at run time, and would stop the program rather than give a wrong verdict.
 
 The model is only as good as its rules. It knows nothing of how fast metal flows or cools, beyond
 thinner sections freezing first.
