@@ -123,6 +123,33 @@ test "unfilled parts and spills are named" with scenarios {
   })
 }
 
+// A second tree in the same mold, whose cup is 30 mm below the post's. No channel joins the two.
+const short_post = """
+  point lip 100 0 120 cup
+  point foot 100 0 0
+  piece short-post lip foot 20
+  """
+
+test "a lower cup doesn't spill if no metal from a higher one gets to it" with scenarios {
+  shared_vent = "point out 50 0 160 vent\nrod left top out 3\nrod right foot out 3"
+  more = each("", shared_vent)
+  with_tool(() => {
+    outcome = run_command("", input: "{post}\n{short_post}\n{more}")
+    expect outcome.exit_code == 0 and outcome.stdout.ends_with("\nNo trouble found.\n")
+  })
+}
+
+test "metal rises no higher than the cup that it comes from" with scenarios {
+  with_tool(() => {
+    spear = "point tip 130 0 140 vent\npiece spear foot tip 5"
+    expect trouble_in("{post}\n{short_post}\n{spear}") == """
+      Unfilled: metal rises no higher than the cup
+        spear: its end at tip is 20 mm above the cup
+      1 troubled spot found.
+      """
+  })
+}
+
 test "a section that's cut off is named, with the neck that's to blame" with scenarios {
   with_tool(() => {
     expect trouble_in("{post}\npoint sole 0 0 -40\npiece plinth base sole 42.5") == """
