@@ -12,13 +12,16 @@ pub spec fn is_within_head(plan: Plan, height: Int) -> Bool {
   }
 }
 
-// A path from `start` back to a cup that's nowhere above the highest cup.
+// A path from `start` back to a cup, which is nowhere above that cup.
 pub spec fn brings_metal(plan: Plan, path: Path, start: Int) -> Bool {
   is_path(plan, path)
     and path.points[0] == start
     and is_cup(plan, end_of(path))
-    and every point in path.points { is_within_head(plan, height_at(plan, plan.pour, point)) }
+    and every point in path.points { height_at(plan, plan.pour, point) <= head_of(plan, path) }
 }
+
+// The height of the cup that `path` leads back to.
+pub spec fn head_of(plan: Plan, path: Path) -> Int { height_at(plan, plan.pour, end_of(path)) }
 
 pub spec fn gets_metal(plan: Plan, point: Int) -> Bool {
   any path: Path { brings_metal(plan, path, point) }
@@ -29,11 +32,11 @@ pub spec fn fills(plan: Plan, segment: Segment) -> Bool {
   gets_metal(plan, segment.from) and gets_metal(plan, segment.to)
 }
 
-// Metal gets to an opening that's below a cup, so it runs out there instead of rising.
+// Metal gets to an opening that's below the cup that it came from, so it runs out there.
 pub spec fn spills_at(plan: Plan, point: Int) -> Bool {
-  gets_metal(plan, point)
-    and plan.points[point].opening is some(:cup | :vent)
-    and is_within_head(plan, height_at(plan, plan.pour, point) + 1)
+  plan.points[point].opening is some(:cup | :vent) and any path: Path {
+    brings_metal(plan, path, point) and height_at(plan, plan.pour, point) < head_of(plan, path)
+  }
 }
 
 pub spec fn is_unfilled(plan: Plan, segment: Segment) -> Bool {

@@ -52,7 +52,7 @@ test "metal gets just where a slow search says" (sketch: Sketch) {
   for point, route in metal_routes(casting) {
     expect route.exists() == cups.any(cup => {
       reached_from(casting, cup, (_, _, to) => {
-        cups.any(high => sketch.height(sketch.pour, high) >= sketch.height(sketch.pour, to))
+        sketch.height(sketch.pour, cup) >= sketch.height(sketch.pour, to)
       }).has(point)
     })
   }

@@ -6,23 +6,17 @@ import ./plan { Amount, Plan, Segment, Up }
 
 pub data Model {
   casting: Plan,
-  gets_metal: List<Bool>,  // For each point.
-  supply: List<Int>,       // For each point, its `thickest_supply`.
+  levels: List<Int?>,  // For each point, the height of the highest cup whose metal gets there.
+  supply: List<Int>,   // For each point, its `thickest_supply`.
 }
 
 pub fn Model.new(casting: Plan) -> Model {
-  cups = points_of(casting).filter(point => casting.points[point].opening == :cup)
-  level = cup_level(casting)
-  wet = cups.flat_map(cup => {
-    reached_from(casting, cup, (_, _, to) => height(casting, casting.pour, to) <= level)
+  levels = points_of(casting).map(point => {
+    sources = cups_of(casting).filter(cup => poured_from(casting, cup).has(point))
+    sources.map(cup => height(casting, casting.pour, cup)).max()
   })
 
-  var model = Model {
-    casting,
-    gets_metal: points_of(casting).map(point => wet.has(point)),
-    supply: [],
-  }
-
+  var model = Model { casting, levels, supply: [] }
   model.supply = points_of(casting).map(point => model.thickest_supply(point))
   model
 }
@@ -34,13 +28,20 @@ pub fn height(casting: Plan, up: Up, point: Int) -> Int {
   at.x.units * up.x.units + at.y.units * up.y.units + at.z.units * up.z.units
 }
 
-pub fn cup_level(casting: Plan) -> Int {
-  cups = points_of(casting).filter(point => casting.points[point].opening == :cup)
-  cups.map(cup => height(casting, casting.pour, cup)).max() else panic("a plan has a cup")
+fn cups_of(casting: Plan) -> List<Int> {
+  points_of(casting).filter(point => casting.points[point].opening == :cup)
 }
 
+// Where the metal would get to if `cup` were the only one.
+fn poured_from(casting: Plan, cup: Int) -> List<Int> {
+  level = height(casting, casting.pour, cup)
+  reached_from(casting, cup, (_, _, to) => height(casting, casting.pour, to) <= level)
+}
+
+pub fn Model.gets_metal(self, point: Int) -> Bool { @levels[point] is not none }
+
 fn Model.fills(self, segment: Segment) -> Bool {
-  @gets_metal[segment.from] and @gets_metal[segment.to]
+  @gets_metal(segment.from) and @gets_metal(segment.to)
 }
 
 pub fn Model.is_reservoir(self, segment: Segment) -> Bool {
@@ -180,33 +181,33 @@ fn Model.pockets(self, up: Up, sign: Int, stuck: [Int]) -> List<Line> {
 
 fn Model.name(self, point: Int) -> Text { @casting.points[point].name }
 
-// How far above the highest cup a point is, in the units of `height`.
-fn Model.excess(self, point: Int) -> Int {
-  height(@casting, @casting.pour, point) - cup_level(@casting)
-}
+fn Model.pour_height(self, point: Int) -> Int { height(@casting, @casting.pour, point) }
 
-// How far a point is from the level of the highest cup. No drawn point is within 0.1 mm of it.
-fn Model.distance(self, point: Int) -> Text {
+// A difference in height, in words. No two drawn heights are within 0.1 mm of each other.
+fn Model.distance(self, rise: Int) -> Text {
   up = @casting.pour
   length = (F64(up.x).powi(2) + F64(up.y).powi(2) + F64(up.z).powi(2)).sqrt()
-  "{(F64(@excess(point).abs()) / 1e6 / length).to_fixed(1).trim_suffix(".0")} mm"
+  "{(F64(rise) / 1e6 / length).to_fixed(1).trim_suffix(".0")} mm"
 }
 
 fn Model.unfilled(self, segment: Segment) -> Line? {
   if segment.role is :rod or @fills(segment) { return none }
 
-  top = if @excess(segment.to) > @excess(segment.from) { segment.to } else { segment.from }
-  if @excess(top) > 0 {
-    exactly("  {segment.name}: its end at {@name(top)} is {@distance(top)} above the cup")
+  is_to_higher = @pour_height(segment.to) > @pour_height(segment.from)
+  (top, bottom) = if is_to_higher { (segment.to, segment.from) } else { (segment.from, segment.to) }
+  highest = cups_of(@casting).map(cup => @pour_height(cup)).max() else panic("a plan has a cup")
+  excess = @pour_height(top) - (@levels[bottom] else highest)
+  if excess > 0 {
+    exactly("  {segment.name}: its end at {@name(top)} is {@distance(excess)} above the cup")
   } else {
     exactly("  {segment.name}: no path from the cup gets there without rising above it")
   }
 }
 
 fn Model.spill(self, point: Int) -> Line? {
-  is_open = @casting.points[point].opening is some(:cup | :vent)
-  if not (is_open and @gets_metal[point] and @excess(point) < 0) { return none }
-  exactly("  at {@name(point)}, {@distance(point)} below the cup")
+  depth = (try @levels[point]) - @pour_height(point)
+  if @casting.points[point].opening is not some(:cup | :vent) or depth == 0 { return none }
+  exactly("  at {@name(point)}, {@distance(depth)} below the cup")
 }
 
 fn Model.cut_off(self, section: Segment) -> Line? {

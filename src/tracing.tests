@@ -1,6 +1,6 @@
 // These read the printed paths back, and walk them through the plan.
 import ./drawing { draw_plans }
-import ./model { Model, cup_level, height }
+import ./model { Model, height }
 import ./plan { Segment }
 
 // What's printed after `label` in the paths at `point`, or none for "no path".
@@ -50,15 +50,16 @@ fn at_each_point(seed: u64, check: fn(Model, Findings, Size)) {
   }
 }
 
-test "a filling path comes from a cup, and is never above the highest" (seed: u64) {
+test "a filling path comes from the highest cup that it can, and is never above that" (seed: u64) {
   at_each_point(seed, (slow, found, point) => {
     casting = slow.casting
     text = traced(casting, found, point, "filling")
-    expect (text is not none) == slow.gets_metal[point]
+    expect (text is not none) == slow.gets_metal(point)
 
     walk = read_walk(casting, text else return)
     expect casting.points[walk.points[0]].opening == :cup and walk.end() == point
-    expect walk.points.all(stop => height(casting, casting.pour, stop) <= cup_level(casting))
+    heights = walk.points.map(stop => height(casting, casting.pour, stop))
+    expect heights[0] == slow.levels[point] and heights.max() == heights[0]
   })
 }
 

@@ -1,0 +1,25 @@
+import ./drawing { draw_plans }
+import ./plan { Segment }
+
+// `casting`, with the points and segments of `other` after its own, and nothing to join the two.
+fn beside(casting: Plan, other: Plan) -> Plan {
+  shift = casting.points.size
+  added = other.segments.map(segment => {
+    Segment { ..segment, from: segment.from + shift, to: segment.to + shift }
+  })
+
+  Plan { ..casting, points: casting.points + other.points, segments: casting.segments + added }
+}
+
+test "a separate tree in the same mold neither adds trouble to a tree, nor hides any" (seed: u64) {
+  for pair in draw_plans(seed, 10).chunks(2) {
+    (points, segments) = (pair[0].points.size, pair[0].segments.size)
+    alone = examine(pair[0])
+    both = examine(beside(pair[0], pair[1]))
+    expect both.trapped_air.filter(pocket => pocket.points[0] < points) == alone.trapped_air
+    expect both.undrained_wax.filter(pocket => pocket.points[0] < points) == alone.undrained_wax
+    expect both.unfilled.filter(index => index < segments) == alone.unfilled
+    expect both.spills.filter(point => point < points) == alone.spills
+    expect both.feeding.cut_off.filter(index => index < segments) == alone.feeding.cut_off
+  }
+}
