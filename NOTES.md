@@ -19,7 +19,7 @@
 2. Wax is reported as undrained at a point exactly when every path from there to an opening rises
    somewhere, in the melt-out position.
 3. A part of the piece is reported as unfilled exactly when metal can't reach all of it without
-   rising above the cup.
+   rising above the cup that it was poured into.
 4. A section of the piece is flagged exactly when every path of metal from it to a reservoir narrows
    below the foundry's ratio.
 5. Each segment's volume is counted once, however many paths run through it.
@@ -33,8 +33,10 @@
   exactly, with no tolerance.
 - Rods and reservoirs are checked for trapped air and wax, just as the piece is.
 - A rod may stay empty, as the top of a tall vent does. A declared reservoir has to fill.
-- Metal is taken to stand at the highest cup. A lower cup or vent that it reaches is reported as a
-  spill, and the other checks go on as if that were mended.
+- Every cup is poured, and metal stands at the highest cup that it can come from. A lower cup or vent
+  that it reaches is reported as a spill, and the other checks go on as if that were mended.
+- An unfilled part is measured from the cup whose metal gets to its lower end, or from the plan's
+  highest cup if none does.
 - A point that lies under several pockets' tops is named once, under the highest.
 - The neck that's blamed is the thinnest segment on a section's best path, and of several that tie,
   the nearest to the reservoir. A section is its own neck only if it ends at a cup, and so is its own

@@ -68,8 +68,8 @@ run between the same two places, and no two segments or two points have the same
   leave the pocket. So each pocket needs a vent of its own, and one at its top is enough. The same
   goes for wax and drains.
 - A section or a declared reservoir is unfilled exactly when one of its ends has no path from a cup
-  that stays at or below the highest cup. A cup or a vent spills exactly when it has such a path and
-  is below the highest cup.
+  that stays at or below that cup. A cup or a vent spills exactly when it has such a path from a cup
+  that's higher than it.
 - A section is cut off exactly when it has no path of full segments to a full reservoir in which each
   of them, and the reservoir, is at least the ratio times the section's thickness.
 - The neck that's blamed is just as thick as the section's best path. It's that path's reservoir, or

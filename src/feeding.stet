@@ -1,6 +1,6 @@
 // Which sections of the piece can draw molten metal as they freeze. Thinner segments freeze first,
 // so a section is cut off if every path to a reservoir has a segment that's too thin for it.
-import ./filling { are_metal_routes, fills, is_cup, is_full }
+import ./filling { are_metal_levels, fills, is_cup, is_full }
 import ./plan { Amount, Plan, Segment, indexes, is_ascending }
 import ./routes {
   Course, Passage, Path, Route, end_of, is_limited, is_path, leads, narrows_to, widest,
@@ -106,8 +106,8 @@ pub data Feeding {
   cut_off: List<Size>,  // Segments.
 }
 
-pub fn trace_feeding(plan: Plan, metal: [Route]) -> Feeding {
-  proved require are_metal_routes(plan, metal)
+pub fn trace_feeding(plan: Plan, levels: [Int?]) -> Feeding {
+  proved require are_metal_levels(plan, levels)
   claim result.cut_off.is_empty() == is_fed(plan)
   claim every index, section in plan.segments {
     result.cut_off.has(index) == is_cut_off(plan, section)
@@ -118,7 +118,7 @@ pub fn trace_feeding(plan: Plan, metal: [Route]) -> Feeding {
   claim result.cut_off.size == plan.segments.count(section => is_cut_off(plan, section))
   claim every section in plan.segments { is_to_blame(plan, result.neck(section), section) }
 
-  reservoirs = thickest_reservoirs(plan, metal)
+  reservoirs = thickest_reservoirs(plan, levels)
   course = Course {
     goals: reservoirs.map(found => if found is some(index) {
       width_of(plan.segments[index])
@@ -126,7 +126,7 @@ pub fn trace_feeding(plan: Plan, metal: [Route]) -> Feeding {
       0
     }),
     passages: plan.segments.map(segment => {
-      width = if is_full(segment, metal) { width_of(segment) } else { 0 }
+      width = if is_full(segment, levels) { width_of(segment) } else { 0 }
       Passage { forward: width, backward: width }
     }),
   }
@@ -191,14 +191,14 @@ pub fn Feeding.neck(self, section: Segment) -> Size? {
 
 fn width_of(segment: Segment) -> Size { segment.thickness.units }
 
-fn thickest_reservoirs(plan: Plan, metal: [Route]) -> List<Size?> {
-  proved require are_metal_routes(plan, metal)
+fn thickest_reservoirs(plan: Plan, levels: [Int?]) -> List<Size?> {
+  proved require are_metal_levels(plan, levels)
   claim are_thickest(plan, result, plan.segments.size)
 
   var thickest = List<Size?>.filled(plan.points.size, none)
   for index, segment in plan.segments {
     is_at_cup = plan.points[segment.from].opening == :cup or plan.points[segment.to].opening == :cup
-    if (segment.role is :reservoir or is_at_cup) and is_full(segment, metal) {
+    if (segment.role is :reservoir or is_at_cup) and is_full(segment, levels) {
       thickest[segment.from] = thicker(plan, thickest[segment.from], index)
       thickest[segment.to] = thicker(plan, thickest[segment.to], index)
     }

@@ -2,7 +2,7 @@ import ./drawing { draw_plans }
 import ./helpers { Sketch, reached_from, upright }
 import ./model { Model }
 
-fn feeding_of(casting: Plan) -> Feeding { trace_feeding(casting, filling.metal_routes(casting)) }
+fn feeding_of(casting: Plan) -> Feeding { trace_feeding(casting, filling.metal_levels(casting)) }
 
 // Each section that's cut off, with the neck that's to blame.
 fn cut_off(casting: Plan) -> List<Text> {
@@ -143,13 +143,13 @@ test "the neck that's blamed doesn't depend on which way round segments are writ
 
 test "a section is cut off just where a slow search says" (sketch: Sketch) {
   casting = sketch.plan()
-  metal = filling.metal_routes(casting)
+  levels = filling.metal_levels(casting)
   feeding = feeding_of(casting)
   for index, bar in sketch.bars {
     will_do = sketch.bars.map(other => {
       other.gauge * 4 >= bar.gauge * sketch.ratio
-        and metal[other.from].exists()
-        and metal[other.to].exists()
+        and levels[other.from] is not none
+        and levels[other.to] is not none
     })
 
     reached = reached_from(casting, bar.from, (via, _, _) => will_do[via])

@@ -1,16 +1,12 @@
-// Where the metal gets to. It runs down and up again through any channel, but never above the cup.
+// Where the metal gets to. It runs down and up again through any channel, but never above the cup
+// that it was poured into.
 import ./escape { is_open_in_pour }
 import ./plan { Plan, Segment, height_at, indexes, is_ascending }
-import ./routes { Course, Passage, Path, Route, end_of, is_path, leads, open_if, widest }
+import ./routes { Course, Passage, Path, Route, end_of, is_path, open_if, widest }
+
+part proofs/filling
 
 pub spec fn is_cup(plan: Plan, point: Int) -> Bool { plan.points[point].opening == :cup }
-
-// Whether some cup is at least as high as `height`.
-pub spec fn is_within_head(plan: Plan, height: Int) -> Bool {
-  any cup in 0..plan.points.size {
-    is_cup(plan, cup) and height_at(plan, plan.pour, cup) >= height
-  }
-}
 
 // A path from `start` back to a cup, which is nowhere above that cup.
 pub spec fn brings_metal(plan: Plan, path: Path, start: Int) -> Bool {
@@ -51,47 +47,101 @@ pub spec fn holds_metal(plan: Plan) -> Bool {
   every point in 0..plan.points.size { not spills_at(plan, point) }
 }
 
-// The height of the highest cup.
-pub fn metal_level(plan: Plan) -> Int {
-  claim is_within_head(plan, result) and not is_within_head(plan, result + 1)
-
-  var level = Int.min_value()
-  for point, height in plan.heights(plan.pour) {
-    if plan.points[point].opening == :cup { level = max(level, height) }
+// For each point, the height of the highest cup whose metal gets there, or none if it stays empty.
+pub spec fn are_metal_levels(plan: Plan, levels: [Int?]) -> Bool {
+  levels.size == plan.points.size and every point, found in levels {
+    if found is some(level) {
+      is_poured_from(plan, point, level) and every path: Path {
+        if brings_metal(plan, path, point) { head_of(plan, path) <= level }
+      }
+    } else {
+      not gets_metal(plan, point)
+    }
   }
-
-  level
 }
 
-pub fn metal_routes(plan: Plan) -> List<Route> {
-  claim result.size == plan.points.size
-  claim every start, route in result { route.exists() == gets_metal(plan, start) }
+// Whether metal gets to `point` from a cup that's at the height `level`.
+pub spec fn is_poured_from(plan: Plan, point: Int, level: Int) -> Bool {
+  any path: Path {
+    brings_metal(plan, path, point) and head_of(plan, path) == level
+  }
+}
 
-  level = metal_level(plan)
+pub fn metal_levels(plan: Plan) -> List<Int?> {
+  claim are_metal_levels(plan, result)
+
   heights = plan.heights(plan.pour)
-  passages = plan.segments.map(segment => {
-    width = open_if(heights[segment.from] <= level and heights[segment.to] <= level)
-    Passage { forward: width, backward: width }
+  touching = plan.segments_by_point()
+  var levels = List<Int?>.filled_by(plan.points.size, point => {
+    if plan.points[point].opening == :cup { some(heights[point]) } else { none }
   })
 
-  course = Course { goals: plan.points.map(point => open_if(point.opening == :cup)), passages }
+  prove every point in 0..plan.points.size {
+    if is_cup(plan, point) { is_poured_from(plan, point, heights[point]) }
+  } by {
+    cups_fill(plan, point)
+  }
 
-  prove every start in 0..plan.points.size {
-    every path: Path {
-      leads(plan, course, path, start, 1) == brings_metal(plan, path, start)
+  // The highest cup is taken first, and spreads as far as it can, so nothing is flooded twice.
+  var waiting = plan.cups().sorted_by(cup => heights[cup])
+  while waiting.pop() is some(point) {
+    invariant are_backed(plan, levels)
+    invariant every other in 0..levels.size {
+      has_spread(plan, levels, other) or waiting.has(other)
+    }
+
+    level = levels[point] else panic("a point that's waiting has metal")
+    for at, index in touching[point] {
+      invariant are_backed(plan, levels) and levels[point] == level
+      invariant every done in touching[point][..at] { has_crossed(plan, levels, point, done) }
+      invariant every other in 0..levels.size {
+        other == point or has_spread(plan, levels, other) or waiting.has(other)
+      }
+
+      neighbor = plan.segments[index].other_end(point)
+      if heights[neighbor] <= level and not is_at_least(levels[neighbor], level) {
+        proof flows_on(plan, point, level, index, neighbor)
+        levels[neighbor] = level
+        waiting.push(neighbor)
+      }
     }
   }
 
-  widest(plan, course)
+  prove every start in 0..levels.size {
+    every path: Path {
+      if brings_metal(plan, path, start) { stands_at(levels, start, head_of(plan, path)) }
+    }
+  } by {
+    none_is_higher(plan, levels, start)
+  }
+
+  levels
 }
 
-pub fn is_full(segment: Segment, metal: [Route]) -> Bool {
-  metal[segment.from].exists() and metal[segment.to].exists()
+fn is_at_least(found: Int?, level: Int) -> Bool { found is some(height) and height >= level }
+
+pub fn is_full(segment: Segment, levels: [Int?]) -> Bool {
+  levels[segment.from] is not none and levels[segment.to] is not none
+}
+
+// For each point that gets metal, a short way back to a cup that sets its level.
+pub fn metal_routes(plan: Plan, levels: [Int?]) -> List<Route> {
+  heights = plan.heights(plan.pour)
+  goals = List.filled_by(plan.points.size, point => {
+    open_if(plan.points[point].opening == :cup and levels[point] == heights[point])
+  })
+
+  passages = plan.segments.map(segment => {
+    width = open_if(is_full(segment, levels))
+    Passage { forward: width, backward: width }
+  })
+
+  widest(plan, Course { goals, passages })
 }
 
 // The segments that have to fill and don't. A rod may stay empty, as the top of a tall vent does.
-pub fn unfilled(plan: Plan, metal: [Route]) -> List<Size> {
-  proved require are_metal_routes(plan, metal)
+pub fn unfilled(plan: Plan, levels: [Int?]) -> List<Size> {
+  proved require are_metal_levels(plan, levels)
   claim result.is_empty() == is_filled(plan)
   claim every index in result { index < plan.segments.size }
   claim every index, segment in plan.segments { result.has(index) == is_unfilled(plan, segment) }
@@ -100,27 +150,23 @@ pub fn unfilled(plan: Plan, metal: [Route]) -> List<Size> {
   claim result.size == plan.segments.count(segment => is_unfilled(plan, segment))
 
   indexes(plan.segments.size).filter(index => {
-    plan.segments[index].role is not :rod and not is_full(plan.segments[index], metal)
+    plan.segments[index].role is not :rod and not is_full(plan.segments[index], levels)
   })
 }
 
 // The points where metal runs out of the mold.
-pub fn spills(plan: Plan, metal: [Route]) -> List<Size> {
-  proved require are_metal_routes(plan, metal)
+pub fn spills(plan: Plan, levels: [Int?]) -> List<Size> {
+  proved require are_metal_levels(plan, levels)
   claim result.is_empty() == holds_metal(plan)
   claim every point in result { point < plan.points.size }
   claim every point in 0..plan.points.size { result.has(point) == spills_at(plan, point) }
   claim is_ascending(result)
   claim result.size == range_list(0, plan.points.size).count(point => spills_at(plan, point))
 
-  level = metal_level(plan)
   heights = plan.heights(plan.pour)
   indexes(plan.points.size).filter(point => {
-    metal[point].exists() and is_open_in_pour(plan.points[point].opening) and heights[point] < level
+    is_open_in_pour(plan.points[point].opening)
+      and levels[point] is some(level)
+      and heights[point] < level
   })
-}
-
-pub spec fn are_metal_routes(plan: Plan, metal: [Route]) -> Bool {
-  metal.size == plan.points.size
-    and every point, route in metal { route.exists() == gets_metal(plan, point) }
 }

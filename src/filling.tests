@@ -1,11 +1,11 @@
 import ./helpers { Sketch, reached_from, upright }
 
 fn unfilled_names(casting: Plan) -> List<Text> {
-  unfilled(casting, metal_routes(casting)).map(index => casting.segments[index].name)
+  unfilled(casting, metal_levels(casting)).map(index => casting.segments[index].name)
 }
 
 fn spill_names(casting: Plan) -> List<Text> {
-  spills(casting, metal_routes(casting)).map(point => casting.points[point].name)
+  spills(casting, metal_levels(casting)).map(point => casting.points[point].name)
 }
 
 // A figure that's fed from below, under a cup at 100.
@@ -49,8 +49,8 @@ test "metal runs out of a vent or a second cup that's below the cup, but not out
 test "metal gets just where a slow search says" (sketch: Sketch) {
   casting = sketch.plan()
   cups = plan.indexes(8).filter(point => casting.points[point].opening == :cup)
-  for point, route in metal_routes(casting) {
-    expect route.exists() == cups.any(cup => {
+  for point, level in metal_levels(casting) {
+    expect (level is not none) == cups.any(cup => {
       reached_from(casting, cup, (_, _, to) => {
         sketch.height(sketch.pour, cup) >= sketch.height(sketch.pour, to)
       }).has(point)

@@ -10,6 +10,7 @@ pub data Findings {
   air: List<Route>,
   wax: List<Route>,
   metal: List<Route>,
+  levels: List<Int?>,  // For each point, how high the metal that gets there stands.
   trapped_air: List<Pocket>,
   undrained_wax: List<Pocket>,
   unfilled: List<Size>,  // Segments.
@@ -84,21 +85,22 @@ pub fn examine(plan: Plan) -> Findings {
 
   air = escape.air_routes(plan)
   wax = escape.wax_routes(plan)
-  metal = filling.metal_routes(plan)
+  levels = filling.metal_levels(plan)
   trapped_air = find_pockets(plan, plan.heights(plan.pour), air)
   undrained_wax = find_pockets(plan, escape.melt_out_depths(plan), wax)
-  unfilled = filling.unfilled(plan, metal)
-  spills = filling.spills(plan, metal)
+  unfilled = filling.unfilled(plan, levels)
+  spills = filling.spills(plan, levels)
   prove trapped_air.is_empty() == is_vented(plan)
   prove undrained_wax.is_empty() == is_drained(plan)
   Findings {
     air,
     wax,
-    metal,
+    metal: filling.metal_routes(plan, levels),
+    levels,
     trapped_air,
     undrained_wax,
     unfilled,
     spills,
-    feeding: feeding.trace_feeding(plan, metal),
+    feeding: feeding.trace_feeding(plan, levels),
   }
 }

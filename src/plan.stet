@@ -51,6 +51,10 @@ pub fn Segment.other_end(self, point: Size) -> Size {
   if @from == point { @to } else { @from }
 }
 
+pub fn Plan.cups(self) -> List<Size> {
+  indexes(@points.size).filter(point => @points[point].opening == :cup)
+}
+
 // For each point, the indexes of the segments that end there.
 pub fn Plan.segments_by_point(self) -> List<List<Size>> {
   claim result.size == @points.size

@@ -1,7 +1,6 @@
 // Puts the results into words.
 import unicode
 import ./feeding { Feeding, thickness_needed }
-import ./filling
 import ./findings { Findings }
 import ./metal
 import ./plan { Amount, Plan, Segment, height, to_millimeters }
@@ -101,12 +100,13 @@ pub fn describe(plan: Plan, found: Findings, traced_points: [Size]) -> Text {
   claim tells(result, plan, found)
 
   touching = plan.segments_by_point()
-  level = filling.metal_level(plan)
+  highest = plan.cups().map(cup => pour_height(plan, cup)).max() else panic("a plan has a cup")
   ratio = plain(plan.ratio)
   trapped_air = found.trapped_air.map(pocket => pocket_line(plan, touching, pocket))
   undrained_wax = found.undrained_wax.map(pocket => pocket_line(plan, touching, pocket))
-  unfilled = found.unfilled.map(index => unfilled_line(plan, level, plan.segments[index]))
-  spills = found.spills.map(point => spill_line(plan, level, point))
+  unfilled =
+    found.unfilled.map(index => unfilled_line(plan, found.levels, highest, plan.segments[index]))
+  spills = found.spills.map(point => spill_line(plan, found.levels, point))
   cut_off =
     found.feeding.cut_off.map(index => cut_off_line(plan, found.feeding, plan.segments[index]))
   trouble = section(air_heading, trapped_air)
@@ -151,7 +151,8 @@ fn pocket_line(plan: Plan, touching: [List<Size>], pocket: Pocket) -> Text {
   "at {plan.points[top].name} (in {segments}){extent}"
 }
 
-fn unfilled_line(plan: Plan, level: Int, segment: Segment) -> Text {
+// Measures from the cup whose metal gets to the segment, or from the highest if none does.
+fn unfilled_line(plan: Plan, levels: [Int?], highest: Int, segment: Segment) -> Text {
   claim result.starts_with(segment.name + ": ")
 
   top = if pour_height(plan, segment.from) >= pour_height(plan, segment.to) {
@@ -160,6 +161,7 @@ fn unfilled_line(plan: Plan, level: Int, segment: Segment) -> Text {
     segment.to
   }
 
+  level = levels[segment.other_end(top)] else highest
   excess = pour_height(plan, top) - level
   if excess <= 0 {
     return "{segment.name}: no path from the cup gets there without rising above it"
@@ -169,7 +171,8 @@ fn unfilled_line(plan: Plan, level: Int, segment: Segment) -> Text {
   "{segment.name}: its end at {plan.points[top].name} is {distance} above the cup"
 }
 
-fn spill_line(plan: Plan, level: Int, point: Size) -> Text {
+fn spill_line(plan: Plan, levels: [Int?], point: Size) -> Text {
+  level = levels[point] else panic("metal gets to a spill")
   distance = pour_distance(plan, level - pour_height(plan, point))
   "at {plan.points[point].name}, {distance} below the cup"
 }

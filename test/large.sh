@@ -37,3 +37,9 @@ check star 1 "400,000 troubled spots found."
   }
 }'; } > lattice
 check lattice 0 "No trouble found."
+
+# A stair of cups, each below the one before, which would be slow if each flooded all those below it.
+{ settings; awk -v n=$size 'BEGIN {
+  for (i = 1; i <= n; i++) printf "point p%d 0 0 %.1f cup\npiece s%d p%d p%d 5\n", i, -i / 10, i, i - 1, i
+}'; } > stair
+check stair 1 "200,000 troubled spots found."

@@ -1,0 +1,75 @@
+// The invariants and lemmas for the proof of `metal_levels`.
+part of filling
+
+spec fn stands_at(levels: [Int?], point: Int, least: Int) -> Bool {
+  levels[point] is some(level) and level >= least
+}
+
+// Each level has a cup and a path to show for it, and each cup is full.
+spec fn are_backed(plan: Plan, levels: [Int?]) -> Bool {
+  levels.size == plan.points.size and every point, found in levels {
+    (if found is some(level) { is_poured_from(plan, point, level) })
+      and if is_cup(plan, point) { stands_at(levels, point, height_at(plan, plan.pour, point)) }
+  }
+}
+
+// The metal at `point` has got to the other end of a segment, unless that's too high for it.
+spec fn has_crossed(plan: Plan, levels: [Int?], point: Int, index: Int) -> Bool {
+  segment = plan.segments[index]
+  neighbor = if segment.from == point { segment.to } else { segment.from }
+  if levels[point] is some(level) and height_at(plan, plan.pour, neighbor) <= level {
+    stands_at(levels, neighbor, level)
+  }
+}
+
+spec fn has_spread(plan: Plan, levels: [Int?], point: Int) -> Bool {
+  every index, segment in plan.segments {
+    if segment.from == point or segment.to == point { has_crossed(plan, levels, point, index) }
+  }
+}
+
+proof fn cups_fill(plan: Plan, point: Int) {
+  require 0 <= point < plan.points.size
+  claim if is_cup(plan, point) {
+    is_poured_from(plan, point, height_at(plan, plan.pour, point))
+  }
+
+  prove if is_cup(plan, point) {
+    brings_metal(plan, Path { points: [point], segments: [] }, point)
+  }
+}
+
+proof fn flows_on(plan: Plan, point: Int, level: Int, index: Int, neighbor: Int) {
+  require 0 <= index < plan.segments.size and routes.joins(plan.segments[index], neighbor, point)
+  require is_poured_from(plan, point, level) and height_at(plan, plan.pour, neighbor) <= level
+  claim is_poured_from(plan, neighbor, level)
+
+  prove every path: Path {
+    if brings_metal(plan, path, point) and head_of(plan, path) == level {
+      is_poured_from(plan, neighbor, level)
+    }
+  } by {
+    prove brings_metal(plan, routes.extended(path, index, neighbor), neighbor)
+  }
+}
+
+// Once the metal has spread from every point, a cup's has got all the way along any path from it.
+proof fn flows_along(plan: Plan, levels: [Int?], path: Path, at: Int) {
+  require is_path(plan, path) and brings_metal(plan, path, path.points[0])
+  require are_backed(plan, levels) and 0 <= at < path.points.size
+  require every point in 0..levels.size { has_spread(plan, levels, point) }
+  claim stands_at(levels, path.points[at], head_of(plan, path))
+  decreases path.points.size - at
+
+  if at < path.segments.size { flows_along(plan, levels, path, at + 1) }
+}
+
+proof fn none_is_higher(plan: Plan, levels: [Int?], start: Int) {
+  require are_backed(plan, levels) and 0 <= start < levels.size
+  require every point in 0..levels.size { has_spread(plan, levels, point) }
+  claim every path: Path {
+    if brings_metal(plan, path, start) { stands_at(levels, start, head_of(plan, path)) }
+  } by {
+    flows_along(plan, levels, path, 0)
+  }
+}
