@@ -259,6 +259,16 @@ test "--trace shows each point that's asked for, by its whole name" with scenari
   })
 }
 
+// An editor shows the plinth, which is cut off, on a line of its own.
+test "a comment doesn't hide a statement that follows an odd line ending" with scenarios {
+  ending = each("\r", "\u{b}", "\u{c}", "\u{85}", "\u{2028}", "\u{2029}")
+  with_tool(() => {
+    more = "point sole 0 0 -40\nrod gate top sole 9 # thin{ending}piece plinth base sole 42.5"
+    expect run_command("", input: "{post}\n{more}")
+      == refused("standard input:10: a comment has a line ending that isn't LF or CR LF")
+  })
+}
+
 // Changes one byte of a valid plan, or cuts the plan short there.
 test "a damaged plan gets either a verdict or a refusal" (position: u16, new_byte: u8?)
     with scenarios {
