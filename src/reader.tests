@@ -73,6 +73,37 @@ test "a drawn plan reads back just as it was written" (seed: u64) {
   for casting in draw_plans(seed, 5) { expect read_plan(written(casting)) == casting }
 }
 
+// The first three are accepted. The rest are Unicode's other line breaks.
+const line_endings: List<Text> = [
+  "\n",
+  "\r\n",
+  "\r\r\n",
+  "\r",
+  "\u{b}",
+  "\u{c}",
+  "\u{85}",
+  "\u{2028}",
+  "\u{2029}",
+]
+
+test "however a line ends, a drawn plan is read whole or not at all" (seed: u64) {
+  casting = draw_plans(seed, 1)[0]
+  lines = written(casting).lines()
+  for at in 0..lines.size {
+    for kind, ending in line_endings {
+      for comment in ["", "#", " # a\tnote, née #2 "] {
+        text = "{lines[..=at].join("\n")}{comment}{ending}{lines[at + 1..].join("\n")}"
+        found = read_plan(text) catch _ {
+          expect kind >= 3
+          continue
+        }
+
+        expect found == casting
+      }
+    }
+  }
+}
+
 test "none of a drawn plan's segments can be listed again, either way round" (seed: u64) {
   casting = draw_plans(seed, 1)[0]
   text = written(casting)
