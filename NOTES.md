@@ -46,6 +46,8 @@
 - A plan is refused if it has two points with one name or in one place, two segments with one name or
   between the same points, a segment from a point to itself, a point that no segment ends at, or a
   setting twice. A point and a segment may share a name.
+- Lines end in LF or CR LF. A comment with any other line break inside it is refused, since it could
+  hide a statement.
 - A refusal gives one mistake. An unknown or unused point, or a second segment between two points, is
   looked for only once every line has been read.
 - Segments meet only at the points that they share, even if they cross or overlap in space.

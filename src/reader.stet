@@ -111,11 +111,20 @@ pub fn read_plan(text: Str) -> Plan {
     invariant are_written(draft.segments, segment_statements(text.lines()[..index]))
 
     draft.line = index + 1
-    (statement, _) = line.cut('#')
+    (statement, comment) = line.cut('#')
+    if comment is some(note) and has_line_break(note.trim_end()) {
+      fail draft.mistake("a comment has a line ending that isn't LF or CR LF")
+    }
+
     draft.add_statement(statement.words().list())
   }
 
   draft.finish()
+}
+
+// An editor may start a new line at any of these, so what follows one wouldn't look like a comment.
+fn has_line_break(text: Str) -> Bool {
+  ["\r", "\u{b}", "\u{c}", "\u{85}", "\u{2028}", "\u{2029}"].any(ending => text.contains(ending))
 }
 
 fn Draft.mistake(self, message: Str) -> BadPlan { BadPlan { line: @line, message } }
