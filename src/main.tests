@@ -174,6 +174,20 @@ test "the metal is weighed at the plan's own density" with scenarios {
   })
 }
 
+// Two meters of wire that's 1 mm thick come to 1.571 cm3.
+test "a wire weighs the same however finely it's divided" with scenarios {
+  count = each(1, 2000, 4000)
+  var wire = "pour up +z\nmelt-out up -z\nratio 0.8\npoint p0 0 0 0 cup\n"
+  for step in 1..=count {
+    wire.add("point p{step} 0 0 {F64(-2000 * step) / F64(count)}\n")
+    wire.add("piece s{step} p{step - 1} p{step} 1\n")
+  }
+
+  with_tool(() => {
+    expect run_command("", input: wire).stdout.contains("\n  total     1.6 cm3  0.014 kg\n")
+  })
+}
+
 // Up is 3 parts x to 4 parts z, so a point's height is 0.6 x + 0.8 z, and the cup's is 120.
 test "in a tilted mold, distances from the cup are along the pouring direction" with scenarios {
   with_tool(() => {
