@@ -1,4 +1,4 @@
-import ./plan { Point }
+import ./plan { Amount, Point }
 
 fn plan_of(positions: [Vector], segments: [Segment]) -> Plan {
   up = Vector { x: 0, y: 0, z: 1 }
@@ -38,4 +38,22 @@ test "many of the largest possible segments add up" {
   largest = Segment { name: "", role: :piece, from: 0, to: 1, thickness: 100_000 }
   expect estimate(plan_of(corners, List.filled(10_000, largest))).piece / 1_000_000_000_000_000
     == 27_206
+}
+
+type Micrometers = Int where 1 <= it <= 3000
+type StepCount = Int where 1 <= it <= 5000
+
+// The report shows tenths of a cubic centimeter, and this allows a twentieth of one of those.
+test "a bar that's cut into steps has the volume of the whole bar" (
+  thickness: Micrometers,
+  step: Micrometers,
+  count: StepCount,
+) {
+  positions = List.filled_by(count + 1, at => Vector { x: 0, y: 0, z: Amount.units(at * step) })
+  segments = List.filled_by(count, at => {
+    Segment { name: "", role: :piece, from: at, to: at + 1, thickness: Amount.units(thickness) }
+  })
+
+  whole = pi / 4.0 * (F64(thickness) / 1e4).powi(2) * F64(count * step) / 1e4
+  expect (cubic_centimeters(estimate(plan_of(positions, segments)).piece) - whole).abs() < 0.005
 }
