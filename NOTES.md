@@ -51,5 +51,5 @@
 - A refusal gives one mistake. An unknown or unused point, or a second segment between two points, is
   looked for only once every line has been read.
 - Segments meet only at the points that they share, even if they cross or overlap in space.
-- The estimate has every segment in full, to the nearest cubic millimeter, whether or not it fills.
-  Nothing is taken off for overlap at joints, or added for loss in the crucible.
+- The estimate has every segment in full, to a thousandth of a cubic millimeter, whether or not it
+  fills. Nothing is taken off for overlap at joints, or added for loss in the crucible.

@@ -19,14 +19,14 @@ test "the segments of a loop are each counted once, as round bars" {
     Segment { name: "", role: :reservoir, from: 2, to: 0, thickness: 40 },
   ])
 
-  expect estimate(plan) == Metal { piece: 37_699, channels: 10_210 + 62_832 }
+  expect estimate(plan) == Metal { piece: 37_699_112, channels: 10_210_176 + 62_831_853 }
 }
 
 test "a given volume replaces the bar's" {
   hollow = Segment { name: "", role: :piece, from: 0, to: 1, thickness: 5, volume: 250.5 }
   plan = plan_of(triangle, [hollow])
-  expect estimate(plan) == Metal { piece: 250_500, channels: 0 }
-  expect kilograms(plan, 250_500).to_fixed(4) == "2.2044"
+  expect estimate(plan) == Metal { piece: 250_500_000, channels: 0 }
+  expect kilograms(plan, 250_500_000).to_fixed(4) == "2.2044"
 }
 
 test "many of the largest possible segments add up" {
@@ -36,7 +36,7 @@ test "many of the largest possible segments add up" {
   ]
 
   largest = Segment { name: "", role: :piece, from: 0, to: 1, thickness: 100_000 }
-  expect estimate(plan_of(corners, List.filled(10_000, largest))).piece / 1_000_000_000_000_000
+  expect estimate(plan_of(corners, List.filled(10_000, largest))).piece / 1_000_000_000_000_000_000
     == 27_206
 }
 

@@ -228,11 +228,10 @@ fn Model.cut_off(self, section: Segment) -> Line? {
 fn plain(number: Amount) -> Text { "{F64(number)}" }
 
 fn Model.metal(self) -> List<Line> {
-  total = @casting.segments.sum(segment => @cubic_millimeters(segment))
-  piece = @casting.segments
-    .filter(segment => segment.role is :piece)
-    .sum(segment => @cubic_millimeters(segment))
-  volumes = [piece, total - piece, total].map(volume => F64(volume) / 1000.0)
+  total = @casting.segments.sum(segment => @nanoliters(segment))
+  piece =
+    @casting.segments.filter(segment => segment.role is :piece).sum(segment => @nanoliters(segment))
+  volumes = [piece, total - piece, total].map(volume => F64(volume) / 1e6)
   sizes = volumes.map(volume => volume.to_fixed(1))
   weights = volumes.map(volume => (volume * F64(@casting.density) / 1000.0).to_fixed(3))
 
@@ -245,10 +244,10 @@ fn Model.metal(self) -> List<Line> {
   lines
 }
 
-fn Model.cubic_millimeters(self, segment: Segment) -> Int {
-  if segment.volume is some(given) { return given.units }
+fn Model.nanoliters(self, segment: Segment) -> Int {
+  if segment.volume is some(given) { return given.units * 1000 }
 
   (a, b) = (@casting.points[segment.from].position, @casting.points[segment.to].position)
   length = F64(a.x - b.x).hypot(F64(a.y - b.y)).hypot(F64(a.z - b.z))
-  (pi / 4.0 * F64(segment.thickness).powi(2) * length).round().to_int() else panic("too large")
+  (250.0 * pi * F64(segment.thickness).powi(2) * length).round().to_int() else panic("too large")
 }
