@@ -2,15 +2,27 @@
 
 ## Open questions about the spec
 - **Is the pouring cup open air?** Taken as yes, so air may leave by a path that climbs to the cup.
-  A foundry that never lets air out against the incoming metal would want no.
+  So a plan with no vent at all can pass. A foundry that never lets air out against the incoming
+  metal would want no.
 - **What is the ratio a ratio of?** Taken as the narrowest thickness on a path, over the thickness of
   the section that the path feeds. Exactly the ratio is enough. It has no default.
 - **Which sections are "thick"?** Every segment of the piece is judged against its own thickness.
   Rods and reservoirs aren't judged, since they're cut off the casting.
 - **What is a reservoir?** A segment that's declared as one, or that ends at a cup. Its own thickness
   is part of the path, since a thin reservoir freezes first too.
+- **Does the cup itself feed a section that ends at it?** Taken as no, since a plan gives the cup no
+  size. It matters only at a ratio above 1. At 1.2, a 20 mm section at the cup is flagged as its own
+  neck, and no thickness cures that. Any 24 mm rod from the same cup does, even a dead end, and a
+  22 mm one is blamed as the neck. With yes, such a section would never be flagged.
+- **Does a reservoir's height or volume matter?** Taken as no, since the spec speaks only of
+  narrowing. So a reservoir that's 48 mm thick and 1 mm long, and hangs below a 60 mm section, passes
+  at a ratio of 0.8. A foundry may want it to stand above the section, or to hold a share of its metal.
 - **May a feeding path run through a channel that stays empty?** The spec speaks only of narrowing.
   Taken as no, which flags more: a path or a reservoir counts only if it fills.
+- **Should wax that's described twice be refused?** It is only if both segments have the same two
+  ends. A bar that's listed whole, and again as two halves, is weighed twice with no warning.
+- **Should the estimate leave out what stays empty?** Taken as no, which errs toward melting too
+  much. A vent that stands far above the cup is weighed as if it were full.
 - **The spec gives no rule for filling or draining.** Rules 2 and 3 below are the ones chosen.
 
 ## Rules that must always hold

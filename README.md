@@ -88,8 +88,8 @@ printed on standard output.
 
 **The proofs stop there.** These are only tested, by examples and on drawn plans, whose whole report
 is compared with that of a slow model in src/model.tests:
-- Loading the file, reading its points and settings, that a valid plan is accepted, and why another
-  is refused.
+- Loading the file, reading its points and settings, that no comment hides a line, that a valid plan
+  is accepted, and why another is refused.
 - Each segment's own volume, the weights, and the table that shows them.
 - The rest of each line: distances from the cup, thicknesses, and the other points of a pocket. And
   that the report has no other lines.
@@ -101,4 +101,5 @@ That the checks finish, and without overflow, is tested on plans of up to 400,00
 checked at run time, and would stop the program rather than give a wrong verdict.
 
 The model is only as good as its rules. It knows nothing of how fast metal flows or cools, beyond
-thinner sections freezing first.
+thinner sections freezing first. It judges a reservoir by its thickness alone, and not by its height or
+how much it holds. Segments that overlap in space are each weighed in full.
