@@ -2,7 +2,7 @@
 // that it was poured into.
 import ./escape { is_open_in_pour }
 import ./plan { Plan, Segment, height_at, indexes, is_ascending }
-import ./routes { Course, Passage, Path, Route, end_of, is_path, open_if, widest }
+import ./routes { Course, Passage, Path, Route, end_of, is_path, leads, open_if, widest }
 
 part proofs/filling
 
@@ -126,6 +126,10 @@ pub fn is_full(segment: Segment, levels: [Int?]) -> Bool {
 
 // For each point that gets metal, a short way back to a cup that sets its level.
 pub fn metal_routes(plan: Plan, levels: [Int?]) -> List<Route> {
+  proved require are_metal_levels(plan, levels)
+  claim result.size == plan.points.size
+  claim every start, route in result { route.exists() == gets_metal(plan, start) }
+
   heights = plan.heights(plan.pour)
   goals = List.filled_by(plan.points.size, point => {
     open_if(plan.points[point].opening == :cup and levels[point] == heights[point])
@@ -136,7 +140,14 @@ pub fn metal_routes(plan: Plan, levels: [Int?]) -> List<Route> {
     Passage { forward: width, backward: width }
   })
 
-  widest(plan, Course { goals, passages })
+  course = Course { goals, passages }
+  prove every start in 0..plan.points.size {
+    gets_metal(plan, start) == any path: Path { leads(plan, course, path, start, 1) }
+  } by {
+    routes_where_filled(plan, levels, course, start)
+  }
+
+  widest(plan, course)
 }
 
 // The segments that have to fill and don't. A rod may stay empty, as the top of a tall vent does.

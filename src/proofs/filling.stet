@@ -1,4 +1,4 @@
-// The invariants and lemmas for the proof of `metal_levels`.
+// The invariants and lemmas for the proofs of `metal_levels` and `metal_routes`.
 part of filling
 
 spec fn stands_at(levels: [Int?], point: Int, least: Int) -> Bool {
@@ -71,5 +71,71 @@ proof fn none_is_higher(plan: Plan, levels: [Int?], start: Int) {
     if brings_metal(plan, path, start) { stands_at(levels, start, head_of(plan, path)) }
   } by {
     flows_along(plan, levels, path, 0)
+  }
+}
+
+// The goals are the cups that no higher cup floods, and the passages are the segments that fill.
+spec fn is_filling_course(plan: Plan, levels: [Int?], course: Course) -> Bool {
+  routes.fits(plan, course)
+    and are_metal_levels(plan, levels)
+    and (every point, level in levels {
+      (course.goals[point] > 0)
+        == (is_cup(plan, point)
+          and level is some(height)
+          and height == height_at(plan, plan.pour, point))
+    })
+    and every index, segment in plan.segments {
+      (course.passages[index].forward > 0) == fills(plan, segment)
+        and (course.passages[index].backward > 0) == fills(plan, segment)
+    }
+}
+
+// Metal that gets to the end of a path, and stands no lower than its cup, gets all the way along
+// it.
+proof fn floods(plan: Plan, path: Path, level: Int, at: Int) {
+  require is_path(plan, path) and brings_metal(plan, path, path.points[0])
+  require is_poured_from(plan, end_of(path), level) and level >= head_of(plan, path)
+  require 0 <= at < path.points.size
+  claim is_poured_from(plan, path.points[at], level)
+  decreases path.points.size - at
+
+  if at < path.segments.size {
+    floods(plan, path, level, at + 1)
+    flows_on(plan, path.points[at + 1], level, path.segments[at], path.points[at])
+  }
+}
+
+// The path from the cup that sets a point's level is full, and no higher cup floods that one.
+proof fn highest_leads(plan: Plan, levels: [Int?], course: Course, path: Path, start: Int) {
+  require is_filling_course(plan, levels, course) and brings_metal(plan, path, start)
+  require levels[start] is some(level) and level == head_of(plan, path)
+  claim leads(plan, course, path, start, 1)
+
+  cups_fill(plan, end_of(path))
+  prove every at in 0..path.points.size { gets_metal(plan, path.points[at]) } by {
+    floods(plan, path, head_of(plan, path), at)
+  }
+
+  if levels[end_of(path)] is some(at_cup) { floods(plan, path, at_cup, 0) }
+}
+
+proof fn routes_where_filled(plan: Plan, levels: [Int?], course: Course, start: Int) {
+  require is_filling_course(plan, levels, course) and 0 <= start < plan.points.size
+  claim gets_metal(plan, start) == any path: Path { leads(plan, course, path, start, 1) }
+
+  prove every path: Path {
+    if leads(plan, course, path, start, 1) { gets_metal(plan, start) }
+  } by {
+    cases path.segments.size == 0
+  }
+
+  if levels[start] is some(level) {
+    prove every path: Path {
+      if brings_metal(plan, path, start) and head_of(plan, path) == level {
+        leads(plan, course, path, start, 1)
+      }
+    } by {
+      highest_leads(plan, levels, course, path, start)
+    }
   }
 }
