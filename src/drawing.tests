@@ -18,6 +18,23 @@ pub fn draw_plans(seed: u64, count: Size) -> List<Plan> {
   List.filled_by(count, _ => draw_plan(edit rng))
 }
 
+// Plans whose sections mostly have to draw on declared reservoirs, since the segments at a cup are
+// thin and half of the rods are reservoirs.
+pub fn draw_plans_with_thin_sprues(seed: u64, count: Size) -> List<Plan> {
+  draw_plans(seed, count).map(casting => {
+    var segments = copy casting.segments
+    for index, edit segment in segments {
+      if [segment.from, segment.to].any(end => casting.points[end].opening == :cup) {
+        segment.thickness = 7.125
+      } else if segment.role is :rod and index % 2 == 0 {
+        segment.role = :reservoir
+      }
+    }
+
+    Plan { ..casting, segments }
+  })
+}
+
 fn draw_plan(edit rng: Rng) -> Plan {
   pour = draw_up(edit rng)
   points = draw_points(edit rng, pour)

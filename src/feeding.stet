@@ -197,8 +197,7 @@ fn thickest_reservoirs(plan: Plan, levels: [Int?]) -> List<Size?> {
 
   var thickest = List<Size?>.filled(plan.points.size, none)
   for index, segment in plan.segments {
-    is_at_cup = plan.points[segment.from].opening == :cup or plan.points[segment.to].opening == :cup
-    if (segment.role is :reservoir or is_at_cup) and is_full(segment, levels) {
+    if plan.is_reservoir(segment) and is_full(segment, levels) {
       thickest[segment.from] = thicker(plan, thickest[segment.from], index)
       thickest[segment.to] = thicker(plan, thickest[segment.to], index)
     }

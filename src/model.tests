@@ -94,6 +94,31 @@ pub fn Model.necks(self, section: Segment) -> List<Int> {
   necks
 }
 
+// The reservoirs that would keep `section` from being cut off, in the plan's order.
+pub fn Model.in_reach(self, section: Segment) -> List<Int> {
+  will_do = @casting.segments.map(segment => {
+    @fills(segment)
+      and segment.thickness.units * 1000 >= @casting.ratio.units * section.thickness.units
+  })
+
+  reached = [section.from, section.to].flat_map(end => {
+    reached_from(@casting, end, (via, _, _) => will_do[via])
+  })
+
+  List.filled_by(will_do.size, index => index).filter(index => {
+    segment = @casting.segments[index]
+    will_do[index] and @is_reservoir(segment) and reached.has(segment.from)
+  })
+}
+
+pub fn Model.is_at_cup(self, segment: Segment) -> Bool {
+  cups_of(@casting).any(cup => cup == segment.from or cup == segment.to)
+}
+
+pub fn Model.top(self, segment: Segment) -> Int {
+  max(@pour_height(segment.from), @pour_height(segment.to))
+}
+
 // The points that can be reached from `start` by a path that never descends, or never rises if
 // `sign` is -1.
 fn Model.above(self, up: Up, sign: Int, start: Int) -> List<Int> {

@@ -55,6 +55,19 @@ pub fn Plan.cups(self) -> List<Size> {
   indexes(@points.size).filter(point => @points[point].opening == :cup)
 }
 
+pub fn Plan.ends_at_cup(self, segment: Segment) -> Bool {
+  @points[segment.from].opening == :cup or @points[segment.to].opening == :cup
+}
+
+pub fn Plan.is_reservoir(self, segment: Segment) -> Bool {
+  segment.role is :reservoir or @ends_at_cup(segment)
+}
+
+// The height of a segment's higher end, in the pouring position.
+pub fn Plan.top(self, segment: Segment) -> Int {
+  max(height(@points[segment.from].position, @pour), height(@points[segment.to].position, @pour))
+}
+
 // For each point, the indexes of the segments that end there.
 pub fn Plan.segments_by_point(self) -> List<List<Size>> {
   claim result.size == @points.size
