@@ -19,6 +19,18 @@ pub fn height(position: Vector, up: Up) -> Int {
 // Converts a `height`, or the difference between two, for people to read.
 pub fn to_millimeters(rise: Int, up: Up) -> F64 { F64(rise) / F64(height(up, up)).sqrt() / 1000.0 }
 
+// Whether a difference in `height` comes to `length` or more. Squaring both keeps it exact, since
+// the length of `up` may be irrational.
+pub fn rises_by(rise: Int, length: Positive, up: Up) -> Bool {
+  rise >= 0 and i128(rise) * rise >= i128(length.units) * length.units * height(up, up)
+}
+
+// How far a difference in `height` falls short of `length`, for people to read. Subtracting whole
+// units first keeps exactly 0.1 mm from coming out as a little less.
+pub fn millimeters_short(rise: Int, length: Positive, up: Up) -> F64 {
+  (F64(length.units) - F64(rise) / F64(height(up, up)).sqrt()) / 1000.0
+}
+
 // A place where the wax reaches the outside of the mold. A drain is plugged before the pour.
 pub type Opening = cup | vent | drain
 

@@ -18,3 +18,18 @@ test "the farthest corner has a height" {
   corner = Vector { x: 100_000, y: 100_000, z: 100_000 }
   expect to_millimeters(height(corner, corner), corner).to_fixed(1) == "173205.1"
 }
+
+test "a rise is compared with a length exactly, even where floats can't tell" {
+  up = Vector { x: 0.001, y: 0, z: 0.001 }
+
+  // 131_836_323 squared is twice 93_222_358 squared, plus 1, and the next pair's is 1 less.
+  expect rises_by(131_836_323, 93_222.358, up) and not rises_by(131_836_322, 93_222.358, up)
+  expect rises_by(54_608_394, 38_613.965, up) and not rises_by(54_608_393, 38_613.965, up)
+  expect not rises_by(-131_836_323, 93_222.358, up)
+}
+
+test "a rise across the whole of the largest mold can be compared" {
+  corner = Vector { x: 100_000, y: 100_000, z: 100_000 }
+  expect rises_by(2 * height(corner, corner), 100_000, corner)
+  expect not rises_by(-2 * height(corner, corner), 100_000, corner)
+}

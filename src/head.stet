@@ -1,0 +1,64 @@
+// Which sections have too little head. Once the sprue has frozen, nothing pushes metal uphill, so a
+// reservoir that doesn't end at a cup has to stand above what it feeds.
+import ./filling { are_metal_levels }
+import ./plan { Plan, Segment, indexes, is_ascending, rises_by }
+import ./reach { best_reservoirs, is_at_cup, is_best_in_reach, is_in_reach, top_of }
+
+// Whether the top of `reservoir` is above the top of `section` by at least the section's thickness.
+// Heights are multiplied by the length of `up`, so the thickness is too, and both are squared.
+pub spec fn stands_above(plan: Plan, reservoir: Segment, section: Segment) -> Bool {
+  rise = top_of(plan, reservoir) - top_of(plan, section)
+  (x, y, z) = (plan.pour.x.units, plan.pour.y.units, plan.pour.z.units)
+  thickness = section.thickness.units
+  rise >= 0 and rise * rise >= thickness * thickness * (x * x + y * y + z * z)
+}
+
+pub spec fn lacks_head(plan: Plan, section: Segment) -> Bool {
+  section.role is :piece
+    and (any reservoir in plan.segments { is_in_reach(plan, reservoir, section) })
+    and every reservoir in plan.segments {
+      if is_in_reach(plan, reservoir, section) {
+        not is_at_cup(plan, reservoir) and not stands_above(plan, reservoir, section)
+      }
+    }
+}
+
+pub spec fn has_head(plan: Plan) -> Bool {
+  every section in plan.segments { not lacks_head(plan, section) }
+}
+
+pub data Head {
+  reservoirs: List<Size?>,  // For each segment, the best reservoir in its reach.
+  too_little: List<Size>,   // Segments.
+}
+
+pub fn check_head(plan: Plan, levels: [Int?]) -> Head {
+  proved require are_metal_levels(plan, levels)
+  claim result.too_little.is_empty() == has_head(plan)
+  claim every index, section in plan.segments {
+    result.too_little.has(index) == lacks_head(plan, section)
+  }
+
+  claim every index in result.too_little { index < plan.segments.size }
+  claim is_ascending(result.too_little)
+  claim result.too_little.size == plan.segments.count(section => lacks_head(plan, section))
+  claim result.reservoirs.size == plan.segments.size
+  claim every index, section in plan.segments {
+    is_best_in_reach(plan, result.reservoirs[index], section)
+  }
+
+  reservoirs = best_reservoirs(plan, levels)
+  too_little = indexes(plan.segments.size).filter(index => {
+    section = plan.segments[index]
+    section.role is :piece
+      and reservoirs[index] is some(best)
+      and not gives_head(plan, plan.segments[best], section)
+  })
+
+  Head { reservoirs, too_little }
+}
+
+fn gives_head(plan: Plan, reservoir: Segment, section: Segment) -> Bool {
+  plan.ends_at_cup(reservoir)
+    or rises_by(plan.top(reservoir) - plan.top(section), section.thickness, plan.pour)
+}
