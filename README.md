@@ -2,7 +2,8 @@
 
 `castcheck` examines the wax channels planned around a bronze sculpture. It names each spot where air
 would be trapped, wax wouldn't drain, metal wouldn't arrive or would run out, or a thick part would be
-cut off from molten metal as it freezes. It also estimates the metal needed.
+cut off from molten metal as it freezes, or have no reservoir high enough to feed it. It also estimates
+the metal needed.
 
 Build it with `stet release -o out/castcheck`, and give it a plan as a file or on standard input:
 
@@ -30,6 +31,22 @@ The first point on a line of trapped air or wax is where a vent or a drain shoul
 
 It exits with 0 for no trouble, 1 for trouble, 2 if the plan or the command line can't be read, and 3
 if the report couldn't be written.
+
+## How high a reservoir has to stand
+Once the sprue has frozen, nothing pushes metal uphill. So a section of the piece needs a reservoir in
+reach that ends at a cup, or whose top is above the section's top by at least the section's thickness.
+Exactly that much is enough.
+
+A reservoir is *in reach* if it's full, and neither it nor some full path to it narrows below the ratio.
+The path may run through other reservoirs. A segment's *top* is the higher of its two points, in the
+pouring position. A section with no reservoir in reach is cut off. One whose reservoirs are all too low
+is listed with the highest of them, and how much higher its top has to be:
+
+    Too little head: no reservoir in reach rises a section's thickness above it
+      lump (60 mm): ball is 60 mm too low
+
+How much a reservoir holds isn't judged. One that's thick enough and stands high enough passes, however
+short it is.
 
 ## Writing a plan
 A plan has one statement on each line, in any order, and `#` starts a comment. Measure the model in
@@ -101,5 +118,5 @@ That the checks finish, and without overflow, is tested on plans of up to 400,00
 checked at run time, and would stop the program rather than give a wrong verdict.
 
 The model is only as good as its rules. It knows nothing of how fast metal flows or cools, beyond
-thinner sections freezing first. It judges a reservoir by its thickness alone, and not by its height or
-how much it holds. Segments that overlap in space are each weighed in full.
+thinner sections freezing first. It judges a reservoir by its thickness and its height, and not by how
+much it holds. Segments that overlap in space are each weighed in full.

@@ -2,8 +2,10 @@
 import ./escape { lets_air_out, lets_wax_out }
 import ./feeding { Feeding, is_cut_off, is_fed, is_to_blame }
 import ./filling { holds_metal, is_filled, is_unfilled, spills_at }
+import ./head { Head, has_head, lacks_head }
 import ./plan { Plan, is_ascending }
 import ./pockets { Pocket, find_pockets, is_in_any, is_pocket, times_listed }
+import ./reach { is_best_in_reach }
 import ./routes { Path, Route }
 
 pub data Findings {
@@ -16,10 +18,16 @@ pub data Findings {
   unfilled: List<Size>,  // Segments.
   spills: List<Size>,    // Points.
   feeding: Feeding,
+  head: Head,
 }
 
 pub fn Findings.trouble_count(self) -> Int {
-  @trapped_air.size + @undrained_wax.size + @unfilled.size + @spills.size + @feeding.cut_off.size
+  @trapped_air.size
+    + @undrained_wax.size
+    + @unfilled.size
+    + @spills.size
+    + @feeding.cut_off.size
+    + @head.too_little.size
 }
 
 pub spec fn is_vented(plan: Plan) -> Bool {
@@ -35,7 +43,12 @@ pub spec fn is_drained(plan: Plan) -> Bool {
 }
 
 pub spec fn is_sound(plan: Plan) -> Bool {
-  is_vented(plan) and is_drained(plan) and is_filled(plan) and holds_metal(plan) and is_fed(plan)
+  is_vented(plan)
+    and is_drained(plan)
+    and is_filled(plan)
+    and holds_metal(plan)
+    and is_fed(plan)
+    and has_head(plan)
 }
 
 pub fn examine(plan: Plan) -> Findings {
@@ -55,6 +68,7 @@ pub fn examine(plan: Plan) -> Findings {
   claim every index, segment in plan.segments {
     result.unfilled.has(index) == is_unfilled(plan, segment)
       and result.feeding.cut_off.has(index) == is_cut_off(plan, segment)
+      and result.head.too_little.has(index) == lacks_head(plan, segment)
   }
 
   // Each pocket needs a vent or a drain of its own, and one at its top is enough.
@@ -74,14 +88,20 @@ pub fn examine(plan: Plan) -> Findings {
   claim is_ascending(result.unfilled)
     and is_ascending(result.spills)
     and is_ascending(result.feeding.cut_off)
+    and is_ascending(result.head.too_little)
   claim result.trouble_count()
     == result.trapped_air.size
       + result.undrained_wax.size
       + plan.segments.count(segment => is_unfilled(plan, segment))
       + range_list(0, plan.points.size).count(point => spills_at(plan, point))
       + plan.segments.count(section => is_cut_off(plan, section))
+      + plan.segments.count(section => lacks_head(plan, section))
 
   claim every section in plan.segments { is_to_blame(plan, result.feeding.neck(section), section) }
+  claim result.head.reservoirs.size == plan.segments.size
+  claim every index, section in plan.segments {
+    is_best_in_reach(plan, result.head.reservoirs[index], section)
+  }
 
   air = escape.air_routes(plan)
   wax = escape.wax_routes(plan)
@@ -102,5 +122,6 @@ pub fn examine(plan: Plan) -> Findings {
     unfilled,
     spills,
     feeding: feeding.trace_feeding(plan, levels),
+    head: head.check_head(plan, levels),
   }
 }

@@ -1,4 +1,4 @@
-import ./drawing { draw_plans }
+import ./drawing { draw_plans, draw_plans_with_thin_sprues }
 import ./plan { Segment }
 
 // `casting`, with the points and segments of `other` after its own, and nothing to join the two.
@@ -12,7 +12,8 @@ fn beside(casting: Plan, other: Plan) -> Plan {
 }
 
 test "a separate tree in the same mold neither adds trouble to a tree, nor hides any" (seed: u64) {
-  for pair in draw_plans(seed, 10).chunks(2) {
+  plans = draw_plans(seed, 10) + draw_plans_with_thin_sprues(seed, 10)
+  for pair in plans.chunks(2) {
     (points, segments) = (pair[0].points.size, pair[0].segments.size)
     alone = examine(pair[0])
     both = examine(beside(pair[0], pair[1]))
@@ -21,5 +22,6 @@ test "a separate tree in the same mold neither adds trouble to a tree, nor hides
     expect both.unfilled.filter(index => index < segments) == alone.unfilled
     expect both.spills.filter(point => point < points) == alone.spills
     expect both.feeding.cut_off.filter(index => index < segments) == alone.feeding.cut_off
+    expect both.head.too_little.filter(index => index < segments) == alone.head.too_little
   }
 }

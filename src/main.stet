@@ -10,7 +10,7 @@ import ./reader { BadPlan }
 import ./report
 
 // Checks the wax channels planned around a bronze for trapped air, undrained wax, and parts that
-// won't fill or will be cut off from molten metal.
+// won't fill, will be cut off from molten metal or have too little head.
 data Options {
   plan: cli.FileOrDash?,  // the plan to check; standard input if there's none
   trace: List<Text>,  // also show the filling, venting, draining and feeding paths at this point

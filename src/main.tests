@@ -1,6 +1,6 @@
 // These tests run the real main on a simulated machine.
 import server/scenarios { CommandResult, run_command, write_file }
-import ./drawing { draw_plans, written }
+import ./drawing { draw_plans, draw_plans_with_thin_sprues, written }
 import ./model { Model }
 
 const post = """
@@ -160,6 +160,260 @@ test "a section that's cut off is named, with the neck that's to blame" with sce
   })
 }
 
+// Checks the whole of what the tool prints for a plan.
+fn expect_report(command: Str, casting: Str, exit_code: u8, stdout: Str) {
+  with_tool(() => {
+    expect run_command(command, input: casting) == CommandResult { exit_code, stdout }
+  })
+}
+
+test "a reservoir that hangs below a section gives it too little head" with scenarios {
+  casting = """
+    pour up +z
+    melt-out up -z
+    ratio 0.8
+    point cup 0 0 200 cup
+    point a 0 0 0
+    point b 70 0 0
+    rod sprue cup a 20
+    piece lump a b 60
+    point c 70 0 -1
+    reservoir ball b c 48
+    """
+
+  expect_report("", casting, 1, """
+    Too little head: no reservoir in reach rises a section's thickness above it
+      lump (60 mm): ball is 60 mm too low
+
+    Metal needed, at 8.8 g/cm3
+      piece     197.9 cm3  1.742 kg
+      channels   64.6 cm3  0.569 kg
+      total     262.6 cm3  2.311 kg
+
+    1 troubled spot found.
+
+    """)
+}
+
+test "a reservoir that rises just a section's thickness above it is enough" with scenarios {
+  casting = """
+    pour up +z
+    melt-out up -z
+    ratio 0.8
+    point cup 0 0 200 cup
+    point a 0 0 0
+    point b 70 0 0
+    rod sprue cup a 20
+    piece lump a b 60
+    point c 70 0 60
+    point air 70 0 200 vent
+    reservoir ball b c 48
+    rod breather c air 3
+    """
+
+  expect_report("", casting, 0, """
+    Metal needed, at 8.8 g/cm3
+      piece     197.9 cm3  1.742 kg
+      channels  172.4 cm3  1.517 kg
+      total     370.3 cm3  3.259 kg
+
+    No trouble found.
+
+    """)
+}
+
+test "a higher reservoir that's out of reach neither helps nor is named" with scenarios {
+  casting = """
+    pour up +z
+    melt-out up -z
+    ratio 0.8
+    point cup 0 0 300 cup
+    point a 0 0 0
+    point b 70 0 0
+    point c 70 0 45.5
+    point d 140 0 10
+    point e 140 0 150
+    point f -30 0 100
+    point air 100 0 300 vent
+    rod sprue cup a 20
+    piece lump a b 60
+    piece arm b d 40
+    piece fin a f 10
+    reservoir squat b c 50
+    reservoir tall d e 70
+    rod v1 c air 3
+    rod v2 e air 3
+    rod v3 f cup 3
+    """
+
+  expect_report("", casting, 1, """
+    Too little head: no reservoir in reach rises a section's thickness above it
+      lump (60 mm): squat is 14.5 mm too low
+
+    Metal needed, at 8.8 g/cm3
+      piece      295.0 cm3  2.596 kg
+      channels   726.7 cm3  6.395 kg
+      total     1021.7 cm3  8.991 kg
+
+    1 troubled spot found.
+
+    """)
+}
+
+test "a far reservoir can give head, while --trace shows the thickest path" with scenarios {
+  casting = """
+    pour up +z
+    melt-out up -z
+    ratio 0.8
+    point cup 0 0 200 cup
+    point a 0 0 0
+    point b 70 0 0
+    rod sprue cup a 20
+    piece lump a b 60
+    point c 70 0 20
+    point d 70 0 50
+    point e 70 0 90
+    point air 70 0 200 vent
+    reservoir low b c 80
+    rod link c d 48
+    reservoir high d e 48
+    rod breather e air 3
+    """
+
+  expect_report("--trace a", casting, 0, """
+    Paths at a
+      filling   cup -(sprue)-> a
+      venting   a -(sprue)-> cup
+      draining  a -(sprue)-> cup
+      feeding   from low, at least 60 mm thick: b -(lump)-> a
+
+    Metal needed, at 8.8 g/cm3
+      piece     197.9 cm3  1.742 kg
+      channels  290.8 cm3  2.559 kg
+      total     488.7 cm3  4.301 kg
+
+    No trouble found.
+
+    """)
+}
+
+test "in a tilted mold, a thousandth of a millimeter decides whether there's enough head"
+    with scenarios {
+  casting = """
+    pour up 3 0 4
+    melt-out up -3 0 -4
+    ratio 0.8
+    point cup 120 50 160 cup
+    point a 0 0 0
+    point b 0 40 0
+    point c 30 40 40
+    point d 0 100 0
+    point e 0 140 0
+    point f 30 140 39.999
+    piece exact a b 50
+    piece short d e 50
+    reservoir r1 b c 40
+    reservoir r2 e f 40
+    rod s1 cup a 10
+    rod s2 cup d 10
+    rod v1 c cup 3
+    rod v2 f cup 3
+    """
+
+  expect_report("", casting, 1, """
+    Too little head: no reservoir in reach rises a section's thickness above it
+      short (50 mm): r2 is less than 0.1 mm too low
+
+    Metal needed, at 8.8 g/cm3
+      piece     157.1 cm3  1.382 kg
+      channels  160.3 cm3  1.411 kg
+      total     317.4 cm3  2.793 kg
+
+    1 troubled spot found.
+
+    """)
+}
+
+test "too little head follows what's cut off, and names the first of the reservoirs that tie"
+    with scenarios {
+  casting = """
+    pour up +z
+    melt-out up -z
+    ratio 0.8
+    point cup 0 0 200 cup
+    point a 0 0 30
+    point b 70 0 0
+    point c 70 0 20
+    point d 90 0 20
+    point e 0 0 -30
+    point f 0 0 -90
+    piece lump b a 40
+    reservoir west b c 32
+    reservoir east d b 45
+    piece stem a e 10
+    piece knob e f 30
+    rod sprue cup a 20
+    rod v1 c cup 3
+    rod v2 d cup 3
+    """
+
+  expect_report("", casting, 1, """
+    Cut off from molten metal: every path to a reservoir narrows below the ratio of 0.8
+      knob (30 mm) needs 24 mm, but its best path narrows to 10 mm at stem
+
+    Too little head: no reservoir in reach rises a section's thickness above it
+      lump (40 mm): west is 50 mm too low
+
+    Metal needed, at 8.8 g/cm3
+      piece     142.8 cm3  1.257 kg
+      channels  117.3 cm3  1.032 kg
+      total     260.1 cm3  2.289 kg
+
+    2 troubled spots found.
+
+    """)
+}
+
+test "a reservoir at the cup gives enough head, however short it is" with scenarios {
+  casting = """
+    pour up +z
+    melt-out up -z
+    ratio 0.8
+    point cup 0 0 10 cup
+    point a 0 0 0
+    point b 0 0 -70
+    reservoir collar cup a 48
+    piece lump a b 60
+    """
+
+  expect_report("", casting, 0, """
+    Metal needed, at 8.8 g/cm3
+      piece     197.9 cm3  1.742 kg
+      channels   18.1 cm3  0.159 kg
+      total     216.0 cm3  1.901 kg
+
+    No trouble found.
+
+    """)
+}
+
+test "missing head is given in figures from 0.1 mm up" with scenarios {
+  thickness = each(25.1, 33.3, 60.0)
+  (short, distance) = each((0.1, "0.1"), (0.099, "less than 0.1"), (0.001, "less than 0.1"))
+  more = """
+    point heel 70 0 0
+    point tip 70 0 {(thickness - short).to_fixed(3)}
+    piece plinth base heel {thickness}
+    reservoir ball heel tip 48
+    rod breather tip mouth 3
+    """
+
+  with_tool(() => {
+    expect trouble_in("{post}\n{more}")
+      .contains("\n  plinth ({thickness} mm): ball is {distance} mm too low\n")
+  })
+}
+
 test "the metal is weighed at the plan's own density" with scenarios {
   with_tool(() => {
     expect run_command("", input: "{post}\ndensity 2.7").stdout == """
@@ -225,7 +479,7 @@ fn with_extent_sorted(line: Str) -> Text {
 test "a drawn plan gets the report and the exit code that a slow model gives" (seed: u64)
     with scenarios {
   with_tool(
-    () => for casting in draw_plans(seed, 5) {
+    () => for casting in draw_plans(seed, 5) + draw_plans_with_thin_sprues(seed, 5) {
       expected = Model(casting).report()
       outcome = run_command("", input: written(casting))
       lines = outcome.stdout.lines()

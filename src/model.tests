@@ -166,6 +166,10 @@ pub fn Model.report(self) -> List<Line> {
       "Cut off from molten metal: every path to a reservoir narrows below the ratio of {plain(@casting.ratio)}",
       @casting.segments.filter_map(segment => @cut_off(segment)),
     ),
+    (
+      "Too little head: no reservoir in reach rises a section's thickness above it",
+      @casting.segments.filter_map(segment => @too_little_head(segment)),
+    ),
   ]
 
   var lines = List<Line>(), count = 0
@@ -248,6 +252,27 @@ fn Model.cut_off(self, section: Segment) -> Line? {
 
   narrows = "{need} its best path narrows to {plain(Amount.units(best))} mm"
   Line { choices: @necks(section).map(neck => "{narrows} at {@casting.segments[neck].name}") }
+}
+
+fn Model.too_little_head(self, section: Segment) -> Line? {
+  reservoirs = @in_reach(section).map(index => @casting.segments[index])
+  if section.role is not :piece or reservoirs.any(reservoir => @is_at_cup(reservoir)) {
+    return none
+  }
+
+  // Where `up` has a whole length, these floats are exact. Elsewhere no drawn plan comes near a
+  // tie.
+  up = @casting.pour
+  length = F64(up.x.units.pow(2) + up.y.units.pow(2) + up.z.units.pow(2)).sqrt()
+  wanted = F64(@top(section)) + F64(section.thickness.units) * length
+  if reservoirs.any(reservoir => F64(@top(reservoir)) >= wanted) { return none }
+
+  highest = try reservoirs.sorted_by(reservoir => -@top(reservoir)).first()
+  short = (wanted - F64(@top(highest))) / length / 1000.0
+  distance = if short < 0.1 { "less than 0.1" } else { short.to_fixed(1).trim_suffix(".0") }
+  exactly(
+    "  {section.name} ({plain(section.thickness)} mm): {highest.name} is {distance} mm too low"
+  )
 }
 
 fn plain(number: Amount) -> Text { "{F64(number)}" }

@@ -2,8 +2,9 @@
 import unicode
 import ./feeding { Feeding, thickness_needed }
 import ./findings { Findings }
+import ./head { Head }
 import ./metal
-import ./plan { Amount, Plan, Segment, height, to_millimeters }
+import ./plan { Amount, Plan, Segment, height, millimeters_short, to_millimeters }
 import ./pockets { Pocket }
 import ./tracing
 
@@ -15,6 +16,8 @@ const spills_heading = "Spills: metal runs out of an opening that's below the cu
 const cut_off_heading =
   "Cut off from molten metal: every path to a reservoir narrows below the ratio of"
 
+const head_heading = "Too little head: no reservoir in reach rises a section's thickness above it"
+
 // A report, taken apart into the lines under each heading, and what comes before the verdict.
 pub spec data Layout {
   trapped_air: List<List<u8>>,
@@ -22,6 +25,7 @@ pub spec data Layout {
   unfilled: List<List<u8>>,
   spills: List<List<u8>>,
   cut_off: List<List<u8>>,
+  too_little_head: List<List<u8>>,
   ratio: List<u8>,
   paths_and_metal: List<u8>,
 }
@@ -39,6 +43,7 @@ spec fn lays_out(text: [u8], layout: Layout, plan: Plan, found: Findings) -> Boo
         + under(unfilled_heading, layout.unfilled)
         + under(spills_heading, layout.spills)
         + under(cut_off_heading + " " + layout.ratio, layout.cut_off)
+        + under(head_heading, layout.too_little_head)
         + layout.paths_and_metal
         + "\n"
         + count_in_words(found.trouble_count())
@@ -48,6 +53,7 @@ spec fn lays_out(text: [u8], layout: Layout, plan: Plan, found: Findings) -> Boo
     and name_unfilled(layout.unfilled, plan, found.unfilled)
     and name_spills(layout.spills, plan, found.spills)
     and name_cut_off(layout.cut_off, plan, found.feeding)
+    and name_too_little_head(layout.too_little_head, plan, found.head)
 }
 
 spec fn under(heading: [u8], lines: [[u8]]) -> [u8] {
@@ -96,6 +102,21 @@ spec fn names_neck(line: [u8], plan: Plan, part: Segment, neck: Size?) -> Bool {
     }
 }
 
+spec fn name_too_little_head(lines: [[u8]], plan: Plan, heads: Head) -> Bool {
+  lines.size == heads.too_little.size and every i, index in heads.too_little {
+    index < plan.segments.size
+      and index < heads.reservoirs.size
+      and names_reservoir(lines[i], plan, plan.segments[index], heads.reservoirs[index])
+  }
+}
+
+spec fn names_reservoir(line: [u8], plan: Plan, part: Segment, reservoir: Size?) -> Bool {
+  line.starts_with(part.name + " (")
+    and reservoir is some(index)
+    and index < plan.segments.size
+    and line.contains(" mm): " + plan.segments[index].name + " is ")
+}
+
 pub fn describe(plan: Plan, found: Findings, traced_points: [Size]) -> Text {
   claim tells(result, plan, found)
 
@@ -109,11 +130,16 @@ pub fn describe(plan: Plan, found: Findings, traced_points: [Size]) -> Text {
   spills = found.spills.map(point => spill_line(plan, found.levels, point))
   cut_off =
     found.feeding.cut_off.map(index => cut_off_line(plan, found.feeding, plan.segments[index]))
+  too_little_head = found.head.too_little.map(index => {
+    head_line(plan, plan.segments[index], found.head.reservoirs[index])
+  })
+
   trouble = section(air_heading, trapped_air)
     + section(wax_heading, undrained_wax)
     + section(unfilled_heading, unfilled)
     + section(spills_heading, spills)
     + section("{cut_off_heading} {ratio}", cut_off)
+    + section(head_heading, too_little_head)
 
   paths = traced_points.map(point => tracing.describe_paths(plan, found, point))
   paths_and_metal = "{paths.join("")}{metal_needed(plan)}"
@@ -124,6 +150,7 @@ pub fn describe(plan: Plan, found: Findings, traced_points: [Size]) -> Text {
     unfilled,
     spills,
     cut_off,
+    too_little_head,
     ratio,
     paths_and_metal,
   }
@@ -133,6 +160,7 @@ pub fn describe(plan: Plan, found: Findings, traced_points: [Size]) -> Text {
   prove name_unfilled(layout.unfilled, plan, found.unfilled)
   prove name_spills(layout.spills, plan, found.spills)
   prove name_cut_off(layout.cut_off, plan, found.feeding)
+  prove name_too_little_head(layout.too_little_head, plan, found.head)
   prove lays_out(text, layout, plan, found)
   text
 }
@@ -179,9 +207,10 @@ fn spill_line(plan: Plan, levels: [Int?], point: Size) -> Text {
 
 fn pour_height(plan: Plan, point: Size) -> Int { height(plan.points[point].position, plan.pour) }
 
+fn pour_distance(plan: Plan, rise: Int) -> Text { in_words(to_millimeters(rise, plan.pour)) }
+
 // In a tilted mold, a difference in height can be too small to show.
-fn pour_distance(plan: Plan, rise: Int) -> Text {
-  millimeters = to_millimeters(rise, plan.pour)
+fn in_words(millimeters: F64) -> Text {
   if millimeters < 0.1 { return "less than 0.1 mm" }
   "{millimeters.to_fixed(1).without_trailing_zeros()} mm"
 }
@@ -193,6 +222,15 @@ fn cut_off_line(plan: Plan, supply: Feeding, part: Segment) -> Text {
   index = supply.neck(part) else return "{need}, but no path of metal leads to a reservoir"
   neck = plan.segments[index]
   "{need}, but its best path narrows to {plain(neck.thickness)} mm at {neck.name}"
+}
+
+fn head_line(plan: Plan, part: Segment, best: Size?) -> Text {
+  claim names_reservoir(result, plan, part, best)
+
+  reservoir = plan.segments[best else panic("a section with too little head has a reservoir")]
+  rise = plan.top(reservoir) - plan.top(part)
+  distance = in_words(millimeters_short(rise, part.thickness, plan.pour))
+  "{part.name} ({plain(part.thickness)} mm): {reservoir.name} is {distance} too low"
 }
 
 fn plain(number: Amount) -> Text { number.text().without_trailing_zeros() }
