@@ -43,3 +43,19 @@ check lattice 0 "No trouble found."
   for (i = 1; i <= n; i++) printf "point p%d 0 0 %.1f cup\npiece s%d p%d p%d 5\n", i, -i / 10, i, i - 1, i
 }'; } > stair
 check stair 1 "200,000 troubled spots found."
+
+# A level bar that thickens from 50 mm to 250, with a reservoir at a different height on each section.
+# Every section reaches the last, which is 200 mm high, and so is too low for a quarter of them.
+# Each reservoir traps air and wax as well.
+{ settings; awk -v n=$size 'BEGIN {
+  print "point q0 0 0 -400\nrod sprue p0 q0 1"
+  for (i = 1; i <= n; i++) {
+    printf "point q%d %.1f 0 -400\n", i, i / 10
+    printf "point p%d %.1f 0 %.3f\n", i, i / 10, i / 1000 - 400
+    printf "piece s%d q%d q%d %.3f\n", i, i - 1, i, 50 + i / 1000
+    printf "reservoir r%d q%d p%d %.3f\n", i, i, i, 200 + (i * 7919 % 200000) / 1000
+  }
+}'; } > feeders
+check feeders 1 "450,000 troubled spots found."
+[ "$(grep -c ": r$size is .* too low$" out)" = 50000 ]
+grep -qxF "  s$size (250 mm): r$size is 50 mm too low" out
