@@ -93,23 +93,30 @@ run between the same two places, and no two segments or two points have the same
   else it's on that path and has a thicker supply of its own. It's never thick enough already, and is
   the section itself only if it ends at a cup. None is blamed exactly when no path of metal leads to
   a reservoir.
+- A section has too little head exactly when it has a reservoir in reach, and none of those ends at a
+  cup or rises the section's thickness above it. The one that's named is in reach, has the highest top
+  of those, and is the first in the plan of any that tie.
+- No section is both cut off and short of head. One that's neither has a reservoir in reach that ends
+  at a cup or stands higher than it. A plan with no declared reservoir never has too little head.
 - Nothing is listed twice under one kind of trouble. The count is the number of pockets, unfilled
-  parts, spills and sections that are cut off, so it's zero exactly when the plan has none of those.
+  parts, spills, sections that are cut off and sections with too little head, so it's zero exactly when
+  the plan has none of those.
 - The metal's total has each segment's volume once, and the piece's has just the piece's segments.
+- The search behind `--trace` finds a filling route for a point exactly when metal gets to it.
 
 **Reporting.** What's printed has a line for each of those spots, under the heading of its kind, and
-ends with their count. Each line starts with the spot's name, which for a pocket is its top, and that
-of a section that's cut off ends with its neck. Once the report is written, the exit code is 0 for a
-plan with no trouble and 1 for any other. A plan that's refused exits with neither, and nothing is
-printed on standard output.
+ends with their count. Each line starts with the spot's name, which for a pocket is its top. That of a
+section that's cut off ends with its neck, and that of one with too little head names its reservoir.
+Once the report is written, the exit code is 0 for a plan with no trouble and 1 for any other. A plan
+that's refused exits with neither, and nothing is printed on standard output.
 
 **The proofs stop there.** These are only tested, by examples and on drawn plans, whose whole report
 is compared with that of a slow model in src/model.tests:
 - Loading the file, reading its points and settings, that no comment hides a line, that a valid plan
   is accepted, and why another is refused.
 - Each segment's own volume, the weights, and the table that shows them.
-- The rest of each line: distances from the cup, thicknesses, and the other points of a pocket. And
-  that the report has no other lines.
+- The rest of each line: distances from the cup, how much too low a reservoir is, thicknesses, and the
+  other points of a pocket. And that the report has no other lines.
 - Which pocket gets a point that lies under several tops, and that the neck that's blamed doesn't
   depend on which way round a segment is written.
 - The paths that `--trace` shows, and which failure exits with 2 and which with 3.

@@ -1,8 +1,11 @@
 // Which sections have too little head. Once the sprue has frozen, nothing pushes metal uphill, so a
 // reservoir that doesn't end at a cup has to stand above what it feeds.
+import ./feeding
 import ./filling { are_metal_levels }
 import ./plan { Plan, Segment, indexes, is_ascending, rises_by }
 import ./reach { best_reservoirs, is_at_cup, is_best_in_reach, is_in_reach, top_of }
+
+part proofs/head
 
 // Whether the top of `reservoir` is above the top of `section` by at least the section's thickness.
 // Heights are multiplied by the length of `up`, so the thickness is too, and both are squared.
@@ -15,6 +18,7 @@ pub spec fn stands_above(plan: Plan, reservoir: Segment, section: Segment) -> Bo
 
 pub spec fn lacks_head(plan: Plan, section: Segment) -> Bool {
   section.role is :piece
+    and max(section.from, section.to) < plan.points.size  // As it is for each of a plan's segments.
     and (any reservoir in plan.segments { is_in_reach(plan, reservoir, section) })
     and every reservoir in plan.segments {
       if is_in_reach(plan, reservoir, section) {
@@ -25,6 +29,29 @@ pub spec fn lacks_head(plan: Plan, section: Segment) -> Bool {
 
 pub spec fn has_head(plan: Plan) -> Bool {
   every section in plan.segments { not lacks_head(plan, section) }
+}
+
+// A section is never told both that it has no reservoir and that its reservoir is too low.
+pub proof fn is_not_cut_off_too(plan: Plan, section: Segment) {
+  require plan.segments.has(section) and lacks_head(plan, section)
+  claim not feeding.is_cut_off(plan, section)
+}
+
+// No section slips between the two checks. One that passes both can draw on a reservoir that's at a
+// cup, or whose top is higher than its own.
+pub proof fn is_never_fed_uphill(plan: Plan, section: Segment) {
+  require plan.segments.has(section) and section.role is :piece
+  require not feeding.is_cut_off(plan, section) and not lacks_head(plan, section)
+  claim any reservoir in plan.segments {
+    is_in_reach(plan, reservoir, section)
+      and (is_at_cup(plan, reservoir) or top_of(plan, reservoir) > top_of(plan, section))
+  }
+}
+
+// A plan with no `reservoir` line never has too little head.
+pub proof fn needs_a_declared_reservoir(plan: Plan) {
+  require every segment in plan.segments { segment.role is not :reservoir }
+  claim has_head(plan)
 }
 
 pub data Head {
@@ -48,6 +75,16 @@ pub fn check_head(plan: Plan, levels: [Int?]) -> Head {
   }
 
   reservoirs = best_reservoirs(plan, levels)
+  prove every index, section in plan.segments {
+    lacks_head(plan, section)
+      == (section.role is :piece
+        and reservoirs[index] is some(best)
+        and not is_at_cup(plan, plan.segments[best])
+        and not stands_above(plan, plan.segments[best], section))
+  } by {
+    best_decides(plan, section, reservoirs[index])
+  }
+
   too_little = indexes(plan.segments.size).filter(index => {
     section = plan.segments[index]
     section.role is :piece
@@ -55,10 +92,13 @@ pub fn check_head(plan: Plan, levels: [Int?]) -> Head {
       and not gives_head(plan, plan.segments[best], section)
   })
 
+  prove every index, section in plan.segments { too_little.has(index) == lacks_head(plan, section) }
   Head { reservoirs, too_little }
 }
 
 fn gives_head(plan: Plan, reservoir: Segment, section: Segment) -> Bool {
+  claim result == (is_at_cup(plan, reservoir) or stands_above(plan, reservoir, section))
+
   plan.ends_at_cup(reservoir)
     or rises_by(plan.top(reservoir) - plan.top(section), section.thickness, plan.pour)
 }

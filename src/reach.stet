@@ -6,6 +6,8 @@ import ./filling { are_metal_levels, is_cup, is_full }
 import ./plan { Plan, Segment, height_at, indexes }
 import ./routes { Path, end_of, is_path }
 
+part proofs/reach
+
 // Whether `reservoir` would keep `section` from being cut off.
 pub spec fn is_in_reach(plan: Plan, reservoir: Segment, section: Segment) -> Bool {
   can_feed(plan, reservoir, section) and any path: Path {
@@ -55,15 +57,42 @@ pub fn best_reservoirs(plan: Plan, levels: [Int?]) -> List<Size?> {
 
   var pools = Pools { sets: UnionFind.new(), best: List<Size?>.filled(plan.points.size, none) }
   var found = List<Size?>.filled(plan.segments.size, none), opened = 0
-  for index in order {
+  prove every section in plan.segments { is_backed(plan, pools, section) } by {
+    starts_backed(plan, pools, section)
+  }
+
+  prove every index in 0..order.size { order.has(index) }
+  for at, index in order {
+    // All that's been joined can feed the sections that are left, and the others have their answer.
+    invariant 0 <= opened <= order.size and fits(plan, pools) and found.size == order.size
+    invariant every done in order[..opened] { has_joined(plan, pools, done) }
+    invariant every later in order[at..] { is_backed(plan, pools, plan.segments[later]) }
+    invariant every done in order[..at] { is_best_in_reach(plan, found[done], plan.segments[done]) }
+
     section = plan.segments[index]
     needed = thickness_needed(plan, section).units
     while opened < order.size and thicknesses[order[opened]] >= needed {
+      invariant 0 <= opened <= order.size and fits(plan, pools)
+      invariant every done in order[..opened] { has_joined(plan, pools, done) }
+      invariant every later in order[at..] { is_backed(plan, pools, plan.segments[later]) }
+
+      prove every later in order[at..] {
+        thicknesses[order[opened]] * 1000 >= plan.ratio.units * plan.segments[later].thickness.units
+      }
+
       if is_full(plan.segments[order[opened]], levels) { pools.join(plan, order[opened]) }
       opened += 1
     }
 
-    found[index] = pools.best_at_ends(plan, section)
+    prove every other, segment in plan.segments {
+      if can_feed(plan, segment, section) { has_joined(plan, pools, other) }
+    }
+
+    spec before = pools
+    best = pools.best_at_ends(plan, section)
+    proof finds_best(plan, before, section, best)
+    proof keeps_all(plan, before, pools)
+    found[index] = best
   }
 
   found
@@ -76,16 +105,42 @@ data Pools {
 }
 
 fn Pools.join(edit self, plan: Plan, index: Size) {
+  proved require fits(plan, self) and index < plan.segments.size
+  claim fits(plan, self) and has_joined(plan, self, index)
+  claim every other in 0..plan.segments.size {
+    if has_joined(plan, old self, other) { has_joined(plan, self, other) }
+  }
+
+  claim every section in plan.segments {
+    if is_backed(plan, old self, section) and can_feed(plan, plan.segments[index], section) {
+      is_backed(plan, self, section)
+    }
+  }
+
   segment = plan.segments[index]
   var best = @best_at_ends(plan, segment)
   if plan.is_reservoir(segment) { best = better(plan, best, index) }
 
   _ = @sets.union(segment.from, segment.to)
-  root = @sets.find(segment.from)
-  @best[root] = best
+  merged = @sets.find(segment.from)
+  @best[merged] = best
+  prove merges(plan, old self, self, index)
+  prove every section in plan.segments {
+    if is_backed(plan, old self, section) and can_feed(plan, segment, section) {
+      is_backed(plan, self, section)
+    }
+  } by {
+    stays_backed(plan, old self, self, index, section)
+  }
 }
 
 fn Pools.best_at_ends(edit self, plan: Plan, segment: Segment) -> Size? {
+  proved require fits(plan, self)
+    and segment.from < plan.points.size
+    and segment.to < plan.points.size
+  claim are_alike(plan, old self, self)
+  claim is_better_of(plan, result, best_at(old self, segment.from), best_at(old self, segment.to))
+
   from = @sets.find(segment.from)
   to = @sets.find(segment.to)
   better(plan, @best[from], @best[to])

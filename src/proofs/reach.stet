@@ -1,0 +1,250 @@
+// The invariants and lemmas for the proof of `best_reservoirs`.
+part of reach
+
+spec fn root(pools: Pools, point: Int) -> Int { pools.sets.smallest_in_set(point) }
+
+spec fn best_at(pools: Pools, point: Int) -> Size? { pools.best[root(pools, point)] }
+
+spec fn fits(plan: Plan, pools: Pools) -> Bool {
+  pools.best.size == plan.points.size
+    and (every point in 0..plan.points.size { 0 <= root(pools, point) < plan.points.size })
+    and every found in pools.best {
+      if found is some(best) { best < plan.segments.size }
+    }
+}
+
+// Looking up a root rearranges the sets, but changes nothing that matters.
+spec fn are_alike(plan: Plan, before: Pools, after: Pools) -> Bool {
+  after.best == before.best
+    and every point in 0..plan.points.size { root(after, point) == root(before, point) }
+}
+
+// Whether `found` is no worse than `other`, where any reservoir is better than none.
+spec fn rivals(plan: Plan, found: Size?, other: Size?) -> Bool {
+  if other is some(index) { found is some(best) and is_no_worse(plan, best, index) }
+}
+
+spec fn is_better_of(plan: Plan, found: Size?, first: Size?, second: Size?) -> Bool {
+  (found == first or found == second) and rivals(plan, found, first) and rivals(plan, found, second)
+}
+
+// A path from `start` to `end` that can feed `section`.
+spec fn links(plan: Plan, path: Path, section: Segment, start: Int, end: Int) -> Bool {
+  is_path(plan, path)
+    and path.points[0] == start
+    and end_of(path) == end
+    and every index in path.segments { can_feed(plan, plan.segments[index], section) }
+}
+
+spec fn are_linked(plan: Plan, section: Segment, start: Int, end: Int) -> Bool {
+  any path: Path { links(plan, path, section, start, end) }
+}
+
+// The points of each pool have paths between them that can feed `section`.
+spec fn is_connected(plan: Plan, pools: Pools, section: Segment) -> Bool {
+  every start in 0..plan.points.size {
+    every end in 0..plan.points.size {
+      if root(pools, start) == root(pools, end) { are_linked(plan, section, start, end) }
+    }
+  }
+}
+
+// Each pool's best reservoir is in that pool, and can feed `section`.
+spec fn is_stocked(plan: Plan, pools: Pools, section: Segment) -> Bool {
+  every point in 0..plan.points.size {
+    if best_at(pools, point) is some(best) {
+      reservoir = plan.segments[best]
+      is_reservoir_at(plan, reservoir, reservoir.from)
+        and can_feed(plan, reservoir, section)
+        and root(pools, reservoir.from) == root(pools, point)
+    }
+  }
+}
+
+spec fn is_backed(plan: Plan, pools: Pools, section: Segment) -> Bool {
+  fits(plan, pools) and is_connected(plan, pools, section) and is_stocked(plan, pools, section)
+}
+
+// If the segment is full, its ends are in one pool, which has no worse a reservoir than it.
+spec fn has_joined(plan: Plan, pools: Pools, index: Int) -> Bool {
+  segment = plan.segments[index]
+  if filling.fills(plan, segment) {
+    root(pools, segment.from) == root(pools, segment.to)
+      and if is_reservoir_at(plan, segment, segment.from) {
+        best_at(pools, segment.from) is some(best) and is_no_worse(plan, best, index)
+      }
+  }
+}
+
+spec fn touches(pools: Pools, segment: Segment, point: Int) -> Bool {
+  root(pools, point) == root(pools, segment.from) or root(pools, point) == root(pools, segment.to)
+}
+
+// The pools at the two ends of a segment become one, whose reservoir is one of theirs or the
+// segment.
+spec fn merges(plan: Plan, before: Pools, after: Pools, index: Int) -> Bool {
+  segment = plan.segments[index]
+  best = best_at(after, segment.from)
+  (root(after, segment.from) == root(before, segment.from)
+      or root(after, segment.from) == root(before, segment.to))
+    and (best == best_at(before, segment.from)
+      or best == best_at(before, segment.to)
+      or (best is some(found) and found == index and is_reservoir_at(plan, segment, segment.from)))
+    and every point in 0..plan.points.size {
+      if touches(before, segment, point) {
+        root(after, point) == root(after, segment.from)
+      } else {
+        root(after, point) == root(before, point)
+          and best_at(after, point) == best_at(before, point)
+      }
+    }
+}
+
+proof fn starts_backed(plan: Plan, pools: Pools, section: Segment) {
+  require fits(plan, pools)
+  require every point in 0..plan.points.size {
+    root(pools, point) == point and pools.best[point] is none
+  }
+
+  claim is_backed(plan, pools, section)
+
+  prove every point in 0..plan.points.size { are_linked(plan, section, point, point) } by {
+    prove links(plan, Path { points: [point], segments: [] }, section, point, point)
+  }
+}
+
+proof fn keeps_all(plan: Plan, before: Pools, after: Pools) {
+  require fits(plan, before) and are_alike(plan, before, after)
+  claim fits(plan, after)
+  claim every index in 0..plan.segments.size {
+    if has_joined(plan, before, index) { has_joined(plan, after, index) }
+  }
+
+  claim every section in plan.segments {
+    if is_backed(plan, before, section) { is_backed(plan, after, section) }
+  }
+}
+
+proof fn links_back(plan: Plan, section: Segment, index: Int, start: Int, next: Int, end: Int) {
+  require 0 <= index < plan.segments.size and routes.joins(plan.segments[index], start, next)
+  require can_feed(plan, plan.segments[index], section) and are_linked(plan, section, next, end)
+  claim are_linked(plan, section, start, end)
+
+  prove every path: Path {
+    if links(plan, path, section, next, end) { are_linked(plan, section, start, end) }
+  } by {
+    prove links(plan, routes.extended(path, index, start), section, start, end)
+  }
+}
+
+proof fn links_along(plan: Plan, section: Segment, path: Path, end: Int, at: Int) {
+  require is_path(plan, path) and links(plan, path, section, path.points[0], end_of(path))
+  require are_linked(plan, section, end_of(path), end) and 0 <= at < path.points.size
+  claim are_linked(plan, section, path.points[at], end)
+  decreases path.points.size - at
+
+  if at < path.segments.size {
+    links_along(plan, section, path, end, at + 1)
+    links_back(plan, section, path.segments[at], path.points[at], path.points[at + 1], end)
+  }
+}
+
+// Two paths, with a segment between them, make one.
+proof fn links_across(
+  plan: Plan,
+  section: Segment,
+  index: Int,
+  start: Int,
+  near: Int,
+  far: Int,
+  end: Int,
+) {
+  require 0 <= index < plan.segments.size and routes.joins(plan.segments[index], near, far)
+  require can_feed(plan, plan.segments[index], section)
+  claim if are_linked(plan, section, start, near) and are_linked(plan, section, far, end) {
+    are_linked(plan, section, start, end)
+  } by {
+    links_back(plan, section, index, near, far, end)
+    prove every path: Path {
+      if links(plan, path, section, start, near) { are_linked(plan, section, start, end) }
+    } by {
+      links_along(plan, section, path, end, 0)
+    }
+  }
+}
+
+proof fn stays_backed(plan: Plan, before: Pools, after: Pools, index: Int, section: Segment) {
+  require 0 <= index < plan.segments.size and can_feed(plan, plan.segments[index], section)
+  require is_backed(plan, before, section)
+    and fits(plan, after)
+    and merges(plan, before, after, index)
+  claim is_backed(plan, after, section)
+
+  segment = plan.segments[index]
+  prove every start in 0..plan.points.size {
+    every end in 0..plan.points.size {
+      if root(after, start) == root(after, end) { are_linked(plan, section, start, end) }
+    }
+  } by {
+    links_across(plan, section, index, start, segment.from, segment.to, end)
+    links_across(plan, section, index, start, segment.to, segment.from, end)
+  }
+
+  prove is_stocked(plan, after, section)
+}
+
+// Whether every segment that can feed `section` has been joined.
+spec fn is_complete(plan: Plan, pools: Pools, section: Segment) -> Bool {
+  every index, segment in plan.segments {
+    if can_feed(plan, segment, section) { has_joined(plan, pools, index) }
+  }
+}
+
+proof fn stays_in_pool(plan: Plan, pools: Pools, section: Segment, path: Path, at: Int) {
+  require fits(plan, pools) and is_complete(plan, pools, section)
+  require is_path(plan, path) and links(plan, path, section, path.points[0], end_of(path))
+  require 0 <= at < path.points.size
+  claim root(pools, path.points[at]) == root(pools, path.points[0])
+  decreases at
+
+  if at > 0 {
+    stays_in_pool(plan, pools, section, path, at - 1)
+    prove has_joined(plan, pools, path.segments[at - 1])
+  }
+}
+
+proof fn best_is_in_reach(plan: Plan, pools: Pools, section: Segment, end: Int) {
+  require is_backed(plan, pools, section) and 0 <= end < plan.points.size
+  require end == section.from or end == section.to
+  claim if best_at(pools, end) is some(best) { is_in_reach(plan, plan.segments[best], section) }
+
+  if best_at(pools, end) is some(best) {
+    prove are_linked(plan, section, end, plan.segments[best].from)
+  }
+}
+
+proof fn finds_best(plan: Plan, pools: Pools, section: Segment, found: Size?) {
+  require section.from < plan.points.size and section.to < plan.points.size
+  require is_backed(plan, pools, section) and is_complete(plan, pools, section)
+  require is_better_of(plan, found, best_at(pools, section.from), best_at(pools, section.to))
+  claim is_best_in_reach(plan, found, section)
+
+  best_is_in_reach(plan, pools, section, section.from)
+  best_is_in_reach(plan, pools, section, section.to)
+  prove every index, reservoir in plan.segments {
+    if is_in_reach(plan, reservoir, section) {
+      found is some(best) and is_no_worse(plan, best, index)
+    }
+  } by {
+    prove has_joined(plan, pools, index)
+    prove every path: Path {
+      if is_path(plan, path) and links(plan, path, section, path.points[0], end_of(path)) {
+        root(pools, end_of(path)) == root(pools, path.points[0])
+      }
+    } by {
+      stays_in_pool(plan, pools, section, path, path.points.size - 1)
+    }
+
+    prove touches(pools, section, reservoir.from)
+  }
+}
