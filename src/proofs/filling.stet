@@ -123,12 +123,6 @@ proof fn routes_where_filled(plan: Plan, levels: [Int?], course: Course, start: 
   require is_filling_course(plan, levels, course) and 0 <= start < plan.points.size
   claim gets_metal(plan, start) == any path: Path { leads(plan, course, path, start, 1) }
 
-  prove every path: Path {
-    if leads(plan, course, path, start, 1) { gets_metal(plan, start) }
-  } by {
-    cases path.segments.size == 0
-  }
-
   if levels[start] is some(level) {
     prove every path: Path {
       if brings_metal(plan, path, start) and head_of(plan, path) == level {

@@ -1,10 +1,6 @@
 // The lemmas for the proof of `check_head`.
 part of head
 
-proof fn squares_grow(low: Int, high: Int) {
-  claim if 0 <= low <= high { low * low <= high * high }
-}
-
 // If the best reservoir in reach is too low, they all are.
 proof fn best_decides(plan: Plan, section: Segment, found: Size?) {
   require section.from < plan.points.size and section.to < plan.points.size
@@ -14,18 +10,4 @@ proof fn best_decides(plan: Plan, section: Segment, found: Size?) {
       and found is some(best)
       and not is_at_cup(plan, plan.segments[best])
       and not stands_above(plan, plan.segments[best], section))
-
-  if found is some(best) {
-    prove every reservoir in plan.segments {
-      if top_of(plan, reservoir) <= top_of(plan, plan.segments[best])
-          and stands_above(plan, reservoir, section) {
-        stands_above(plan, plan.segments[best], section)
-      }
-    } by {
-      squares_grow(
-        top_of(plan, reservoir) - top_of(plan, section),
-        top_of(plan, plan.segments[best]) - top_of(plan, section),
-      )
-    }
-  }
 }

@@ -189,8 +189,6 @@ proof fn stays_backed(plan: Plan, before: Pools, after: Pools, index: Int, secti
     links_across(plan, section, index, start, segment.from, segment.to, end)
     links_across(plan, section, index, start, segment.to, segment.from, end)
   }
-
-  prove is_stocked(plan, after, section)
 }
 
 // Whether every segment that can feed `section` has been joined.
@@ -207,20 +205,7 @@ proof fn stays_in_pool(plan: Plan, pools: Pools, section: Segment, path: Path, a
   claim root(pools, path.points[at]) == root(pools, path.points[0])
   decreases at
 
-  if at > 0 {
-    stays_in_pool(plan, pools, section, path, at - 1)
-    prove has_joined(plan, pools, path.segments[at - 1])
-  }
-}
-
-proof fn best_is_in_reach(plan: Plan, pools: Pools, section: Segment, end: Int) {
-  require is_backed(plan, pools, section) and 0 <= end < plan.points.size
-  require end == section.from or end == section.to
-  claim if best_at(pools, end) is some(best) { is_in_reach(plan, plan.segments[best], section) }
-
-  if best_at(pools, end) is some(best) {
-    prove are_linked(plan, section, end, plan.segments[best].from)
-  }
+  if at > 0 { stays_in_pool(plan, pools, section, path, at - 1) }
 }
 
 proof fn finds_best(plan: Plan, pools: Pools, section: Segment, found: Size?) {
@@ -229,8 +214,6 @@ proof fn finds_best(plan: Plan, pools: Pools, section: Segment, found: Size?) {
   require is_better_of(plan, found, best_at(pools, section.from), best_at(pools, section.to))
   claim is_best_in_reach(plan, found, section)
 
-  best_is_in_reach(plan, pools, section, section.from)
-  best_is_in_reach(plan, pools, section, section.to)
   prove every index, reservoir in plan.segments {
     if is_in_reach(plan, reservoir, section) {
       found is some(best) and is_no_worse(plan, best, index)
@@ -244,7 +227,5 @@ proof fn finds_best(plan: Plan, pools: Pools, section: Segment, found: Size?) {
     } by {
       stays_in_pool(plan, pools, section, path, path.points.size - 1)
     }
-
-    prove touches(pools, section, reservoir.from)
   }
 }
