@@ -21,6 +21,11 @@ None.
    and none of those ends at a cup or rises the section's thickness above it. Such a plan is never
    called sound.
 10. A plan with no `reservoir` line never has too little head, so rule 9 changes nothing in its report.
+11. A mended plan is the given plan plus new channels, and can always be read. A sound plan comes back
+    unchanged.
+12. A mended plan has no trapped air or undrained wax, and just the given plan's unfilled parts and
+    spills. No section that was fed, with enough head, stops being so.
+13. The mend exits with 0 only if the printed plan is sound.
 
 ## Other rules that a user would notice
 - The cup is open air, so air may leave by a path that climbs to it, and a plan with no vent can pass.
@@ -66,3 +71,11 @@ None.
   empty. Nothing is taken off for overlap at joints, or added for loss in the crucible.
 - Wax that's described twice is weighed twice, with no warning, as when a bar is listed whole and again
   as two halves.
+- The lines that `--mend` adds end in LF, even if the plan's own end in CR LF.
+- A feeder that wouldn't fill is left out before its numbers are looked at, so it never gets a mend
+  refused. No other place or direction is tried for it.
+- A feeder slants backwards if going forwards along the next axis would, by itself, descend. It slants
+  even if a segment leaves its point in the slanted direction too. Vents and drains never slant.
+- A feeder at a cup fills only if a higher cup's metal gets there. It then ends at a cup, and so gives
+  enough head to every section that has it in reach.
+- The mend exits with 3 if either the plan or its report couldn't be written.
