@@ -64,7 +64,8 @@ any position that's handy, in millimeters, and then say which way is up at each 
 | `pour up -z` | Which way is up during the pour: an axis, or for a tilted mold a direction, as in `pour up 1 0 -2`. |
 | `melt-out up +z` | The same, while the wax is melted out. |
 | `ratio 0.8` | The foundry's ratio: a section needs a path to a reservoir that's at least this many times its own thickness. |
-| `density 8.5` | The alloy's density in g/cm3. This is the only setting that may be left out, and it's then 8.8. |
+| `density 8.5` | The alloy's density in g/cm3. It's 8.8 if it's left out. |
+| `vent-thickness 4.5` | How thick the vents and drains are that `--mend` adds. It's 3 if it's left out. |
 
 A segment's volume is that of a solid round bar. For a hollow or flat part, give the wall as the
 thickness and add the volume in cm3, as in `piece skirt waist hem 5 volume 140`. Numbers have at most

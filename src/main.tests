@@ -428,6 +428,10 @@ test "the metal is weighed at the plan's own density" with scenarios {
   })
 }
 
+test "vent-thickness changes nothing in a check" with scenarios {
+  expect_report("", "{post}\nvent-thickness 40", 0, post_report)
+}
+
 // Two meters of wire that's 1 mm thick come to 1.571 cm3.
 test "a wire weighs the same however finely it's divided" with scenarios {
   count = each(1, 2000, 4000)

@@ -48,13 +48,16 @@ pub data Segment {
   volume: Positive? = none,  // In cubic centimeters, if the segment isn't a solid round bar.
 }
 
+pub const usual_vent_thickness: Positive = 3
+
 pub data Plan {
   points: List<Point>,
   segments: List<Segment>,
   pour: Up,
   melt_out: Up,
   ratio: Positive,
-  density: Positive,  // In grams per cubic centimeter.
+  density: Positive,                                // In grams per cubic centimeter.
+  vent_thickness: Positive = usual_vent_thickness,  // Of the vents and drains that a mend adds.
 }
   where points.any(point => point.opening == :cup),
     every segment in segments { segment.from < points.size and segment.to < points.size }

@@ -1,5 +1,8 @@
 // Reads a plan from its text, which has one statement on each line. README.md has the format.
-import ./plan { Amount, Coordinate, Opening, Plan, Point, Positive, Role, Segment, Up, Vector }
+import ./plan {
+  Amount, Coordinate, Opening, Plan, Point, Positive, Role, Segment, Up, Vector,
+  usual_vent_thickness,
+}
 
 part proofs/reader
 
@@ -29,6 +32,7 @@ type Draft {
   melt_out: Up? = none,
   ratio: Positive? = none,
   density: Positive? = none,
+  vent_thickness: Positive? = none,
   settings_seen: Set<Text> = Set(),
 }
   claim every name, index in @point_indexes { index < @points.size and @points[index].name == name }
@@ -148,8 +152,9 @@ fn Draft.add_statement(edit self, words: [Str]) {
     "melt-out" => @melt_out = @read_up(keyword, rest)
     "ratio" => @ratio = @read_setting(keyword, rest)
     "density" => @density = @read_setting(keyword, rest)
+    "vent-thickness" => @vent_thickness = @read_setting(keyword, rest)
     else => {
-      keywords = "point, piece, rod, reservoir, pour, melt-out, ratio or density"
+      keywords = "point, piece, rod, reservoir, pour, melt-out, vent-thickness, ratio or density"
       fail @mistake("expected {keywords}, but found '{keyword}'")
     }
   }
@@ -285,6 +290,7 @@ fn Draft.finish(self) -> Plan {
     melt_out: @melt_out else fail missing("melt-out position, such as 'melt-out up -z'"),
     ratio: @ratio else fail missing("feeding ratio, such as 'ratio 0.8'"),
     density: @density else bronze_density,
+    vent_thickness: @vent_thickness else usual_vent_thickness,
   }
 }
 

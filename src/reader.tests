@@ -46,6 +46,16 @@ test "statements come in any order, among comments and blank lines" {
 
 expect read_plan(smallest).density == 8.8
 
+test "vent-thickness is read like density" {
+  expect read_plan(smallest).vent_thickness == 3
+  expect read_plan("{smallest}\nvent-thickness 4.50").vent_thickness == 4.5
+  expect with_line("vent-thickness 4\nvent-thickness 4") == "8: vent-thickness is given twice"
+  expect with_line(each("vent-thickness", "vent-thickness 4 5"))
+    == "7: expected 'vent-thickness NUMBER'"
+  expect with_line("vent-thickness {each("0", "-3", "100000.001", "1.0005")}")
+    .starts_with("7: the vent-thickness must be a number from 0.001 to 100000")
+}
+
 test "an axis is short for a direction" {
   (word, direction) = each(
     ("+x", "1 0 0"),
