@@ -6,6 +6,9 @@ pub type Amount = Decimal(3)
 pub type Coordinate = Amount where -100_000 <= it <= 100_000
 pub type Positive = Amount where 0 < it <= 100_000
 
+// A number as it's written: exact, and without trailing zeros.
+pub fn plain(number: Amount) -> Text { number.text().without_trailing_zeros() }
+
 pub data Vector { x: Coordinate, y: Coordinate, z: Coordinate }
 
 // The direction, in the plan's coordinates, that points at the ceiling. Its length doesn't matter.

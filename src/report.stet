@@ -4,7 +4,7 @@ import ./feeding { Feeding, thickness_needed }
 import ./findings { Findings }
 import ./head { Head }
 import ./metal
-import ./plan { Amount, Plan, Segment, height, millimeters_short, to_millimeters }
+import ./plan { Plan, Segment, height, millimeters_short, plain, to_millimeters }
 import ./pockets { Pocket }
 import ./tracing
 
@@ -232,8 +232,6 @@ fn head_line(plan: Plan, part: Segment, best: Size?) -> Text {
   distance = in_words(millimeters_short(rise, part.thickness, plan.pour))
   "{part.name} ({plain(part.thickness)} mm): {reservoir.name} is {distance} too low"
 }
-
-fn plain(number: Amount) -> Text { number.text().without_trailing_zeros() }
 
 fn verdict(trouble_count: Int) -> Text {
   claim result == count_in_words(trouble_count)

@@ -1,0 +1,84 @@
+import ./channels { TooLarge }
+import ./reader { read_plan }
+
+// The lines that are added to a plan, after the comment.
+fn added_to(text: Str) -> Text {
+  given = read_plan(text)
+  mended = mended_text(text, given, mend(given))
+  mended.cut_text("# Added by castcheck --mend\n").1?.trim_end() else ""
+}
+
+const post = """
+  pour up +z
+  melt-out up -z
+  ratio 0.8
+  point cup 0 0 100 cup
+  point base 0 0 0
+  rod sprue cup base 30
+  """
+
+const arm = "point hand 30 0 60\npiece arm base hand 8"
+
+test "the text is kept, and gets a line ending only if it lacks one" {
+  (ending, added) = each(("", "\n"), ("\n", ""), ("\r\n", ""), ("\n\n", ""), (" # note\r", "\n"))
+  text = "\u{feff}{post}\n{arm}{ending}"
+  given = read_plan(text)
+  expect mended_text(text, given, given) == text
+  expect mended_text(text, given, mend(given))
+    == "{text}{added}\n# Added by castcheck --mend\n"
+      + "point vent-1 30 0 100 vent\nrod vent-1 hand vent-1 3\n"
+}
+
+test "a vent rises to the highest cup, by whole steps, and takes at least 10" {
+  (hand, end) = each(("60.25", "120.25"), ("109", "120"), ("110", "120"), ("111", "121"))
+  more = "point lip 90 0 120 cup\npoint foot 90 0 0\npiece leg lip foot 9\nvent-thickness 4.50"
+  expect added_to("{post}\n{arm.replace("60", hand)}\n{more}")
+    == "point vent-1 30 0 {end} vent\nrod vent-1 hand vent-1 4.5"
+}
+
+test "vents go in the report's order, and skip the names and places that are taken" {
+  more = """
+    point vent-2 30 0 70
+    piece vent-3 base vent-2 8
+    point over 30 0 101 vent
+    rod vent-01 base over 3
+    """
+
+  expect added_to("{post}\n{arm}\n{more}") == """
+    point vent-1 30 0 100 vent
+    rod vent-1 vent-2 vent-1 3
+    point vent-4 30 0 102 vent
+    rod vent-4 hand vent-4 3
+    """
+}
+
+// In the melt-out position a point's depth goes with x + z. The cup's is 100, and the vent's
+// is 130.
+test "a drain descends as low as the given plan, however low a new vent goes" {
+  tilted = post.replace("melt-out up -z", "melt-out up -1 0 -1")
+  expect added_to("{tilted}\n{arm}\npoint toe 30 0 -5\npiece foot base toe 8") == """
+    point vent-1 30 0 100 vent
+    rod vent-1 hand vent-1 3
+    point drain-1 105 0 -5 drain
+    rod drain-1 toe drain-1 3
+    """
+}
+
+test "a drain that traps air gets a vent" {
+  tilted = post.replace("pour up +z", "pour up 1 0 20").replace("up -z", "up -2 0 -1")
+  expect added_to("{tilted}\npoint toe 70 0 -5\npiece foot base toe 8") == """
+    point drain-1 80 0 -5 drain
+    rod drain-1 toe drain-1 3
+    point vent-1 80 0 96 vent
+    rod vent-1 drain-1 vent-1 3
+    """
+}
+
+test "a vent may end at the largest coordinate, and no further" {
+  high = post.replace("0 0 100 cup", "0 0 100000 cup")
+  expect added_to("{high}\n{arm}").starts_with("point vent-1 30 0 100000 vent\n")
+  expect added_to("{high}\n{arm.replace("60", "60.001")}") fails TooLarge {
+    kind: :vent,
+    point: "hand",
+  }
+}
