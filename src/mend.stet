@@ -1,11 +1,13 @@
 // Adds the channels that a plan lacks.
 import ./escape { melt_out_depths }
+import ./feeders { add_feeders }
 import ./outlets { add_drains, add_vents }
 import ./plan { Plan, plain }
 
 pub fn mend(plan: Plan) -> Plan {
   lowest = melt_out_depths(plan).max() else panic("a plan has a point")
-  vented = add_vents(plan)
+  fed = add_feeders(plan)
+  vented = add_vents(fed)
   drained = add_drains(vented, lowest)
 
   // A drain is plugged for the pour, so it can trap air.

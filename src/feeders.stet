@@ -1,0 +1,115 @@
+// Gives a feeder to each section that's cut off or has too little head.
+//
+// A feeder is a dead end, so it opens no path and changes no level of metal. What the given plan
+// can't do for a section, only a feeder that's in its reach can.
+import graph { UnionFind }
+import ./channels { Channel, attach }
+import ./feeding { thickness_needed, trace_feeding }
+import ./filling { is_full, metal_levels }
+import ./head { check_head }
+import ./plan { Plan, Segment, Vector, height, indexes, rises_by }
+import ./steps { Space, lies_ahead, slanted_step, steps_to_rise, straight_step }
+
+pub fn add_feeders(take plan: Plan) -> Plan {
+  levels = metal_levels(plan)
+  troubled = trace_feeding(plan, levels).cut_off + check_head(plan, levels).too_little
+  found = feeders(plan, levels, troubled.sorted_by(index => turn(plan, index)))
+  attach(plan, :feeder, found)
+}
+
+// The thickest section is taken first, then the one whose top is highest, then the first listed.
+fn turn(plan: Plan, index: Size) -> (Int, Int, Int) {
+  section = plan.segments[index]
+  (-section.thickness.units, -plan.top(section), index)
+}
+
+// The sections come thickest first, so each can draw through all that those before it could,
+// their feeders included.
+fn feeders(plan: Plan, levels: [Int?], troubled: [Size]) -> List<Channel> {
+  point_steps = feeder_steps(plan)
+  var closed = indexes(plan.segments.size).filter(index => is_full(plan.segments[index], levels))
+  closed.sort_by_int(index => plan.segments[index].thickness.units)
+
+  var pools = Pools { sets: UnionFind.new(), best: List<Riser?>.filled(plan.points.size, none) }
+  var space = Space(plan), found = List<Channel>()
+  for index in troubled {
+    section = plan.segments[index]
+    thickness = thickness_needed(plan, section)
+    while closed.last() is some(next) and plan.segments[next].thickness >= thickness {
+      pools.join(plan.segments[next])
+      _ = closed.pop()
+    }
+
+    if pools.best_at_ends(section) is some(riser) and riser.gives_head(plan, section) { continue }
+
+    from = top_end(plan, section)
+    step = point_steps[from]
+    least = steps_to_rise(section.thickness, step, plan.pour)
+    end = space.first_free(plan.points[from].position, step, least)
+    top = end.height(plan.pour)
+    if levels[from] is some(level) and top <= level {
+      space.occupy(end)
+      pools.add(from, Riser { is_at_cup: plan.points[from].opening == :cup, top })
+      found.push(Channel { from, end, thickness })
+    }
+  }
+
+  found
+}
+
+// The higher end of a section, or the one that's written first if it's level.
+fn top_end(plan: Plan, section: Segment) -> Size {
+  is_from = height(plan.points[section.from].position, plan.pour) == plan.top(section)
+  if is_from { section.from } else { section.to }
+}
+
+// For each point, the step of a feeder there. It slants if a segment leaves the point straight up.
+fn feeder_steps(plan: Plan) -> List<Vector> {
+  straight = straight_step(plan.pour)
+  var found = List.filled(plan.points.size, straight)
+  for segment in plan.segments {
+    for (near, far) in [(segment.from, segment.to), (segment.to, segment.from)] {
+      if lies_ahead(plan.points[near].position, plan.points[far].position, straight) {
+        found[near] = slanted_step(plan.pour)
+      }
+    }
+  }
+
+  found
+}
+
+// What decides whether a new feeder gives head to a section that has it in reach.
+data Riser { is_at_cup: Bool, top: Int }
+
+fn Riser.gives_head(self, plan: Plan, section: Segment) -> Bool {
+  @is_at_cup or rises_by(@top - plan.top(section), section.thickness, plan.pour)
+}
+
+// The sets of points that are connected by the segments that have been joined so far.
+data Pools {
+  sets: UnionFind,
+  best: List<Riser?>,  // At the root of each set, the best of the new feeders at its points.
+}
+
+fn Pools.join(edit self, segment: Segment) {
+  best = @best_at_ends(segment)
+  _ = @sets.union(segment.from, segment.to)
+  @add(segment.from, best)
+}
+
+fn Pools.add(edit self, point: Size, riser: Riser?) {
+  root = @sets.find(point)
+  @best[root] = better(@best[root], riser)
+}
+
+fn Pools.best_at_ends(edit self, segment: Segment) -> Riser? {
+  from = @sets.find(segment.from)
+  to = @sets.find(segment.to)
+  better(@best[from], @best[to])
+}
+
+fn better(first: Riser?, second: Riser?) -> Riser? {
+  a = first else return second
+  b = second else return first
+  if (a.is_at_cup, a.top) >= (b.is_at_cup, b.top) { a } else { b }
+}
