@@ -1,10 +1,14 @@
-// castcheck [--trace POINT]... [PLAN]
+// castcheck [--mend] [--trace POINT]... [PLAN]
 //
-// Reads a casting plan from a file or standard input, and prints what it finds.
+// Reads a casting plan from a file or standard input, and prints what it finds. With --mend, it
+// prints the plan with the channels that it lacks, and reports on that to standard error.
 import cli
 import io
 import system
+import unix { Stderr }
+import ./channels { TooLarge }
 import ./findings
+import ./mend { mend, mended_text }
 import ./plan { Plan }
 import ./reader { BadPlan }
 import ./report
@@ -13,6 +17,7 @@ import ./report
 // won't fill, will be cut off from molten metal or have too little head.
 data Options {
   plan: cli.FileOrDash?,  // the plan to check; standard input if there's none
+  mend: Bool,  // print the plan with the feeders, vents and drains that it lacks, and check that
   trace: List<Text>,  // also show the filling, venting, draining and feeding paths at this point
 }
 
@@ -21,14 +26,20 @@ Options is cli.Cli { plan as "PLAN", trace as "-t --trace POINT" }
 // Why there's no verdict.
 data Refusal { message: Text }
 
-fn load_plan(file: cli.FileOrDash?) -> Plan {
+// What a mend couldn't write, and why.
+data LostOutput { message: Text }
+
+// Returns the plan's text too.
+fn load_plan(file: cli.FileOrDash?) -> (Text, Plan) {
   bytes = io.reader_or_stdin(file?.path()).read_all() catch e { fail Refusal { message: "{e}" } }
   source = file?.file()?.text() else "standard input"
   text = bytes.utf8() else fail Refusal { message: "{source}: the plan isn't UTF-8 text" }
-  reader.read_plan(text) catch BadPlan { line, message } {
+  plan = reader.read_plan(text) catch BadPlan { line, message } {
     place = if line is some(number) { "{source}:{number}" } else { "{source}" }
     fail Refusal { message: "{place}: {message}" }
   }
+
+  (text, plan)
 }
 
 fn find_point(plan: Plan, name: Str) -> Size {
@@ -50,10 +61,36 @@ fn run(options: Options) -> u8 {
   // A plan that can't be read gets no verdict.
   claim if load_plan failed _ { fails and io.printed() == "" }
 
-  plan = load_plan(options.plan)
+  (_, plan) = load_plan(options.plan)
   traced_points = options.trace.map(name => find_point(plan, name))
   found = findings.examine(plan)
   io.write_stdout(report.describe(plan, found, traced_points))
+  if found.trouble_count() == 0 { 0 } else { 1 }
+}
+
+fn run_mend(options: Options) -> u8 {
+  (text, given) = load_plan(options.plan)
+  mended = mend(given) catch TooLarge { kind, point } {
+    message =
+      "can't mend the plan: a {kind.name} at '{point}' would need a number over 100000 in size"
+    fail Refusal { message }
+  }
+
+  // The verdict is on what's printed, so that's read back as a check of it would read it.
+  printed = mended_text(text, given, mended)
+  plan = reader.read_plan(printed) catch _ { panic("a mended plan can be read") }
+  if plan != mended { panic("a mended plan reads back as it was written") }
+
+  traced_points = options.trace.map(name => find_point(plan, name))
+  found = findings.examine(plan)
+  io.write_stdout(printed) catch reason {
+    fail LostOutput { message: "the mended plan is incomplete: {reason}" }
+  }
+
+  if Stderr.write(report.describe(plan, found, traced_points)) is :failed(reason) {
+    fail LostOutput { message: "the report is incomplete: {reason}" }
+  }
+
   if found.trouble_count() == 0 { 0 } else { 1 }
 }
 
@@ -64,9 +101,10 @@ fn main() -> u8 {
   claim if reader.read_plan failed _ { (result == 2 or result == 3) and io.printed() == "" }
 
   options = cli.read<Options>("castcheck") catch e { return cli.report(e) }
-  run(options) catch e {
+  (if options.mend { run_mend(options) } else { run(options) }) catch e {
     match e {
       Refusal(refusal) => io.report(2, "castcheck: {system.unquoted_line(refusal.message)}")
+      LostOutput(lost) => io.report(3, "castcheck: {system.unquoted_line(lost.message)}")
       io.Error(reason) => io.report(3, "castcheck: the report is incomplete: {reason}")
     }
   }

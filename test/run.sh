@@ -46,3 +46,33 @@ if [ -w /dev/full ]; then
   [ "$code" = 3 ]
   grep -qF 'the report is incomplete' err
 fi
+
+# The mended dancer is her plan and three channels, and its report is that of a check of it.
+expect_exit 0 --mend "$examples/dancer.plan"
+cat "$examples/dancer.plan" - > expected <<'ADDED'
+
+# Added by castcheck --mend
+point feeder-1 30 0 80
+reservoir feeder-1 hip feeder-1 24
+point vent-1 30 0 -70 vent
+rod vent-1 feeder-1 vent-1 3
+point vent-2 55 0 -70 vent
+rod vent-2 hand vent-2 3
+ADDED
+cmp expected out
+mv err report
+grep -qF '1.129 kg' report
+expect_exit 0 expected
+cmp report out
+
+# Nor is a mend that lost its plan or its report taken for a verdict.
+if [ -w /dev/full ]; then
+  code=0
+  "$PROGRAM" --mend "$examples/dancer.plan" > /dev/full 2> err || code=$?
+  [ "$code" = 3 ]
+  grep -qF 'the mended plan is incomplete' err
+
+  code=0
+  "$PROGRAM" --mend "$examples/dancer.plan" > out 2> /dev/full || code=$?
+  [ "$code" = 3 ]
+fi
