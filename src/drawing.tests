@@ -11,6 +11,7 @@ const ratios: List<Amount> = [0.333, 0.8, 1, 1.2]
 const densities: List<Amount> = [2.7, 8.5, 8.8, 10.49]
 const volumes: List<Positive?> = [none, none, none, 0.125, 140]
 const openings: List<Opening?> = [none, none, none, none, none, none, :vent, :vent, :drain, :cup]
+const new_names: List<Text> = ["feeder-1", "feeder-2", "vent-1", "vent-3", "drain-1", "drain-2"]
 const roles: List<Role> = [:piece, :piece, :piece, :rod, :rod, :reservoir]
 
 pub fn draw_plans(seed: u64, count: Size) -> List<Plan> {
@@ -32,6 +33,31 @@ pub fn draw_plans_with_thin_sprues(seed: u64, count: Size) -> List<Plan> {
     }
 
     Plan { ..casting, segments }
+  })
+}
+
+// Plans with room for feeders, since a thin sprue leads down from a cup that's far above them. Some
+// of the sections are thin too, and some of the names are those that a mend would use.
+pub fn draw_plans_to_mend(seed: u64, count: Size) -> List<Plan> {
+  var rng = random.new(seed)
+  draw_plans_with_thin_sprues(seed, count).map(casting => {
+    var points = copy casting.points, segments = copy casting.segments
+    for edit point in points {
+      if rng.below(4) > 0 { point.opening = none }
+    }
+
+    for edit segment in segments {
+      if rng.below(3) == 0 { segment.thickness = 7.125 }
+    }
+
+    points[rng.below(points.size)].name = pick(edit rng, new_names)
+    segments[rng.below(segments.size)].name = pick(edit rng, new_names)
+
+    up = casting.pour
+    position = Vector { x: up.x * 120, y: up.y * 120, z: up.z * 120 }
+    segments.push(Segment { name: "sprue", role: :rod, from: points.size, to: 0, thickness: 1 })
+    points.push(Point { name: "mouth", position, opening: :cup })
+    Plan { ..casting, points, segments, vent_thickness: pick(edit rng, thicknesses) }
   })
 }
 
@@ -119,6 +145,7 @@ pub fn written(casting: Plan) -> Text {
   }
 
   text.add("pour up {spelled(casting.pour)}\nmelt-out up {spelled(casting.melt_out)}\n")
+  text.add("vent-thickness {casting.vent_thickness}\n")
   text + "ratio {casting.ratio}\ndensity {casting.density}\n"
 }
 

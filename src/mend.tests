@@ -1,4 +1,7 @@
 import ./channels { TooLarge }
+import ./drawing { draw_plans, draw_plans_to_mend, draw_plans_with_thin_sprues, written }
+import ./findings { examine }
+import ./mend_model
 import ./reader { read_plan }
 
 // The lines that are added to a plan, after the comment.
@@ -80,5 +83,31 @@ test "a vent may end at the largest coordinate, and no further" {
   expect added_to("{high}\n{arm.replace("60", "60.001")}") fails TooLarge {
     kind: :vent,
     point: "hand",
+  }
+}
+
+fn drawn(seed: u64) -> List<Plan> {
+  draw_plans(seed, 1) + draw_plans_with_thin_sprues(seed, 1) + draw_plans_to_mend(seed, 4)
+}
+
+test "a drawn plan gets the channels that a slow model gives it" (seed: u64) {
+  for given in drawn(seed) { expect mend(given) == mend_model.mend(given) }
+}
+
+test "a mended plan reads back, and has no trouble that a mend cures or that's new" (seed: u64) {
+  for given in drawn(seed) {
+    text = written(given)
+    mended = mend(given)
+    printed = mended_text(text, given, mended)
+    expect printed.starts_with(text) and read_plan(printed) == mended
+
+    (before, after) = (examine(given), examine(mended))
+    expect after.trapped_air.is_empty() and after.undrained_wax.is_empty()
+    expect after.unfilled == before.unfilled and after.spills == before.spills
+    was_short = before.feeding.cut_off + before.head.too_little
+    expect (after.feeding.cut_off + after.head.too_little).all(index => was_short.has(index))
+
+    if before.trouble_count() == 0 { expect printed == text }
+    if after.trouble_count() == 0 { expect mend(mended) == mended }
   }
 }

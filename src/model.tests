@@ -21,14 +21,14 @@ pub fn Model.new(casting: Plan) -> Model {
   model
 }
 
-fn points_of(casting: Plan) -> List<Int> { List.filled_by(casting.points.size, point => point) }
+pub fn points_of(casting: Plan) -> List<Int> { List.filled_by(casting.points.size, point => point) }
 
 pub fn height(casting: Plan, up: Up, point: Int) -> Int {
   at = casting.points[point].position
   at.x.units * up.x.units + at.y.units * up.y.units + at.z.units * up.z.units
 }
 
-fn cups_of(casting: Plan) -> List<Int> {
+pub fn cups_of(casting: Plan) -> List<Int> {
   points_of(casting).filter(point => casting.points[point].opening == :cup)
 }
 
@@ -188,12 +188,19 @@ pub fn Model.report(self) -> List<Line> {
 }
 
 // Each point that's stuck belongs to the highest that it can get to, or the first of those.
-fn Model.pockets(self, up: Up, sign: Int, stuck: [Int]) -> List<Line> {
-  tops = stuck.map(start => {
-    @above(up, sign, start).sorted_by(point => (-sign * height(@casting, up, point), point))[0]
-  })
+fn Model.top_over(self, up: Up, sign: Int, start: Int) -> Int {
+  @above(up, sign, start).sorted_by(point => (-sign * height(@casting, up, point), point))[0]
+}
 
-  Set.of(tops).keys().sorted_by(top => (-sign * height(@casting, up, top), top)).map(top => {
+// The tops of the pockets, in the report's order.
+pub fn Model.tops(self, up: Up, sign: Int, stuck: [Int]) -> List<Int> {
+  tops = stuck.map(start => @top_over(up, sign, start))
+  Set.of(tops).keys().sorted_by(top => (-sign * height(@casting, up, top), top))
+}
+
+fn Model.pockets(self, up: Up, sign: Int, stuck: [Int]) -> List<Line> {
+  tops = stuck.map(start => @top_over(up, sign, start))
+  @tops(up, sign, stuck).map(top => {
     segments = @casting.segments.filter(segment => segment.from == top or segment.to == top)
     var line = "  at {@name(top)} (in {segments.map(segment => segment.name).join(", ")})"
     var lead = ", reaching back to "
@@ -252,6 +259,10 @@ fn Model.cut_off(self, section: Segment) -> Line? {
 
   narrows = "{need} its best path narrows to {plain(Amount.units(best))} mm"
   Line { choices: @necks(section).map(neck => "{narrows} at {@casting.segments[neck].name}") }
+}
+
+pub fn Model.lacks_metal(self, section: Segment) -> Bool {
+  @cut_off(section) is not none or @too_little_head(section) is not none
 }
 
 fn Model.too_little_head(self, section: Segment) -> Line? {
