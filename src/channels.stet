@@ -1,6 +1,10 @@
 // Names new channels, and adds them to a plan.
-import ./plan { Amount, Opening, Plan, Point, Positive, Role, Segment }
-import ./steps { Place }
+import ./filling { is_cup, is_poured_from }
+import ./growth { fills_alike, has_dead_ends, is_extended }
+import ./plan { Amount, Opening, Plan, Point, Positive, Role, Segment, height_at }
+import ./steps { Place, height_of }
+
+part proofs/channels
 
 pub table Kind | role: Role | opening: Opening? {
   feeder       | :reservoir | none
@@ -14,11 +18,70 @@ pub data Channel { from: Size, end: Place, thickness: Amount }
 // The channel at `point` would need a number that a plan can't have.
 pub data TooLarge { kind: Kind, point: Text }
 
+// A feeder has to fill, and a vent mustn't spill. A drain is plugged for the pour.
+pub spec fn is_harmless(plan: Plan, kind: Kind, channel: Channel) -> Bool {
+  top = height_of(channel.end, plan.pour)
+  channel.from < plan.points.size and match kind {
+    :feeder => any level: Int { is_poured_from(plan, channel.from, level) and top <= level }
+    :vent => every cup in 0..plan.points.size {
+      if is_cup(plan, cup) { height_at(plan, plan.pour, cup) <= top }
+    }
+    :drain => true
+  }
+}
+
+// Whether `segment` and its new `point`, whose index is `to`, are `channel`.
+pub spec fn is_built(
+  kind: Kind,
+  channel: Channel,
+  segment: Segment,
+  point: Point,
+  to: Int,
+) -> Bool {
+  segment.role == kind.role
+    and segment.from == channel.from
+    and segment.to == to
+    and point.opening == kind.opening
+    and point.position.x == channel.end.x
+    and point.position.y == channel.end.y
+    and point.position.z == channel.end.z
+}
+
+// `after` is `before` with just these channels.
+pub spec fn are_attached(before: Plan, after: Plan, kind: Kind, channels: [Channel]) -> Bool {
+  (points, segments) = (before.points.size, before.segments.size)
+  is_extended(before, after)
+    and after.points.size == points + channels.size
+    and after.segments.size == segments + channels.size
+    and every i, channel in channels {
+      is_built(kind, channel, after.segments[segments + i], after.points[points + i], points + i)
+    }
+}
+
 // Each channel and its new point get the next name of their kind that nothing has yet.
 pub fn attach(take plan: Plan, kind: Kind, channels: [Channel]) -> Plan {
+  proved require every channel in channels { is_harmless(plan, kind, channel) }
+  claim if succeeds { are_attached(old plan, result, kind, channels) }
+  claim if succeeds { fills_alike(old plan, result) }
+  claim if channels.is_empty() { succeeds and result == old plan }
+
+  spec before = plan
   taken = names_of_kind(plan, kind)
   var points = take plan.points, segments = take plan.segments, number = 1
-  for channel in channels {
+  for at, channel in channels {
+    invariant points.size == before.points.size + at and segments.size == before.segments.size + at
+    invariant every index, point in before.points { points[index] == point }
+    invariant every index, segment in before.segments { segments[index] == segment }
+    invariant every point in before.points.size..points.size { points[point].opening != :cup }
+    invariant every index in before.segments.size..segments.size {
+      segments[index].role is not :piece
+    }
+
+    invariant every i in 0..at {
+      to = before.points.size + i
+      is_built(kind, channels[i], segments[before.segments.size + i], points[to], to)
+    }
+
     while taken.has("{kind.name}-{number}") { number += 1 }
     name = "{kind.name}-{number}"
     number += 1
@@ -30,7 +93,9 @@ pub fn attach(take plan: Plan, kind: Kind, channels: [Channel]) -> Plan {
     points.push(Point { name, position, opening: kind.opening })
   }
 
-  Plan { ..plan, points, segments }
+  after = Plan { ..plan, points, segments }
+  proof does_no_harm(before, after, kind, channels)
+  after
 }
 
 fn names_of_kind(plan: Plan, kind: Kind) -> Set<Text> {

@@ -3,14 +3,18 @@
 // A feeder is a dead end, so it opens no path and changes no level of metal. What the given plan
 // can't do for a section, only a feeder that's in its reach can.
 import graph { UnionFind }
-import ./channels { Channel, attach }
-import ./feeding { thickness_needed, trace_feeding }
-import ./filling { is_full, metal_levels }
-import ./head { check_head }
+import ./channels { Channel, attach, is_harmless }
+import ./feeding { is_fed, thickness_needed, trace_feeding }
+import ./filling { are_metal_levels, is_full, metal_levels }
+import ./growth { fills_alike }
+import ./head { check_head, has_head }
 import ./plan { Plan, Segment, Vector, height, indexes, rises_by }
 import ./steps { Space, lies_ahead, slanted_step, steps_to_rise, straight_step }
 
 pub fn add_feeders(take plan: Plan) -> Plan {
+  claim if succeeds { fills_alike(old plan, result) }
+  claim if is_fed(old plan) and has_head(old plan) { succeeds and result == old plan }
+
   levels = metal_levels(plan)
   troubled = trace_feeding(plan, levels).cut_off + check_head(plan, levels).too_little
   found = feeders(plan, levels, troubled.sorted_by(index => turn(plan, index)))
@@ -26,6 +30,10 @@ fn turn(plan: Plan, index: Size) -> (Int, Int, Int) {
 // The sections come thickest first, so each can draw through all that those before it could,
 // their feeders included.
 fn feeders(plan: Plan, levels: [Int?], troubled: [Size]) -> List<Channel> {
+  proved require are_metal_levels(plan, levels)
+  claim every channel in result { is_harmless(plan, :feeder, channel) }
+  claim result.size <= troubled.size
+
   point_steps = feeder_steps(plan)
   var closed = indexes(plan.segments.size).filter(index => is_full(plan.segments[index], levels))
   closed.sort_by_int(index => plan.segments[index].thickness.units)

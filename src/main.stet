@@ -59,7 +59,7 @@ fn run(options: Options) -> u8 {
   }
 
   // A plan that can't be read gets no verdict.
-  claim if load_plan failed _ { fails and io.printed() == "" }
+  claim if load_plan failed _ or reader.read_plan failed _ { fails and io.printed() == "" }
 
   (_, plan) = load_plan(options.plan)
   traced_points = options.trace.map(name => find_point(plan, name))
@@ -68,7 +68,52 @@ fn run(options: Options) -> u8 {
   if found.trouble_count() == 0 { 0 } else { 1 }
 }
 
+// A mend's report goes to standard error, since standard output has the plan.
+fn write_report(text: Str) {
+  claim if succeeds {
+    any Stderr.write(written) returned :done { written == text }
+  }
+
+  match Stderr.write(text) {
+    :done => {}
+    :failed(reason) => fail LostOutput { message: "the report is incomplete: {reason}" }
+  }
+}
+
 fn run_mend(options: Options) -> u8 {
+  // The exit code is that of the plan that's printed, so it's 0 only if that plan is sound.
+  claim if succeeds {
+    any reader.read_plan(printed) returned plan {
+      io.printed() == printed.bytes and result == (if findings.is_sound(plan) { 0 } else { 1 })
+    }
+  }
+
+  // The report is on that plan too.
+  claim if succeeds {
+    any reader.read_plan(printed) returned plan {
+      io.printed() == printed.bytes and any findings.examine(examined) returned found {
+        examined == plan and any write_report(told) returned _ { report.tells(told, plan, found) }
+      }
+    }
+  }
+
+  // It's the mend of the plan that was given, and starts with that plan's text.
+  claim if succeeds {
+    any load_plan(_) returned source {
+      io.printed() is some(out)
+        and out.starts_with(source.0)
+        and (if findings.is_sound(source.1) { out == source.0 })
+        and any mend(given) returned mended {
+          given == source.1
+            and any reader.read_plan(printed) returned plan { printed == out and plan == mended }
+        }
+    }
+  }
+
+  // A mend that's refused prints no plan.
+  claim if fails Refusal(_) { io.printed() == "" }
+  claim if load_plan failed _ or reader.read_plan failed _ or mend failed _ { fails Refusal(_) }
+
   (text, given) = load_plan(options.plan)
   mended = mend(given) catch TooLarge { kind, point } {
     message =
@@ -87,17 +132,15 @@ fn run_mend(options: Options) -> u8 {
     fail LostOutput { message: "the mended plan is incomplete: {reason}" }
   }
 
-  if Stderr.write(report.describe(plan, found, traced_points)) is :failed(reason) {
-    fail LostOutput { message: "the report is incomplete: {reason}" }
-  }
-
+  write_report(report.describe(plan, found, traced_points))
   if found.trouble_count() == 0 { 0 } else { 1 }
 }
 
 fn main() -> u8 {
   // A refusal or a lost report is never taken for a verdict.
   claim every run(_) returned code { result == code }
-  claim if run failed _ { result == 2 or result == 3 }
+  claim every run_mend(_) returned code { result == code }
+  claim if run failed _ or run_mend failed _ { result == 2 or result == 3 }
   claim if reader.read_plan failed _ { (result == 2 or result == 3) and io.printed() == "" }
 
   options = cli.read<Options>("castcheck") catch e { return cli.report(e) }

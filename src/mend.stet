@@ -1,21 +1,49 @@
 // Adds the channels that a plan lacks.
 import ./escape { melt_out_depths }
 import ./feeders { add_feeders }
+import ./findings { is_drained, is_sound, is_vented }
+import ./growth { fills_alike, is_extended, is_supplied }
 import ./outlets { add_drains, add_vents }
 import ./plan { Plan, plain }
 
 pub fn mend(plan: Plan) -> Plan {
+  // The mended plan is the given plan plus new channels, and a sound plan comes back unchanged.
+  claim if succeeds { is_extended(plan, result) }
+  claim if is_sound(plan) { succeeds and result == plan }
+
+  // It has no trapped air or undrained wax, and just the given plan's unfilled parts and spills.
+  claim if succeeds {
+    is_vented(result) and is_drained(result) and fills_alike(plan, result)
+  }
+
+  // No section that was fed, with enough head, stops being so.
+  claim if succeeds {
+    every section in plan.segments {
+      if is_supplied(plan, section) { is_supplied(result, section) }
+    }
+  }
+
   lowest = melt_out_depths(plan).max() else panic("a plan has a point")
   fed = add_feeders(plan)
   vented = add_vents(fed)
   drained = add_drains(vented, lowest)
 
   // A drain is plugged for the pour, so it can trap air.
-  add_vents(drained)
+  mended = add_vents(drained)
+  prove every section in plan.segments {
+    if is_supplied(plan, section) { is_supplied(mended, section) }
+  } by {
+    growth.stays_supplied(plan, mended, section)
+  }
+
+  mended
 }
 
 // The text of `given` as it was written, followed by the channels that `mended` has as well.
 pub fn mended_text(text: Str, given: Plan, mended: Plan) -> Text {
+  claim result.starts_with(text)
+  claim if mended == given { result == text }
+
   var written = copy text
   if mended.segments.size == given.segments.size { return written }
 

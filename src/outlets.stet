@@ -1,38 +1,64 @@
 // Gives each pocket of air a vent, and each pocket of wax a drain.
-import ./channels { Channel, attach }
-import ./escape { air_routes, melt_out_depths, wax_routes }
-import ./plan { Plan, Up, Vector, height }
-import ./pockets { Pocket, find_pockets }
-import ./steps { Space, straight_step }
+import ./channels { Channel, Kind, are_attached, attach }
+import ./escape { air_routes, lets_air_out, lets_wax_out, melt_out_depths, wax_routes }
+import ./findings { is_drained, is_vented }
+import ./growth { fills_alike, is_extended }
+import ./plan { Plan, Up, Vector, height, height_at }
+import ./pockets { Pocket, can_rise_to, find_pockets, rises }
+import ./routes { Path, end_of }
+import ./steps { Place, Space, height_of, is_after, straight_step }
+
+part proofs/outlets
 
 const fewest_steps = 10
 
 // Each vent rises at least as high as the highest cup.
 pub fn add_vents(take plan: Plan) -> Plan {
+  claim if succeeds { is_vented(result) and fills_alike(old plan, result) }
+  claim if succeeds and is_drained(old plan) { is_drained(result) }
+  claim if is_vented(old plan) { succeeds and result == old plan }
+
+  spec before = plan
   heights = plan.heights(plan.pour)
   highest = plan.cups().map(cup => heights[cup]).max() else panic("a plan has a cup")
   trapped_air = find_pockets(plan, heights, air_routes(plan))
   vents = outlets(plan, trapped_air, plan.pour, highest)
-  attach(plan, :vent, vents)
+  vented = attach(plan, :vent, vents)
+  proof vents_clear(before, vented, heights, trapped_air, vents)
+  vented
 }
 
 // Each drain descends at least to `depth`, in the melt-out position.
 pub fn add_drains(take plan: Plan, depth: Int) -> Plan {
+  claim if succeeds { is_drained(result) and fills_alike(old plan, result) }
+  claim if is_drained(old plan) { succeeds and result == old plan }
+
+  spec before = plan
   down = Vector { x: -plan.melt_out.x, y: -plan.melt_out.y, z: -plan.melt_out.z }
-  undrained_wax = find_pockets(plan, melt_out_depths(plan), wax_routes(plan))
+  depths = melt_out_depths(plan)
+  undrained_wax = find_pockets(plan, depths, wax_routes(plan))
   drains = outlets(plan, undrained_wax, down, depth)
-  attach(plan, :drain, drains)
+  drained = attach(plan, :drain, drains)
+  proof drains_clear(before, drained, depths, undrained_wax, down, drains)
+  drained
 }
 
 // A channel from the top of each pocket, whose end has a height of at least `goal` along `way`.
 fn outlets(plan: Plan, pockets: [Pocket], way: Up, goal: Int) -> List<Channel> {
+  claim lead_out(plan, pockets, way, result)
+  claim every channel in result { height_of(channel.end, way) >= goal }
+
   step = straight_step(way)
   var space = Space(plan), found = List<Channel>()
-  for pocket in pockets {
+  for at, pocket in pockets {
+    invariant lead_out(plan, pockets[..at], way, found)
+    invariant every channel in found { height_of(channel.end, way) >= goal }
+
     from = pocket.points[0]
     start = plan.points[from].position
     needed = (goal - height(start, way)).ceil_div(height(step, way))
     end = space.first_free(start, step, max(needed, fewest_steps))
+    proof rises_enough(start, end, step, way, needed, goal)
     space.occupy(end)
     found.push(Channel { from, end, thickness: plan.vent_thickness })
   }

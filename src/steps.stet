@@ -4,11 +4,23 @@ import ./plan { Amount, Coordinate, Plan, Positive, Up, Vector, height, rises_by
 // A position that may be too far out for a plan to have.
 pub data Place { x: Amount, y: Amount, z: Amount }
 
+pub spec fn is_after(place: Place, start: Vector, count: Int, step: Vector) -> Bool {
+  place.x.units == start.x.units + count * step.x.units
+    and place.y.units == start.y.units + count * step.y.units
+    and place.z.units == start.z.units + count * step.z.units
+}
+
 pub fn place_after(start: Vector, count: Int, step: Vector) -> Place {
   Place { x: start.x + step.x * count, y: start.y + step.y * count, z: start.z + step.z * count }
 }
 
+pub spec fn height_of(place: Place, up: Up) -> Int {
+  place.x.units * up.x.units + place.y.units * up.y.units + place.z.units * up.z.units
+}
+
 pub fn Place.height(self, up: Up) -> Int {
+  claim result == height_of(self, up)
+
   @x.units * up.x.units + @y.units * up.y.units + @z.units * up.z.units
 }
 
@@ -77,6 +89,8 @@ pub fn Space.occupy(edit self, place: Place) { @taken.add(place) }
 
 // The first place that has no point, of those that are at least `least` steps from `start`.
 pub fn Space.first_free(edit self, start: Vector, step: Vector, least: Int) -> Place {
+  claim any count: Int { count >= least and is_after(result, start, count, step) }
+
   var count = least, passed = List<Int>()
   while @taken.has(place_after(start, count, step)) {
     passed.push(count)
@@ -87,5 +101,7 @@ pub fn Space.first_free(edit self, start: Vector, step: Vector, least: Int) -> P
     @runs[(place_after(start, earlier, step), step)] = count - earlier
   }
 
-  place_after(start, count, step)
+  end = place_after(start, count, step)
+  prove is_after(end, start, count, step)
+  end
 }

@@ -28,7 +28,7 @@ spec fn has_spread(plan: Plan, levels: [Int?], point: Int) -> Bool {
   }
 }
 
-proof fn cups_fill(plan: Plan, point: Int) {
+pub proof fn cups_fill(plan: Plan, point: Int) {
   require 0 <= point < plan.points.size
   claim if is_cup(plan, point) {
     is_poured_from(plan, point, height_at(plan, plan.pour, point))
@@ -39,7 +39,7 @@ proof fn cups_fill(plan: Plan, point: Int) {
   }
 }
 
-proof fn flows_on(plan: Plan, point: Int, level: Int, index: Int, neighbor: Int) {
+pub proof fn flows_on(plan: Plan, point: Int, level: Int, index: Int, neighbor: Int) {
   require 0 <= index < plan.segments.size and routes.joins(plan.segments[index], neighbor, point)
   require is_poured_from(plan, point, level) and height_at(plan, plan.pour, neighbor) <= level
   claim is_poured_from(plan, neighbor, level)
