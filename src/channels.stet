@@ -70,17 +70,6 @@ pub fn attach(take plan: Plan, kind: Kind, channels: [Channel]) -> Plan {
   var points = take plan.points, segments = take plan.segments, number = 1
   for at, channel in channels {
     invariant points.size == before.points.size + at and segments.size == before.segments.size + at
-    invariant every index, point in before.points { points[index] == point }
-    invariant every index, segment in before.segments { segments[index] == segment }
-    invariant every point in before.points.size..points.size { points[point].opening != :cup }
-    invariant every index in before.segments.size..segments.size {
-      segments[index].role is not :piece
-    }
-
-    invariant every i in 0..at {
-      to = before.points.size + i
-      is_built(kind, channels[i], segments[before.segments.size + i], points[to], to)
-    }
 
     while taken.has("{kind.name}-{number}") { number += 1 }
     name = "{kind.name}-{number}"

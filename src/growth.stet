@@ -1,13 +1,12 @@
 // What it means for a plan to grow by new channels, and come to no harm.
-import ./escape { lets_air_out, lets_wax_out }
-import ./feeding { can_feed, is_cut_off }
+import ./feeding { is_cut_off }
 import ./filling {
   brings_metal, fills, gets_metal, head_of, is_poured_from, is_unfilled, spills_at,
 }
 import ./head { lacks_head }
 import ./plan { Plan, Segment, height_at }
 import ./reach { is_in_reach }
-import ./routes { Path, end_of, is_path }
+import ./routes { Path, is_path }
 
 part proofs/growth
 

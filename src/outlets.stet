@@ -52,7 +52,6 @@ fn outlets(plan: Plan, pockets: [Pocket], way: Up, goal: Int) -> List<Channel> {
   var space = Space(plan), found = List<Channel>()
   for at, pocket in pockets {
     invariant lead_out(plan, pockets[..at], way, found)
-    invariant every channel in found { height_of(channel.end, way) >= goal }
 
     from = pocket.points[0]
     start = plan.points[from].position

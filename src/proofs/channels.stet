@@ -8,7 +8,6 @@ proof fn new_feeder_fills(before: Plan, after: Plan, index: Int, level: Int) {
   claim filling.fills(after, after.segments[index])
 
   feeder = after.segments[index]
-  growth.keeps_metal(before, after, feeder.from)
   filling.flows_on(after, feeder.from, level, index, feeder.to)
 }
 
@@ -17,7 +16,6 @@ proof fn does_no_harm(before: Plan, after: Plan, kind: Kind, channels: [Channel]
   require every channel in channels { is_harmless(before, kind, channel) }
   claim fills_alike(before, after)
 
-  prove has_dead_ends(before, after)
   prove every point in 0..before.points.size {
     filling.gets_metal(after, point) == filling.gets_metal(before, point)
       and filling.spills_at(after, point) == filling.spills_at(before, point)

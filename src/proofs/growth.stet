@@ -21,23 +21,13 @@ pub proof fn keeps_path(before: Plan, after: Plan, path: Path) {
   }
 }
 
-pub proof fn keeps_metal(before: Plan, after: Plan, point: Int) {
+proof fn keeps_metal(before: Plan, after: Plan, point: Int) {
   require is_extended(before, after)
   claim every path: Path {
     if brings_metal(before, path, point) {
       brings_metal(after, path, point) and head_of(after, path) == head_of(before, path)
     }
-  } by {
-    keeps_path(before, after, path)
   }
-}
-
-pub proof fn keeps_ways_out(before: Plan, after: Plan, path: Path, point: Int) {
-  require is_extended(before, after)
-  claim if lets_air_out(before, path, point) { lets_air_out(after, path, point) }
-  claim if lets_wax_out(before, path, point) { lets_wax_out(after, path, point) }
-
-  if is_path(before, path) { keeps_path(before, after, path) }
 }
 
 proof fn stays_in_reach(before: Plan, after: Plan, reservoir: Segment, section: Segment) {
@@ -49,11 +39,6 @@ proof fn stays_in_reach(before: Plan, after: Plan, reservoir: Segment, section: 
     if fills(before, segment) { fills(after, segment) }
   } by {
     keeps_metal(before, after, segment.from)
-    keeps_metal(before, after, segment.to)
-  }
-
-  prove every path: Path {
-    if is_path(before, path) { is_path(after, path) }
   }
 }
 

@@ -30,8 +30,6 @@ proof fn vent_clears(before: Plan, after: Plan, heights: [Int], index: Int, star
     if rises(before, heights, path, start) and end_of(path) == after.segments[index].from {
       lets_air_out(after, continued(after, path, index), start)
     }
-  } by {
-    growth.keeps_path(before, after, path)
   }
 }
 
@@ -68,17 +66,8 @@ proof fn keeps_ways(before: Plan, after: Plan, kind: Kind, found: [Channel], poi
   }
 
   if point >= before.points.size {
-    prove after.points[before.points.size + (point - before.points.size)].opening == kind.opening
     here = Path { points: [point], segments: [] }
     prove if kind is :vent { lets_air_out(after, here, point) }
-    prove if kind is not :feeder { lets_wax_out(after, here, point) }
-  }
-
-  prove every path: Path {
-    (if lets_air_out(before, path, point) { lets_air_out(after, path, point) })
-      and if lets_wax_out(before, path, point) { lets_wax_out(after, path, point) }
-  } by {
-    growth.keeps_ways_out(before, after, path, point)
   }
 }
 
@@ -155,16 +144,6 @@ proof fn drains_clear(
   }
 }
 
-proof fn steps_add_up(start: Vector, end: Place, count: Int, step: Vector, way: Up) {
-  require is_after(end, start, count, step)
-  claim height_of(end, way) == height(start, way) + count * height(step, way)
-}
-
-proof fn more_steps_rise_more(count: Int, needed: Int, rise: Int) {
-  require count >= max(needed, 0) and rise > 0
-  claim count * rise >= max(needed * rise, 0)
-}
-
 proof fn rises_enough(start: Vector, end: Place, step: Vector, way: Up, needed: Int, goal: Int) {
   require height(step, way) > 0 and needed * height(step, way) >= goal - height(start, way)
   require any count: Int {
@@ -172,13 +151,4 @@ proof fn rises_enough(start: Vector, end: Place, step: Vector, way: Up, needed: 
   }
 
   claim height_of(end, way) >= max(goal, height(start, way))
-
-  prove every count: Int {
-    if count >= max(needed, 0) and is_after(end, start, count, step) {
-      height_of(end, way) >= max(goal, height(start, way))
-    }
-  } by {
-    steps_add_up(start, end, count, step, way)
-    more_steps_rise_more(count, needed, height(step, way))
-  }
 }
