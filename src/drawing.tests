@@ -149,4 +149,4 @@ pub fn written(casting: Plan) -> Text {
   text + "ratio {casting.ratio}\ndensity {casting.density}\n"
 }
 
-fn spelled(vector: Vector) -> Text { "{vector.x} {vector.y} {vector.z}" }
+pub fn spelled(vector: Vector) -> Text { "{vector.x} {vector.y} {vector.z}" }

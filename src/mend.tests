@@ -1,7 +1,8 @@
 import ./channels { TooLarge }
-import ./drawing { draw_plans, draw_plans_to_mend, draw_plans_with_thin_sprues, written }
+import ./drawing { draw_plans, draw_plans_to_mend, draw_plans_with_thin_sprues, spelled, written }
 import ./findings { examine }
 import ./mend_model
+import ./plan { Positive, Up, Vector }
 import ./reader { read_plan }
 
 // The lines that are added to a plan, after the comment.
@@ -110,4 +111,32 @@ test "a mended plan reads back, and has no trouble that a mend cures or that's n
     if before.trouble_count() == 0 { expect printed == text }
     if after.trouble_count() == 0 { expect mend(mended) == mended }
   }
+}
+
+// A chain of three sections from a cup, with any numbers that a plan can have.
+data Chain {
+  places: [Vector; 4],
+  thicknesses: [Positive; 3],
+  pour: Up,
+  melt_out: Up,
+  ratio: Positive,
+}
+
+test "whatever its numbers, a plan is mended and reads back, or a channel is too large" (
+  chain: Chain,
+) {
+  var text =
+    "pour up {spelled(chain.pour)}\nmelt-out up {spelled(chain.melt_out)}\nratio {chain.ratio}\n"
+  text.add("point p0 {spelled(chain.places[0])} cup\n")
+  for index, thickness in chain.thicknesses {
+    text.add("point p{index + 1} {spelled(chain.places[index + 1])}\n")
+    text.add("piece s{index} p{index} p{index + 1} {thickness}\n")
+  }
+
+  // The reader refuses two points in one place.
+  if Set.of(chain.places).size < 4 { return }
+
+  given = read_plan(text)
+  mended = mend(given) catch TooLarge(_) { return }
+  expect read_plan(mended_text(text, given, mended)) == mended
 }
