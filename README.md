@@ -3,7 +3,7 @@
 `castcheck` examines the wax channels planned around a bronze sculpture. It names each spot where air
 would be trapped, wax wouldn't drain, metal wouldn't arrive or would run out, or a thick part would be
 cut off from molten metal as it freezes, or have no reservoir high enough to feed it. It also estimates
-the metal needed.
+the metal needed, and can add the feeders, vents and drains that a plan lacks.
 
 Build it with `stet release -o out/castcheck`, and give it a plan as a file or on standard input:
 
@@ -47,6 +47,56 @@ is listed with the highest of them, and how much higher its top has to be:
 
 How much a reservoir holds isn't judged. One that's thick enough and stands high enough passes, however
 short it is.
+
+## Mending a plan
+`--mend` prints the plan's text, byte for byte, followed by the channels that it lacks. The report goes
+to standard error. It and the exit code are those of a check of the printed plan, and `--trace` can name
+the new points.
+
+    $ out/castcheck --mend examples/dancer.plan > new.plan
+    Metal needed, at 8.8 g/cm3
+      piece      69.5 cm3  0.612 kg
+      channels   58.7 cm3  0.517 kg
+      total     128.3 cm3  1.129 kg
+
+    No trouble found.
+    $ tail -n 7 new.plan
+    # Added by castcheck --mend
+    point feeder-1 30 0 80
+    reservoir feeder-1 hip feeder-1 24
+    point vent-1 30 0 -70 vent
+    rod vent-1 feeder-1 vent-1 3
+    point vent-2 55 0 -70 vent
+    rod vent-2 hand vent-2 3
+
+Each kind is numbered from 1, skipping any name that a point or a segment has. They're added in this
+order:
+
+1. **Feeders.** The sections are taken thickest first, then highest top first, then in the plan's order.
+   One that's cut off or has too little head, counting the feeders so far, gets a feeder at its top, or
+   if it's level at the end that's written first. The feeder is the ratio times as thick as the section,
+   rounded up to 0.001, and rises at least the section's thickness.
+2. **Vents.** Each air pocket gets one, in the report's order, at the point that the report names. It
+   rises at least as high as the highest cup.
+3. **Drains.** So does each wax pocket that's then left. In the melt-out position, a drain descends at
+   least as low as the given plan's lowest point.
+4. **Vents again,** since a plugged drain can trap air.
+
+Each runs in steps of 1 mm along the plan's axis that's nearest to its way, which is up in the pouring
+position, or for a drain down in the melt-out position. Ties go to x, then y. It takes the fewest steps
+that do its job and end where no point is yet, and a vent or a drain takes at least 10.
+
+A feeder slants if a segment already leaves its point in exactly that direction, as the dancer's leg
+does. Each step then also goes 1 mm along the next axis (y after x, z after y, x after z): forwards, or
+backwards if forwards would descend.
+
+The mend has its limits:
+- It can't cure unfilled parts or spills.
+- A feeder that wouldn't fill is left out, and its section stays in trouble.
+- It doesn't see what else is in a rod's way. You may have to bend one around the model, keeping its
+  rise or fall.
+- If a new number would be over 100000 in size, it says so, prints no plan and exits with 2, as it does
+  for a plan or a command line that can't be read.
 
 ## Writing a plan
 A plan has one statement on each line, in any order, and `#` starts a comment. Measure the model in
@@ -111,6 +161,16 @@ section that's cut off ends with its neck, and that of one with too little head 
 Once the report is written, the exit code is 0 for a plan with no trouble and 1 for any other. A plan
 that's refused exits with neither, and nothing is printed on standard output.
 
+**Mending.**
+- A mended plan has the given plan's points, segments and settings as they were, and adds no section
+  and no cup. A sound plan is never too large to mend, and comes back byte for byte.
+- It has no trapped air or undrained wax, and just the given plan's unfilled parts and spills. No
+  section that was fed, with enough head, stops being so.
+- What's printed starts with the given text. That it can be read, and reads as just the mended plan, is
+  checked on every run before anything is printed, and the program would stop if it didn't.
+- Once both are written, the report is that of the printed plan, and the exit code is 0 if that's sound
+  and 1 if it isn't. A mend that's refused exits with neither, and prints no plan.
+
 **The proofs stop there.** These are only tested, by examples and on drawn plans, whose whole report
 is compared with that of a slow model in src/model.tests:
 - Loading the file, reading its points and settings, that no comment hides a line, that a valid plan
@@ -122,8 +182,13 @@ is compared with that of a slow model in src/model.tests:
   depend on which way round a segment is written.
 - The paths that `--trace` shows, and which failure exits with 2 and which with 3.
 
-That the checks finish, and without overflow, is tested on plans of up to 400,000 segments. Overflow is
-checked at run time, and would stop the program rather than give a wrong verdict.
+The rest of the mend is only tested too, by examples and against a slow model in src/mend_model.tests:
+- Which sections get a feeder, and that it cures them.
+- Each channel's name, thickness, direction and length, and their order.
+- How the new lines are laid out, and that a mend is refused only for a number that's too large.
+
+That the checks and the mend finish, and without overflow, is tested on plans of up to 400,000 segments.
+Overflow is checked at run time, and would stop the program rather than give a wrong verdict.
 
 The model is only as good as its rules. It knows nothing of how fast metal flows or cools, beyond
 thinner sections freezing first. It judges a reservoir by its thickness and its height, and not by how
