@@ -1,7 +1,10 @@
 # Notes
 
 ## Open questions about the spec
-None.
+- Is an opening what you want where a vent can't be joined? With `vents-to`, the ticket joins every new
+  vent, but on some plans that breaks rule 12. A rod that descends to the cup lets no air out. And a rod
+  carries metal, so it can make an opening spill, or fill a part that was unfilled through nothing but a
+  thin vent. Rule 12 is kept: just those vents get openings of their own, as they do without the setting.
 
 ## Rules that must always hold
 1. Air is reported as trapped at a point exactly when every path from there to open air descends
@@ -26,6 +29,8 @@ None.
 12. A mended plan has no trapped air or undrained wax, and just the given plan's unfilled parts and
     spills. No section that was fed, with enough head, stops being so.
 13. The mend exits with 0 only if the printed plan is sound.
+14. A plan without `vents-to` gets no joined vent, and a valid `vents-to` changes nothing without `--mend`.
+15. A joined vent ends at the cup that `vents-to` names, and adds no opening.
 
 ## Other rules that a user would notice
 - The cup is open air, so air may leave by a path that climbs to it, and a plan with no vent can pass.
@@ -79,3 +84,10 @@ None.
 - A feeder at a cup fills only if a higher cup's metal gets there. It then ends at a cup, and so gives
   enough head to every section that has it in reach.
 - The mend exits with 3 if either the plan or its report couldn't be written.
+- With `vents-to`, a new vent is joined unless that would break rule 12. So one is joined from a point
+  that's level with the cup, or from one that got no metal, if all that then fills is rods and nothing
+  spills. A vent that can't be joined to the named cup isn't tried at another.
+- Joined vents and those with openings are numbered in one series. A joined vent takes up no place, and
+  never gets a mend refused for a number that's too large.
+- A joined vent is a reservoir, like any rod at a cup, but feeders are chosen before it's there. It can
+  drain wax only through the cup, so a pocket that a vent's opening would have drained may get a drain.
