@@ -61,6 +61,11 @@ pub fn draw_plans_to_mend(seed: u64, count: Size) -> List<Plan> {
   })
 }
 
+// The plan as it is, and then with its vents to be joined to each of its cups in turn.
+pub fn with_each_vents_to(casting: Plan) -> List<Plan> {
+  [casting] + casting.cups().map(cup => Plan { ..casting, vents_to: cup })
+}
+
 fn draw_plan(edit rng: Rng) -> Plan {
   pour = draw_up(edit rng)
   points = draw_points(edit rng, pour)
@@ -134,6 +139,7 @@ fn draw_segments(edit rng: Rng, point_count: Size) -> List<Segment> {
 // The text of a plan. The segments come first, so they name points that are yet to be read.
 pub fn written(casting: Plan) -> Text {
   var text = ""
+  if casting.vents_to is some(cup) { text.add("vents-to {casting.points[cup].name}\n") }
   for segment in casting.segments {
     ends = "{casting.points[segment.from].name} {casting.points[segment.to].name}"
     volume = if segment.volume is some(given) { " volume {given}" } else { "" }

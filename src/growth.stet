@@ -27,6 +27,7 @@ pub spec fn is_extended(before: Plan, after: Plan) -> Bool {
     and after.ratio == before.ratio
     and after.density == before.density
     and after.vent_thickness == before.vent_thickness
+    and after.vents_to == before.vents_to
 }
 
 // `after` is `before` with new channels, and has just the same unfilled parts and spills.

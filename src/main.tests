@@ -1,6 +1,6 @@
 // These tests run the real main on a simulated machine.
 import server/scenarios { CommandResult, run_command, write_file }
-import ./drawing { draw_plans, draw_plans_with_thin_sprues, written }
+import ./drawing { draw_plans, draw_plans_with_thin_sprues, with_each_vents_to, written }
 import ./model { Model }
 
 const post = """
@@ -430,6 +430,58 @@ test "the metal is weighed at the plan's own density" with scenarios {
 
 test "vent-thickness changes nothing in a check" with scenarios {
   expect_report("", "{post}\nvent-thickness 40", 0, post_report)
+}
+
+const one_arm = """
+  pour up +z
+  melt-out up -z
+  ratio 0.8
+  point cup 0 0 100 cup
+  point base 0 0 0
+  rod sprue cup base 30
+  point hand 30 0 60
+  piece arm base hand 8
+  """
+
+test "vents-to changes nothing in a check" with scenarios {
+  expect_report("", "{one_arm}\nvents-to cup\n", 1, """
+    Trapped air: in the pouring position, every path to open air descends
+      at hand (in arm)
+
+    Undrained wax: in the melt-out position, every path to an opening rises
+      at hand (in arm)
+
+    Metal needed, at 8.8 g/cm3
+      piece      3.4 cm3  0.030 kg
+      channels  70.7 cm3  0.622 kg
+      total     74.1 cm3  0.652 kg
+
+    2 troubled spots found.
+
+    """)
+}
+
+test "vents-to changes nothing in the check of a drawn plan" (seed: u64) with scenarios {
+  plans = with_each_vents_to(draw_plans(seed, 1)[0])
+  with_tool(() => {
+    outcomes = plans.map(casting => run_command("--trace p1", input: written(casting)))
+    expect outcomes.all(outcome => outcome == outcomes[0])
+  })
+}
+
+test "a wrong vents-to is refused, with or without --mend" with scenarios {
+  command = each("", "--mend")
+  flue = "point chimney 0 40 110 vent\nrod flue base chimney 3"
+  with_tool(() => {
+    expect run_command(command, input: "{one_arm}\n{flue}\nvents-to chimney\n")
+      == refused("standard input:11: 'chimney' isn't marked as a cup")
+    expect run_command(command, input: "{one_arm}\nvents-to funnel\n")
+      == refused("standard input:9: there's no point named 'funnel'")
+    expect run_command(command, input: "vents-to cup\n{one_arm}\nvents-to cup\n")
+      == refused("standard input:10: vents-to is given twice")
+    expect run_command(command, input: "{one_arm}\nvents-to\n")
+      == refused("standard input:9: expected 'vents-to POINT'")
+  })
 }
 
 // Two meters of wire that's 1 mm thick come to 1.571 cm3.

@@ -61,9 +61,11 @@ pub data Plan {
   ratio: Positive,
   density: Positive,                                // In grams per cubic centimeter.
   vent_thickness: Positive = usual_vent_thickness,  // Of the vents and drains that a mend adds.
+  vents_to: Size? = none,                           // The cup that a mend joins its vents to.
 }
   where points.any(point => point.opening == :cup),
-    every segment in segments { segment.from < points.size and segment.to < points.size }
+    every segment in segments { segment.from < points.size and segment.to < points.size },
+    if vents_to is some(cup) { cup < points.size and points[cup].opening == :cup }
 
 pub fn Segment.other_end(self, point: Size) -> Size {
   if @from == point { @to } else { @from }

@@ -21,6 +21,9 @@ data WrittenSegment {
   volume: Positive?,
 }
 
+// The point that a setting names, which may come later too.
+data WrittenPoint { line: Int, name: Text }
+
 type Draft {
   line: Int = 0,
   points: List<Point> = [],
@@ -33,6 +36,7 @@ type Draft {
   ratio: Positive? = none,
   density: Positive? = none,
   vent_thickness: Positive? = none,
+  vents_to: WrittenPoint? = none,
   settings_seen: Set<Text> = Set(),
 }
   claim every name, index in @point_indexes { index < @points.size and @points[index].name == name }
@@ -153,8 +157,10 @@ fn Draft.add_statement(edit self, words: [Str]) {
     "ratio" => @ratio = @read_setting(keyword, rest)
     "density" => @density = @read_setting(keyword, rest)
     "vent-thickness" => @vent_thickness = @read_setting(keyword, rest)
+    "vents-to" => @vents_to = @read_point_setting(keyword, rest)
     else => {
-      keywords = "point, piece, rod, reservoir, pour, melt-out, vent-thickness, ratio or density"
+      keywords =
+        "point, piece, rod, reservoir, pour, melt-out, vent-thickness, vents-to, ratio or density"
       fail @mistake("expected {keywords}, but found '{keyword}'")
     }
   }
@@ -246,6 +252,11 @@ fn Draft.read_setting(self, keyword: Str, words: [Str]) -> Positive {
   @read_positive("the {keyword}", word)
 }
 
+fn Draft.read_point_setting(self, keyword: Str, words: [Str]) -> WrittenPoint {
+  [name] = words else fail @mistake("expected '{keyword} POINT'")
+  WrittenPoint { line: @line, name }
+}
+
 fn Draft.read_vector(self, x: Str, y: Str, z: Str) -> Vector {
   Vector { x: @read_coordinate(x), y: @read_coordinate(y), z: @read_coordinate(z) }
 }
@@ -277,6 +288,7 @@ fn Draft.finish(self) -> Plan {
   claim if succeeds { has_each_stretch_once(result) }
 
   segments = @joined_segments()
+  vents_to: Size? = if @vents_to is some(written) { @find_cup(written) } else { none }
   @check_points_are_used(segments)
   if not segments.any(segment => segment.role is :piece) { fail missing("piece") }
   if not @points.any(point => point.opening == :cup) {
@@ -291,6 +303,7 @@ fn Draft.finish(self) -> Plan {
     ratio: @ratio else fail missing("feeding ratio, such as 'ratio 0.8'"),
     density: @density else bronze_density,
     vent_thickness: @vent_thickness else usual_vent_thickness,
+    vents_to,
   }
 }
 
@@ -327,6 +340,15 @@ fn Draft.joined_segments(self) -> List<Segment> {
 
 fn Draft.find_point(self, name: Str, line: Int) -> Size {
   @point_indexes.get(name) else fail BadPlan { line, message: "there's no point named '{name}'" }
+}
+
+fn Draft.find_cup(self, written: WrittenPoint) -> Size {
+  point = @find_point(written.name, written.line)
+  if @points[point].opening != :cup {
+    fail BadPlan { line: written.line, message: "'{written.name}' isn't marked as a cup" }
+  }
+
+  point
 }
 
 fn Draft.check_points_are_used(self, segments: [Segment]) {

@@ -1,4 +1,4 @@
-import ./drawing { draw_plans, written }
+import ./drawing { draw_plans, with_each_vents_to, written }
 
 const smallest = """
   pour up +z
@@ -56,6 +56,22 @@ test "vent-thickness is read like density" {
     .starts_with("7: the vent-thickness must be a number from 0.001 to 100000")
 }
 
+test "vents-to names a cup, before or after its point" {
+  lip = "point lip 9 0 100 cup\nrod gate lip base 5"
+  expect read_plan(smallest).vents_to is none
+  expect read_plan("{smallest}\n{lip}\nvents-to top").vents_to == 0
+  expect read_plan("vents-to lip # the second\n{smallest}\n{lip}").vents_to == 2
+}
+
+test "vents-to is given once, with the name of one cup" {
+  expect with_line("vents-to top\nvents-to top") == "8: vents-to is given twice"
+  expect with_line(each("vents-to", "vents-to top top")) == "7: expected 'vents-to POINT'"
+  expect with_line("vents-to body") == "7: there's no point named 'body'"
+  expect with_line("vents-to out\npoint out 9 0 100 {each("", "vent", "drain")}\nrod r base out 3")
+    == "7: 'out' isn't marked as a cup"
+  expect with_change("cup", "\nvents-to top") == "5: 'top' isn't marked as a cup"
+}
+
 test "an axis is short for a direction" {
   (word, direction) = each(
     ("+x", "1 0 0"),
@@ -80,7 +96,9 @@ test "the same stretch of wax can't be listed twice" {
 }
 
 test "a drawn plan reads back just as it was written" (seed: u64) {
-  for casting in draw_plans(seed, 5) { expect read_plan(written(casting)) == casting }
+  for casting in draw_plans(seed, 5).flat_map(drawn => with_each_vents_to(drawn)) {
+    expect read_plan(written(casting)) == casting
+  }
 }
 
 // The first three are accepted. The rest are Unicode's other line breaks.
