@@ -78,6 +78,31 @@ fn with_vents(before: Plan) -> Plan {
   casting
 }
 
+// Tries the rod, to see that it doesn't descend, and leaves just the same unfilled parts and
+// spills.
+pub fn can_join(casting: Plan, from: Int, cup: Int) -> Bool {
+  rod = Segment { name: "trial", role: :rod, from, to: cup, thickness: casting.vent_thickness }
+  joined = Plan { ..casting, segments: casting.segments + [rod] }
+  height(casting, casting.pour, from) <= height(casting, casting.pour, cup)
+    and unfilled_and_spills(joined) == unfilled_and_spills(casting)
+}
+
+fn unfilled_and_spills(casting: Plan) -> (List<Segment>, List<Int>) {
+  found = Model(casting)
+  unfilled = casting.segments.filter(segment => {
+    segment.role is not :rod
+      and not (found.gets_metal(segment.from) and found.gets_metal(segment.to))
+  })
+
+  spills = points_of(casting).filter(point => {
+    casting.points[point].opening is some(:cup | :vent)
+      and found.levels[point] is some(level)
+      and height(casting, casting.pour, point) < level
+  })
+
+  (unfilled, spills)
+}
+
 fn with_drains(before: Plan, lowest: Int) -> Plan {
   found = Model(before)
   up = parts(before.melt_out)
