@@ -1,7 +1,7 @@
 // Names new channels, and adds them to a plan.
 import ./filling { is_cup, is_poured_from }
 import ./growth { fills_alike, has_dead_ends, is_extended }
-import ./plan { Amount, Opening, Plan, Point, Positive, Role, Segment, height_at }
+import ./plan { Amount, Opening, Plan, Point, Positive, Role, Segment, Up, height_at }
 import ./steps { Place, height_of }
 
 part proofs/channels
@@ -12,15 +12,23 @@ pub table Kind | role: Role | opening: Opening? {
   drain        | :rod       | :drain
 }
 
-// A channel runs from one of the plan's points to a new one.
-pub data Channel { from: Size, end: Place, thickness: Amount }
+// A channel runs from one of the plan's points to a new one, or if it's a joined vent, to a cup.
+pub data Channel { from: Size, end: End, thickness: Amount }
+pub type End = new_point(Place) | cup(Size)
 
 // The channel at `point` would need a number that a plan can't have.
 pub data TooLarge { kind: Kind, point: Text }
 
+pub spec fn end_height(plan: Plan, channel: Channel, up: Up) -> Int {
+  match channel.end {
+    :new_point(place) => height_of(place, up)
+    :cup(cup) => height_at(plan, up, cup)
+  }
+}
+
 // A feeder has to fill, and a vent mustn't spill. A drain is plugged for the pour.
 pub spec fn is_harmless(plan: Plan, kind: Kind, channel: Channel) -> Bool {
-  top = height_of(channel.end, plan.pour)
+  top = end_height(plan, channel, plan.pour)
   channel.from < plan.points.size and match kind {
     :feeder => any level: Int { is_poured_from(plan, channel.from, level) and top <= level }
     :vent => every cup in 0..plan.points.size {
@@ -30,35 +38,38 @@ pub spec fn is_harmless(plan: Plan, kind: Kind, channel: Channel) -> Bool {
   }
 }
 
-// Whether `segment` and its new `point`, whose index is `to`, are `channel`.
+// Whether `segment`, which `after` has and `before` doesn't, is `channel`.
 pub spec fn is_built(
+  before: Plan,
+  after: Plan,
   kind: Kind,
   channel: Channel,
   segment: Segment,
-  point: Point,
-  to: Int,
 ) -> Bool {
-  segment.role == kind.role
-    and segment.from == channel.from
-    and segment.to == to
-    and point.opening == kind.opening
-    and point.position.x == channel.end.x
-    and point.position.y == channel.end.y
-    and point.position.z == channel.end.z
+  segment.role == kind.role and segment.from == channel.from and match channel.end {
+    :new_point(place) => before.points.size <= segment.to < after.points.size
+      and is_at(after.points[segment.to], place)
+    :cup(cup) => segment.to == cup
+  }
+}
+
+spec fn is_at(point: Point, place: Place) -> Bool {
+  point.position.x == place.x and point.position.y == place.y and point.position.z == place.z
 }
 
 // `after` is `before` with just these channels.
 pub spec fn are_attached(before: Plan, after: Plan, kind: Kind, channels: [Channel]) -> Bool {
-  (points, segments) = (before.points.size, before.segments.size)
   is_extended(before, after)
-    and after.points.size == points + channels.size
-    and after.segments.size == segments + channels.size
+    and after.segments.size == before.segments.size + channels.size
+    and (every point in before.points.size..after.points.size {
+      after.points[point].opening == kind.opening
+    })
     and every i, channel in channels {
-      is_built(kind, channel, after.segments[segments + i], after.points[points + i], points + i)
+      is_built(before, after, kind, channel, after.segments[before.segments.size + i])
     }
 }
 
-// Each channel and its new point get the next name of their kind that nothing has yet.
+// Each channel, and any new point of its, gets the next name of their kind that nothing has yet.
 pub fn attach(take plan: Plan, kind: Kind, channels: [Channel]) -> Plan {
   proved require every channel in channels { is_harmless(plan, kind, channel) }
   claim if succeeds { are_attached(old plan, result, kind, channels) }
@@ -69,17 +80,24 @@ pub fn attach(take plan: Plan, kind: Kind, channels: [Channel]) -> Plan {
   taken = names_of_kind(plan, kind)
   var points = take plan.points, segments = take plan.segments, number = 1
   for at, channel in channels {
-    invariant points.size == before.points.size + at and segments.size == before.segments.size + at
+    invariant segments.size == before.segments.size + at
 
     while taken.has("{kind.name}-{number}") { number += 1 }
     name = "{kind.name}-{number}"
     number += 1
 
     from = channel.from
-    position = channel.end.position() else fail TooLarge { kind, point: points[from].name }
     thickness = Positive.of(channel.thickness) else fail TooLarge { kind, point: points[from].name }
-    segments.push(Segment { name, role: kind.role, from, to: points.size, thickness })
-    points.push(Point { name, position, opening: kind.opening })
+    to: Size = match channel.end {
+      :new_point(place) => {
+        position = place.position() else fail TooLarge { kind, point: points[from].name }
+        points.push(Point { name, position, opening: kind.opening })
+        points.size - 1
+      }
+      :cup(cup) => cup
+    }
+
+    segments.push(Segment { name, role: kind.role, from, to, thickness })
   }
 
   after = Plan { ..plan, points, segments }

@@ -58,7 +58,7 @@ fn feeders(plan: Plan, levels: [Int?], troubled: [Size]) -> List<Channel> {
     if levels[from] is some(level) and top <= level {
       space.occupy(end)
       pools.add(from, Riser { is_at_cup: plan.points[from].opening == :cup, top })
-      found.push(Channel { from, end, thickness })
+      found.push(Channel { from, end: :new_point(end), thickness })
     }
   }
 

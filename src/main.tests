@@ -842,6 +842,117 @@ test "a section whose feeder wouldn't fill stays in trouble" with scenarios {
   expect_mend("", "{casting}\n", 1, with_added(casting, added))
 }
 
+test "with vents-to, the dancer's vents are joined to her cup" with scenarios {
+  casting = """
+    # A dancer, measured as she stands, and sprued from under her foot.
+    pour up -z       # poured upside down
+    melt-out up +z   # melted out standing, so the wax runs out of the cup
+    ratio 0.8
+
+    #     name        x  y    z
+    point mouth       0  0  -70 cup
+    point foot        0  0    0
+    point hip         0  0  110
+    point shoulder    0  0  170
+    point crown       0  0  200
+    point elbow      35  0  140
+    point hand       55  0  115
+
+    #     name       from      to        thickness
+    piece leg        foot      hip       14
+    piece torso      hip       shoulder  30
+    piece head       shoulder  crown     16
+    piece upper-arm  shoulder  elbow     9
+    piece forearm    elbow     hand      7
+    rod   sprue      mouth     foot      26
+    vents-to mouth
+    """
+
+  added = """
+    point feeder-1 30 0 80
+    reservoir feeder-1 hip feeder-1 24
+    rod vent-1 feeder-1 mouth 3
+    rod vent-2 hand mouth 3
+    """
+
+  expect_mend("", "{casting}\n", 0, with_added(casting, added))
+}
+
+test "joined vents are ordered, numbered and as thick as any, and the plan's own stay"
+    with scenarios {
+  casting = """
+    vents-to cup  # before its point
+    vent-thickness 4.5
+    pour up +z
+    melt-out up -z
+    ratio 0.8
+    point cup 0 0 100 cup
+    point base 0 0 0
+    rod sprue cup base 30
+    point hand 30 0 60
+    piece arm base hand 8
+    point thumb -3 0 96
+    piece spike base thumb 6
+    point ear 0 40 50
+    piece stalk base ear 6
+    point vent-1 0 40 110 vent
+    rod by-hand ear vent-1 3
+    """
+
+  added = """
+    rod vent-2 thumb cup 4.5
+    rod vent-3 hand cup 4.5
+    """
+
+  expect_mend("", "{casting}\n", 0, with_added(casting, added))
+}
+
+test "a vent that follows a drain is joined too" with scenarios {
+  casting = """
+    pour up 1 0 20
+    melt-out up -2 0 -1
+    ratio 0.8
+    point cup 0 0 100 cup
+    point base 0 0 0
+    rod sprue cup base 30
+    point toe 70 0 -5
+    piece foot base toe 8
+    vents-to cup
+    """
+
+  added = """
+    point drain-1 80 0 -5 drain
+    rod drain-1 toe drain-1 3
+    rod vent-1 drain-1 cup 3
+    """
+
+  expect_mend("", "{casting}\n", 0, with_added(casting, added))
+}
+
+test "a vent is joined to the cup that's named, though another is nearer" with scenarios {
+  casting = """
+    pour up +z
+    melt-out up -z
+    ratio 0.8
+    point near 0 0 100 cup
+    point far 90 0 100 cup
+    point west 0 0 0
+    point east 90 0 0
+    point tip 10 20 50
+    rod first near west 20
+    rod second far east 20
+    piece bar west east 20
+    piece horn west tip 8
+    vents-to far
+    """
+
+  added = """
+    rod vent-1 tip far 3
+    """
+
+  expect_mend("", "{casting}\n", 0, with_added(casting, added))
+}
+
 test "a sound plan comes back byte for byte" with scenarios {
   casting = each("", "\u{feff}")
     + "pour up +z\r\nmelt-out up -z\r\nratio 0.80\r\npoint cup 0 0 100 cup\r\npoint base 0 0 0\r\n"

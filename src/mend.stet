@@ -51,9 +51,12 @@ pub fn mended_text(text: Str, given: Plan, mended: Plan) -> Text {
   written.add("\n# Added by castcheck --mend\n")
   for channel in mended.segments[given.segments.size..] {
     (from, end) = (mended.points[channel.from], mended.points[channel.to])
-    at = end.position
-    opening = if end.opening is some(kind) { " {kind.name}" } else { "" }
-    written.add("point {end.name} {plain(at.x)} {plain(at.y)} {plain(at.z)}{opening}\n")
+    if channel.to >= given.points.size {
+      at = end.position
+      opening = if end.opening is some(kind) { " {kind.name}" } else { "" }
+      written.add("point {end.name} {plain(at.x)} {plain(at.y)} {plain(at.z)}{opening}\n")
+    }
+
     written.add("{channel.role.name} {channel.name} {from.name} {end.name} ")
     written.add("{plain(channel.thickness)}\n")
   }

@@ -1,5 +1,7 @@
 import ./channels { TooLarge }
-import ./drawing { draw_plans, draw_plans_to_mend, draw_plans_with_thin_sprues, spelled, written }
+import ./drawing {
+  draw_plans, draw_plans_to_mend, draw_plans_with_thin_sprues, spelled, with_each_vents_to, written,
+}
 import ./findings { examine }
 import ./mend_model
 import ./plan { Positive, Up, Vector }
@@ -87,8 +89,63 @@ test "a vent may end at the largest coordinate, and no further" {
   }
 }
 
+test "a joined vent needs no place of its own, so it's never too large" {
+  high = post.replace("0 0 100 cup", "0 0 100000 cup")
+  expect added_to("{high}\n{arm.replace("60", "60.001")}\nvents-to cup") == "rod vent-1 hand cup 3"
+}
+
+test "a vent that would descend to the cup gets an opening, and the others are joined" {
+  more = """
+    point level 0 30 100
+    piece wing base level 8
+    point over 0 -30 100.001
+    rod spike base over 8
+    vents-to cup
+    """
+
+  expect added_to("{post}\n{arm}\n{more}") == """
+    point vent-1 0 -30 110.001 vent
+    rod vent-1 over vent-1 3
+    rod vent-2 level cup 3
+    rod vent-3 hand cup 3
+    """
+}
+
+test "a part that's not attached isn't filled through a joined vent" {
+  loose = "point heel 60 0 10\npoint toe 60 0 70\npiece boot heel toe 2"
+  expect added_to("{post}\n{arm}\n{loose}\nvents-to cup") == """
+    point vent-1 60 0 100 vent
+    rod vent-1 toe vent-1 3
+    rod vent-2 hand cup 3
+    """
+}
+
+test "a vent isn't joined to a cup that would spill, or make another spill" {
+  low = """
+    point lip 90 0 80 cup
+    point foot 90 0 0
+    rod gate lip foot 30
+    point toe 70 0 40
+    piece leg foot toe 8
+    """
+
+  expect added_to("{post}\n{arm}\n{low}\nvents-to cup")
+    == "rod vent-1 hand cup 3\npoint vent-2 70 0 100 vent\nrod vent-2 toe vent-2 3"
+  expect added_to("{post}\n{arm}\n{low}\nvents-to lip")
+    == "point vent-1 30 0 100 vent\nrod vent-1 hand vent-1 3\nrod vent-2 toe lip 3"
+}
+
+// In the melt-out position a point's depth goes with x + z, so the hand is below the cup.
+test "wax that can't run down a joined vent gets a drain" {
+  tilted = "{post.replace("melt-out up -z", "melt-out up -1 0 -1")}\n{arm.replace("60", "90")}"
+  expect added_to(tilted) == "point vent-1 30 0 100 vent\nrod vent-1 hand vent-1 3"
+  expect added_to("{tilted}\nvents-to cup")
+    == "rod vent-1 hand cup 3\npoint drain-1 40 0 90 drain\nrod drain-1 hand drain-1 3"
+}
+
 fn drawn(seed: u64) -> List<Plan> {
-  draw_plans(seed, 1) + draw_plans_with_thin_sprues(seed, 1) + draw_plans_to_mend(seed, 4)
+  plans = draw_plans(seed, 1) + draw_plans_with_thin_sprues(seed, 1) + draw_plans_to_mend(seed, 4)
+  plans.flat_map(casting => with_each_vents_to(casting))
 }
 
 test "a drawn plan gets the channels that a slow model gives it" (seed: u64) {
@@ -120,6 +177,7 @@ data Chain {
   pour: Up,
   melt_out: Up,
   ratio: Positive,
+  joins_vents: Bool,
 }
 
 test "whatever its numbers, a plan is mended and reads back, or a channel is too large" (
@@ -128,6 +186,7 @@ test "whatever its numbers, a plan is mended and reads back, or a channel is too
   var text =
     "pour up {spelled(chain.pour)}\nmelt-out up {spelled(chain.melt_out)}\nratio {chain.ratio}\n"
   text.add("point p0 {spelled(chain.places[0])} cup\n")
+  if chain.joins_vents { text.add("vents-to p0\n") }
   for index, thickness in chain.thicknesses {
     text.add("point p{index + 1} {spelled(chain.places[index + 1])}\n")
     text.add("piece s{index} p{index} p{index + 1} {thickness}\n")

@@ -68,6 +68,13 @@ fn with_vents(before: Plan) -> Plan {
     1,
     points_of(before).filter(point => not found.is_vented(point)),
   ) {
+    if before.vents_to is some(cup) and can_join(casting, top, cup) {
+      name = next_name(casting, "vent")
+      rod = Segment { name, role: :rod, from: top, to: cup, thickness: before.vent_thickness }
+      casting = Plan { ..casting, segments: casting.segments + [rod] }
+      continue
+    }
+
     end = end_of_run(casting, top, step_toward(up), 10, at => {
       cups_of(before).all(cup => dot(at, up) >= height(before, before.pour, cup))
     })
@@ -157,14 +164,17 @@ fn with_channel(
   opening: Opening?,
   thickness: Positive,
 ) -> Plan {
-  names = casting.points.map(point => point.name) + casting.segments.map(segment => segment.name)
-  var number = 1
-  while names.has("{kind}-{number}") { number += 1 }
-
-  name = "{kind}-{number}"
+  name = next_name(casting, kind)
   Plan {
     ..casting,
     points: casting.points + [Point { name, position, opening }],
     segments: casting.segments + [Segment { name, role, from, to: casting.points.size, thickness }],
   }
+}
+
+fn next_name(casting: Plan, kind: Str) -> Text {
+  names = casting.points.map(point => point.name) + casting.segments.map(segment => segment.name)
+  var number = 1
+  while names.has("{kind}-{number}") { number += 1 }
+  "{kind}-{number}"
 }

@@ -1,8 +1,9 @@
 // Gives each pocket of air a vent, and each pocket of wax a drain.
-import ./channels { Channel, Kind, are_attached, attach }
+import ./channels { Channel, Kind, are_attached, attach, end_height }
 import ./escape { air_routes, lets_air_out, lets_wax_out, melt_out_depths, wax_routes }
 import ./findings { is_drained, is_vented }
 import ./growth { fills_alike, is_extended }
+import ./joining { joinable_points }
 import ./plan { Plan, Up, Vector, height, height_at }
 import ./pockets { Pocket, can_rise_to, find_pockets, rises }
 import ./routes { Path, end_of }
@@ -12,7 +13,8 @@ part proofs/outlets
 
 const fewest_steps = 10
 
-// Each vent rises at least as high as the highest cup.
+// Each vent is joined to the plan's `vents_to` cup if it can be. Any other gets an opening, at
+// least as high as the highest cup.
 pub fn add_vents(take plan: Plan) -> Plan {
   claim if succeeds { is_vented(result) and fills_alike(old plan, result) }
   claim if succeeds and is_drained(old plan) { is_drained(result) }
@@ -22,7 +24,7 @@ pub fn add_vents(take plan: Plan) -> Plan {
   heights = plan.heights(plan.pour)
   highest = plan.cups().map(cup => heights[cup]).max() else panic("a plan has a cup")
   trapped_air = find_pockets(plan, heights, air_routes(plan))
-  vents = outlets(plan, trapped_air, plan.pour, highest)
+  vents = outlets(plan, trapped_air, cups_to_join(plan, trapped_air), plan.pour, highest)
   vented = attach(plan, :vent, vents)
   proof vents_clear(before, vented, heights, trapped_air, vents)
   vented
@@ -37,16 +39,26 @@ pub fn add_drains(take plan: Plan, depth: Int) -> Plan {
   down = Vector { x: -plan.melt_out.x, y: -plan.melt_out.y, z: -plan.melt_out.z }
   depths = melt_out_depths(plan)
   undrained_wax = find_pockets(plan, depths, wax_routes(plan))
-  drains = outlets(plan, undrained_wax, down, depth)
+  drains = outlets(plan, undrained_wax, undrained_wax.map(_ => none), down, depth)
   drained = attach(plan, :drain, drains)
   proof drains_clear(before, drained, depths, undrained_wax, down, drains)
   drained
 }
 
-// A channel from the top of each pocket, whose end has a height of at least `goal` along `way`.
-fn outlets(plan: Plan, pockets: [Pocket], way: Up, goal: Int) -> List<Channel> {
+// For each pocket of air, the cup that its vent is joined to, or none if it needs an opening.
+fn cups_to_join(plan: Plan, trapped_air: [Pocket]) -> List<Size?> {
+  cup = plan.vents_to else return trapped_air.map(_ => none)
+  is_joinable = joinable_points(plan, cup)
+  trapped_air.map(pocket => if is_joinable[pocket.points[0]] { some(cup) } else { none })
+}
+
+// A channel from the top of each pocket. It runs to the pocket's cup if it has one in `cups`, or
+// else to a new point that has a height of at least `goal` along `way`.
+fn outlets(plan: Plan, pockets: [Pocket], cups: [Size?], way: Up, goal: Int) -> List<Channel> {
   claim lead_out(plan, pockets, way, result)
-  claim every channel in result { height_of(channel.end, way) >= goal }
+  claim every channel in result {
+    if channel.end is :new_point(end) { height_of(end, way) >= goal }
+  }
 
   step = straight_step(way)
   var space = Space(plan), found = List<Channel>()
@@ -54,12 +66,17 @@ fn outlets(plan: Plan, pockets: [Pocket], way: Up, goal: Int) -> List<Channel> {
     invariant lead_out(plan, pockets[..at], way, found)
 
     from = pocket.points[0]
+    if cups[at] is some(cup) {
+      found.push(Channel { from, end: :cup(cup), thickness: plan.vent_thickness })
+      continue
+    }
+
     start = plan.points[from].position
     needed = (goal - height(start, way)).ceil_div(height(step, way))
     end = space.first_free(start, step, max(needed, fewest_steps))
     proof rises_enough(start, end, step, way, needed, goal)
     space.occupy(end)
-    found.push(Channel { from, end, thickness: plan.vent_thickness })
+    found.push(Channel { from, end: :new_point(end), thickness: plan.vent_thickness })
   }
 
   found

@@ -29,7 +29,7 @@ proof fn does_no_harm(before: Plan, after: Plan, kind: Kind, channels: [Channel]
     channel = channels[index - before.segments.size]
     prove every level: Int {
       if is_poured_from(before, channel.from, level)
-          and height_of(channel.end, before.pour) <= level {
+          and end_height(before, channel, before.pour) <= level {
         filling.fills(after, after.segments[index])
       }
     } by {

@@ -7,7 +7,7 @@ spec fn lead_out(plan: Plan, pockets: [Pocket], way: Up, found: [Channel]) -> Bo
     pockets[i].points.size > 0
       and channel.from == pockets[i].points[0]
       and channel.from < plan.points.size
-      and height_of(channel.end, way) >= height_at(plan, way, channel.from)
+      and end_height(plan, channel, way) >= height_at(plan, way, channel.from)
   }
 }
 
