@@ -1,6 +1,7 @@
 // Names new channels, and adds them to a plan.
 import ./filling { is_cup, is_poured_from }
-import ./growth { fills_alike, has_dead_ends, is_extended }
+import ./growth { ends_as_told, fills_alike, has_own_ends, has_safe_ends, is_extended }
+import ./joining { can_join }
 import ./plan { Amount, Opening, Plan, Point, Positive, Role, Segment, Up, height_at }
 import ./steps { Place, height_of }
 
@@ -26,8 +27,13 @@ pub spec fn end_height(plan: Plan, channel: Channel, up: Up) -> Int {
   }
 }
 
-// A feeder has to fill, and a vent mustn't spill. A drain is plugged for the pour.
+// A feeder has to fill, and a vent mustn't spill. A drain is plugged for the pour. Only a vent is
+// joined, and only to the cup that the plan names.
 pub spec fn is_harmless(plan: Plan, kind: Kind, channel: Channel) -> Bool {
+  if channel.end is :cup(cup) {
+    return kind is :vent and plan.vents_to == cup and can_join(plan, channel.from, cup)
+  }
+
   top = end_height(plan, channel, plan.pour)
   channel.from < plan.points.size and match kind {
     :feeder => any level: Int { is_poured_from(plan, channel.from, level) and top <= level }
@@ -60,6 +66,8 @@ spec fn is_at(point: Point, place: Place) -> Bool {
 // `after` is `before` with just these channels.
 pub spec fn are_attached(before: Plan, after: Plan, kind: Kind, channels: [Channel]) -> Bool {
   is_extended(before, after)
+    and ends_as_told(before, after)
+    and has_own_ends(before, after)
     and after.segments.size == before.segments.size + channels.size
     and (every point in before.points.size..after.points.size {
       after.points[point].opening == kind.opening
@@ -80,7 +88,7 @@ pub fn attach(take plan: Plan, kind: Kind, channels: [Channel]) -> Plan {
   taken = names_of_kind(plan, kind)
   var points = take plan.points, segments = take plan.segments, number = 1
   for at, channel in channels {
-    invariant segments.size == before.segments.size + at
+    invariant are_attached(before, Plan { ..before, points, segments }, kind, channels[..at])
 
     while taken.has("{kind.name}-{number}") { number += 1 }
     name = "{kind.name}-{number}"

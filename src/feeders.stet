@@ -6,13 +6,16 @@ import graph { UnionFind }
 import ./channels { Channel, attach, is_harmless }
 import ./feeding { is_fed, thickness_needed, trace_feeding }
 import ./filling { are_metal_levels, is_full, metal_levels }
-import ./growth { fills_alike }
+import ./growth { ends_as_told, fills_alike }
 import ./head { check_head, has_head }
 import ./plan { Plan, Segment, Vector, height, indexes, rises_by }
 import ./steps { Space, lies_ahead, slanted_step, steps_to_rise, straight_step }
 
 pub fn add_feeders(take plan: Plan) -> Plan {
-  claim if succeeds { fills_alike(old plan, result) }
+  claim if succeeds {
+    fills_alike(old plan, result) and ends_as_told(old plan, result)
+  }
+
   claim if is_fed(old plan) and has_head(old plan) { succeeds and result == old plan }
 
   levels = metal_levels(plan)

@@ -4,6 +4,7 @@ import ./filling {
   brings_metal, fills, gets_metal, head_of, is_poured_from, is_unfilled, spills_at,
 }
 import ./head { lacks_head }
+import ./joining { can_flood, can_join, has_level }
 import ./plan { Plan, Segment, height_at }
 import ./reach { is_in_reach }
 import ./routes { Path, is_path }
@@ -28,6 +29,18 @@ pub spec fn is_extended(before: Plan, after: Plan) -> Bool {
     and after.density == before.density
     and after.vent_thickness == before.vent_thickness
     and after.vents_to == before.vents_to
+}
+
+// Each new segment ends at a new point, or else is a rod to the cup that `vents_to` names. Each new
+// point is such an end, so a joined vent adds none.
+pub spec fn ends_as_told(before: Plan, after: Plan) -> Bool {
+  (every index in before.segments.size..after.segments.size {
+    segment = after.segments[index]
+    segment.to >= before.points.size or (segment.role is :rod and before.vents_to == segment.to)
+  })
+    and every point in before.points.size..after.points.size {
+      any index in before.segments.size..after.segments.size { after.segments[index].to == point }
+    }
 }
 
 // `after` is `before` with new channels, and has just the same unfilled parts and spills.

@@ -2,7 +2,7 @@
 import ./escape { melt_out_depths }
 import ./feeders { add_feeders }
 import ./findings { is_drained, is_sound, is_vented }
-import ./growth { fills_alike, is_extended, is_supplied }
+import ./growth { ends_as_told, fills_alike, is_extended, is_supplied }
 import ./outlets { add_drains, add_vents }
 import ./plan { Plan, plain }
 
@@ -22,6 +22,10 @@ pub fn mend(plan: Plan) -> Plan {
       if is_supplied(plan, section) { is_supplied(result, section) }
     }
   }
+
+  // A joined vent ends at the cup that `vents_to` names, and adds no opening. Without that setting,
+  // every channel ends at a new point.
+  claim if succeeds { ends_as_told(plan, result) }
 
   lowest = melt_out_depths(plan).max() else panic("a plan has a point")
   fed = add_feeders(plan)

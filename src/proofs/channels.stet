@@ -2,7 +2,7 @@
 part of channels
 
 proof fn new_feeder_fills(before: Plan, after: Plan, index: Int, level: Int) {
-  require has_dead_ends(before, after) and before.segments.size <= index < after.segments.size
+  require has_safe_ends(before, after) and before.segments.size <= index < after.segments.size
   require is_poured_from(before, after.segments[index].from, level)
   require height_at(after, after.pour, after.segments[index].to) <= level
   claim filling.fills(after, after.segments[index])
@@ -16,11 +16,23 @@ proof fn does_no_harm(before: Plan, after: Plan, kind: Kind, channels: [Channel]
   require every channel in channels { is_harmless(before, kind, channel) }
   claim fills_alike(before, after)
 
+  prove every index in before.segments.size..after.segments.size {
+    channel = channels[index - before.segments.size]
+    is_harmless(before, kind, channel)
+      and is_built(before, after, kind, channel, after.segments[index])
+  }
+
+  prove has_safe_ends(before, after)
   prove every point in 0..before.points.size {
-    filling.gets_metal(after, point) == filling.gets_metal(before, point)
-      and filling.spills_at(after, point) == filling.spills_at(before, point)
+    filling.spills_at(after, point) == filling.spills_at(before, point)
   } by {
-    growth.changes_no_metal(before, after, point)
+    growth.changes_no_spill(before, after, point)
+  }
+
+  prove every index, segment in before.segments {
+    filling.is_unfilled(after, segment) == filling.is_unfilled(before, segment)
+  } by {
+    growth.fills_no_part(before, after, index)
   }
 
   prove every index in before.segments.size..after.segments.size {
@@ -28,7 +40,8 @@ proof fn does_no_harm(before: Plan, after: Plan, kind: Kind, channels: [Channel]
   } by {
     channel = channels[index - before.segments.size]
     prove every level: Int {
-      if is_poured_from(before, channel.from, level)
+      if kind is :feeder
+          and is_poured_from(before, channel.from, level)
           and end_height(before, channel, before.pour) <= level {
         filling.fills(after, after.segments[index])
       }
@@ -37,9 +50,5 @@ proof fn does_no_harm(before: Plan, after: Plan, kind: Kind, channels: [Channel]
     }
   }
 
-  prove every point in before.points.size..after.points.size {
-    not filling.spills_at(after, point)
-  } by {
-    prove is_harmless(before, kind, channels[point - before.points.size])
-  }
+  prove every point in before.points.size..after.points.size { not filling.spills_at(after, point) }
 }

@@ -1,15 +1,29 @@
 // The lemmas for the proofs about a mend. All that a path did in a plan, it still does once the
-// plan has grown, and a dead end opens no new way.
+// plan has grown. A dead end opens no new way, and a joined vent none that matters.
 part of growth
 
-// Each new segment runs from an old point to a new point of its own.
-pub spec fn has_dead_ends(before: Plan, after: Plan) -> Bool {
+// Each new segment runs from an old point to a new point of its own, or is a vent that can be
+// joined.
+pub spec fn has_safe_ends(before: Plan, after: Plan) -> Bool {
   is_extended(before, after)
-    and after.points.size - before.points.size == after.segments.size - before.segments.size
+    and has_own_ends(before, after)
     and every index in before.segments.size..after.segments.size {
-      after.segments[index].from < before.points.size
-        and after.segments[index].to == index - before.segments.size + before.points.size
+      (from, to) = (after.segments[index].from, after.segments[index].to)
+      from < before.points.size
+        and if to < before.points.size { before.vents_to == to and can_join(before, from, to) }
     }
+}
+
+// No two new segments end at the same new point.
+pub spec fn has_own_ends(before: Plan, after: Plan) -> Bool {
+  every i in before.segments.size..after.segments.size {
+    every j in before.segments.size..after.segments.size {
+      if after.segments[i].to == after.segments[j].to
+          and after.segments[i].to >= before.points.size {
+        i == j
+      }
+    }
+  }
 }
 
 pub proof fn keeps_path(before: Plan, after: Plan, path: Path) {
@@ -42,44 +56,131 @@ proof fn stays_in_reach(before: Plan, after: Plan, reservoir: Segment, section: 
   }
 }
 
-// The old point that `point` is, or that it hangs from.
-spec fn base_of(before: Plan, after: Plan, point: Int) -> Int {
-  if point < before.points.size { return point }
-  after.segments[point - before.points.size + before.segments.size].from
+// Metal at `level` got to `point` already, or is that of the vents' cup and upsets nothing there.
+spec fn takes_level(before: Plan, point: Int, level: Int) -> Bool {
+  is_poured_from(before, point, level)
+    or (before.vents_to is some(cup)
+      and has_level(before, cup, level)
+      and can_flood(before, point, level))
 }
 
-// Metal that goes into a dead end has to come back the same way.
-proof fn came_before(before: Plan, after: Plan, path: Path, at: Int) {
-  require has_dead_ends(before, after) and is_path(after, path)
-  require brings_metal(after, path, path.points[0]) and 0 <= at < path.points.size
-  claim is_poured_from(before, base_of(before, after, path.points[at]), head_of(after, path))
-  decreases path.points.size - at
+spec fn takes_metal(before: Plan, point: Int, head: Int) -> Bool {
+  any level: Int { level >= head and takes_level(before, point, level) }
+}
 
-  if at == path.segments.size {
-    filling.cups_fill(before, path.points[at])
-  } else {
-    came_before(before, after, path, at + 1)
-    if path.segments[at] < before.segments.size {
-      filling.flows_on(
-        before,
-        path.points[at + 1],
-        head_of(after, path),
-        path.segments[at],
-        path.points[at],
-      )
+proof fn crosses_old(before: Plan, point: Int, head: Int, index: Int, neighbor: Int) {
+  require 0 <= index < before.segments.size
+    and routes.joins(before.segments[index], neighbor, point)
+  require takes_metal(before, point, head) and height_at(before, before.pour, neighbor) <= head
+  claim takes_metal(before, neighbor, head)
+
+  prove every level: Int {
+    if level >= head and takes_level(before, point, level) { takes_level(before, neighbor, level) }
+  } by {
+    if is_poured_from(before, point, level) {
+      filling.flows_on(before, point, level, index, neighbor)
+    } else {
+      joining.floods_on(before, point, level, index, neighbor)
     }
   }
 }
 
-pub proof fn changes_no_metal(before: Plan, after: Plan, point: Int) {
-  require has_dead_ends(before, after) and 0 <= point < before.points.size
-  claim gets_metal(after, point) == gets_metal(before, point)
+proof fn crosses_joined(before: Plan, from: Int, cup: Int, head: Int) {
+  require before.vents_to == cup and can_join(before, from, cup)
+  claim takes_metal(before, from, head) == takes_metal(before, cup, head)
+
+  joining.is_not_upset(before, from)
+  prove every level: Int {
+    if has_level(before, cup, level) and can_flood(before, from, level) {
+      takes_level(before, from, level)
+        and takes_level(before, cup, level)
+        and takes_metal(before, from, head) == (head <= level)
+        and takes_metal(before, cup, head) == (head <= level)
+    }
+  }
+}
+
+// Metal that goes into a dead end has to come back the same way.
+proof fn came_before(before: Plan, after: Plan, path: Path, at: Int) {
+  require has_safe_ends(before, after) and is_path(after, path)
+  require brings_metal(after, path, path.points[0]) and 0 <= at < path.points.size
+  claim if path.points[at] < before.points.size {
+    takes_metal(before, path.points[at], head_of(after, path))
+  } else {
+    every index in before.segments.size..after.segments.size {
+      if after.segments[index].to == path.points[at] {
+        takes_metal(before, after.segments[index].from, head_of(after, path))
+      }
+    }
+  }
+
+  decreases path.points.size - at
+
+  head = head_of(after, path)
+  if at == path.segments.size {
+    filling.cups_fill(before, path.points[at])
+    prove takes_level(before, path.points[at], head)
+  } else {
+    came_before(before, after, path, at + 1)
+    index = path.segments[at]
+    if index < before.segments.size {
+      crosses_old(before, path.points[at + 1], head, index, path.points[at])
+    } else if after.segments[index].to < before.points.size {
+      crosses_joined(before, after.segments[index].from, after.segments[index].to, head)
+    }
+  }
+}
+
+proof fn takes_all_metal(before: Plan, after: Plan, point: Int) {
+  require has_safe_ends(before, after) and 0 <= point < before.points.size
+  claim every path: Path {
+    if brings_metal(after, path, point) { takes_metal(before, point, head_of(after, path)) }
+  } by {
+    came_before(before, after, path, 0)
+  }
+}
+
+pub proof fn changes_no_spill(before: Plan, after: Plan, point: Int) {
+  require has_safe_ends(before, after) and 0 <= point < before.points.size
   claim spills_at(after, point) == spills_at(before, point)
 
   keeps_metal(before, after, point)
-  prove every path: Path {
-    if brings_metal(after, path, point) { is_poured_from(before, point, head_of(after, path)) }
+  takes_all_metal(before, after, point)
+  joining.is_not_upset(before, point)
+}
+
+// A part that fills now had metal at `end` already.
+proof fn had_metal(before: Plan, after: Plan, index: Int, end: Int, other: Int) {
+  require has_safe_ends(before, after) and 0 <= index < before.segments.size
+  require before.segments[index].role is not :rod
+    and routes.joins(before.segments[index], end, other)
+  require gets_metal(after, end) and gets_metal(after, other)
+  claim gets_metal(before, end)
+
+  takes_all_metal(before, after, end)
+  takes_all_metal(before, after, other)
+  joining.is_not_upset(before, end)
+  prove every level: Int {
+    if is_poured_from(before, other, level) and height_at(before, before.pour, end) <= level {
+      gets_metal(before, end)
+    }
   } by {
-    came_before(before, after, path, 0)
+    filling.flows_on(before, other, level, index, end)
+  }
+
+  prove any level: Int { takes_level(before, end, level) }
+  prove any level: Int { takes_level(before, other, level) }
+}
+
+pub proof fn fills_no_part(before: Plan, after: Plan, index: Int) {
+  require has_safe_ends(before, after) and 0 <= index < before.segments.size
+  claim is_unfilled(after, before.segments[index]) == is_unfilled(before, before.segments[index])
+
+  segment = before.segments[index]
+  keeps_metal(before, after, segment.from)
+  keeps_metal(before, after, segment.to)
+  if segment.role is not :rod and fills(after, segment) {
+    had_metal(before, after, index, segment.from, segment.to)
+    had_metal(before, after, index, segment.to, segment.from)
   }
 }
