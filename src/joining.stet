@@ -94,7 +94,6 @@ fn upset_points(plan: Plan, levels: [Int?], level: Int) -> List<Bool> {
 
   var is_in_part = List.filled(plan.points.size, false)
   for at, segment in plan.segments {
-    invariant is_in_part.size == plan.points.size
     invariant every point, found in is_in_part {
       found == any done in plan.segments[..at] { is_part_under(plan, done, point, level) }
     }

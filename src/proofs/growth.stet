@@ -85,19 +85,12 @@ proof fn crosses_old(before: Plan, point: Int, head: Int, index: Int, neighbor: 
   }
 }
 
+// Both ends of a joined vent take metal up to the cup's level, and no higher.
 proof fn crosses_joined(before: Plan, from: Int, cup: Int, head: Int) {
   require before.vents_to == cup and can_join(before, from, cup)
   claim takes_metal(before, from, head) == takes_metal(before, cup, head)
 
   joining.is_not_upset(before, from)
-  prove every level: Int {
-    if has_level(before, cup, level) and can_flood(before, from, level) {
-      takes_level(before, from, level)
-        and takes_level(before, cup, level)
-        and takes_metal(before, from, head) == (head <= level)
-        and takes_metal(before, cup, head) == (head <= level)
-    }
-  }
 }
 
 // Metal that goes into a dead end has to come back the same way.
@@ -119,7 +112,6 @@ proof fn came_before(before: Plan, after: Plan, path: Path, at: Int) {
   head = head_of(after, path)
   if at == path.segments.size {
     filling.cups_fill(before, path.points[at])
-    prove takes_level(before, path.points[at], head)
   } else {
     came_before(before, after, path, at + 1)
     index = path.segments[at]

@@ -21,12 +21,6 @@ proof fn finds_harm(plan: Plan, course: Course, start: Int, level: Int) {
         and height_at(plan, plan.pour, path.points[at]) <= level
     }
   }
-
-  prove every path: Path {
-    if stays_under(plan, path, start, level) and is_upset(plan, end_of(path), level) {
-      leads(plan, course, path, start, 1)
-    }
-  }
 }
 
 pub proof fn is_not_upset(plan: Plan, point: Int) {
