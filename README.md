@@ -77,7 +77,7 @@ order:
    if it's level at the end that's written first. The feeder is the ratio times as thick as the section,
    rounded up to 0.001, and rises at least the section's thickness.
 2. **Vents.** Each air pocket gets one, in the report's order, at the point that the report names. It
-   rises at least as high as the highest cup.
+   rises at least as high as the highest cup, unless it's joined to a cup, as below.
 3. **Drains.** So does each wax pocket that's then left. In the melt-out position, a drain descends at
    least as low as the given plan's lowest point.
 4. **Vents again,** since a plugged drain can trap air.
@@ -98,6 +98,26 @@ The mend has its limits:
 - If a new number would be over 100000 in size, it says so, prints no plan and exits with 2, as it does
   for a plan or a command line that can't be read.
 
+### Running the vents back to the cup
+With `vents-to` and the name of a cup's point, new vents are joined to that cup in place of getting
+openings. Each is one straight rod, however short, and adds no point.
+
+    $ (cat examples/dancer.plan; echo 'vents-to mouth') | out/castcheck --mend > new.plan
+    ...
+    No trouble found.
+    $ tail -n 5 new.plan
+    # Added by castcheck --mend
+    point feeder-1 30 0 80
+    reservoir feeder-1 hip feeder-1 24
+    rod vent-1 feeder-1 mouth 3
+    rod vent-2 hand mouth 3
+
+The check treats a joined vent like any other rod that ends at a cup, so metal runs down it too. A vent
+still gets an opening of its own if, and only if, joining it would:
+- leave its air trapped, because its point is above the cup in the pouring position;
+- make a cup or a vent spill, as by linking two cups whose metal stands at different levels; or
+- fill a part that's unfilled, which would then have nothing but a vent to fill through.
+
 ## Writing a plan
 A plan has one statement on each line, in any order, and `#` starts a comment. Measure the model in
 any position that's handy, in millimeters, and then say which way is up at each stage.
@@ -116,6 +136,7 @@ any position that's handy, in millimeters, and then say which way is up at each 
 | `ratio 0.8` | The foundry's ratio: a section needs a path to a reservoir that's at least this many times its own thickness. |
 | `density 8.5` | The alloy's density in g/cm3. It's 8.8 if it's left out. |
 | `vent-thickness 4.5` | How thick the vents and drains are that `--mend` adds. It's 3 if it's left out. |
+| `vents-to mouth` | The cup that `--mend` joins its vents to, named by its point. If it's left out, each gets an opening. |
 
 A segment's volume is that of a solid round bar. For a hollow or flat part, give the wall as the
 thickness and add the volume in cm3, as in `piece skirt waist hem 5 volume 140`. Numbers have at most
@@ -166,6 +187,11 @@ that's refused exits with neither, and nothing is printed on standard output.
   and no cup. A sound plan is never too large to mend, and comes back byte for byte.
 - It has no trapped air or undrained wax, and just the given plan's unfilled parts and spills. No
   section that was fed, with enough head, stops being so.
+- A channel that doesn't end at a new point is a rod to the cup that `vents-to` names, so without that
+  setting there's none. Every new point is the end of a new channel, so a joined vent adds no opening.
+- With the setting, each round of vents joins exactly those whose rod wouldn't descend, and from whose
+  point the cup's metal couldn't get to metal at another level, to an empty vent below its own level, or
+  to an unfilled part that it would cover.
 - What's printed starts with the given text. That it can be read, and reads as just the mended plan, is
   checked on every run before anything is printed, and the program would stop if it didn't.
 - Once both are written, the report is that of the printed plan, and the exit code is 0 if that's sound
@@ -180,11 +206,13 @@ is compared with that of a slow model in src/model.tests:
   other points of a pocket. And that the report has no other lines.
 - Which pocket gets a point that lies under several tops, and that the neck that's blamed doesn't
   depend on which way round a segment is written.
+- That `vents-to` changes nothing in a check.
 - The paths that `--trace` shows, and which failure exits with 2 and which with 3.
 
 The rest of the mend is only tested too, by examples and against a slow model in src/mend_model.tests:
 - Which sections get a feeder, and that it cures them.
 - Each channel's name, thickness, direction and length, and their order.
+- That each vent that isn't joined really would have left air trapped, or changed what fills or spills.
 - How the new lines are laid out, and that a mend is refused only for a number that's too large.
 
 That the checks and the mend finish, and without overflow, is tested on plans of up to 400,000 segments.

@@ -65,7 +65,20 @@ grep -qF '1.129 kg' report
 expect_exit 0 expected
 cmp report out
 
-# Nor is a mend that lost its plan or its report taken for a verdict.
+# With vents-to, her vents are joined to the cup.
+{ cat "$examples/dancer.plan"; echo 'vents-to mouth'; } > joined
+expect_exit 0 --mend joined
+cat joined - > expected <<'ADDED'
+
+# Added by castcheck --mend
+point feeder-1 30 0 80
+reservoir feeder-1 hip feeder-1 24
+rod vent-1 feeder-1 mouth 3
+rod vent-2 hand mouth 3
+ADDED
+cmp expected out
+
+# A mend that lost its plan or its report isn't taken for a verdict either.
 if [ -w /dev/full ]; then
   code=0
   "$PROGRAM" --mend "$examples/dancer.plan" > /dev/full 2> err || code=$?
