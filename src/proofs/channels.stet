@@ -26,7 +26,7 @@ proof fn does_no_harm(before: Plan, after: Plan, kind: Kind, channels: [Channel]
   prove every point in 0..before.points.size {
     filling.spills_at(after, point) == filling.spills_at(before, point)
   } by {
-    growth.changes_no_spill(before, after, point)
+    growth.changes_no_metal(before, after, point)
   }
 
   prove every index, segment in before.segments {

@@ -132,8 +132,10 @@ proof fn takes_all_metal(before: Plan, after: Plan, point: Int) {
   }
 }
 
-pub proof fn changes_no_spill(before: Plan, after: Plan, point: Int) {
+// Only a joined vent can bring metal to an old point that had none, and even then nothing spills.
+pub proof fn changes_no_metal(before: Plan, after: Plan, point: Int) {
   require has_safe_ends(before, after) and 0 <= point < before.points.size
+  claim if before.vents_to is none { gets_metal(after, point) == gets_metal(before, point) }
   claim spills_at(after, point) == spills_at(before, point)
 
   keeps_metal(before, after, point)
