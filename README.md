@@ -143,7 +143,8 @@ thickness and add the volume in cm3, as in `piece skirt waist hem 5 volume 140`.
 three decimals, and are at most 100000 in size.
 
 ## What's proved, and what's only tested
-The proofs cover every plan, in any run that finishes.
+The proofs cover every plan, in any run that finishes. They take its points and settings as they were
+read, such as which points are cups and which one `vents-to` names. Reading those is only tested.
 
 **Reading.** A plan that's accepted has one segment for each `piece`, `rod` or `reservoir` line, with
 the role, name, ends, thickness and volume that are written there, and has no others. No two segments
@@ -187,11 +188,13 @@ that's refused exits with neither, and nothing is printed on standard output.
   and no cup. A sound plan is never too large to mend, and comes back byte for byte.
 - It has no trapped air or undrained wax, and just the given plan's unfilled parts and spills. No
   section that was fed, with enough head, stops being so.
-- A channel that doesn't end at a new point is a rod to the cup that `vents-to` names, so without that
-  setting there's none. Every new point is the end of a new channel, so a joined vent adds no opening.
-- With the setting, each round of vents joins exactly those whose rod wouldn't descend, and from whose
-  point the cup's metal couldn't get to metal at another level, to an empty vent below its own level, or
-  to an unfilled part that it would cover.
+- A joined vent ends at the cup that `vents-to` names, and adds no opening. Without that setting, no
+  vent is joined.
+- With the setting, a vent is given an opening exactly when its point is above the cup, or the metal that
+  would run down it from the cup would get to:
+  - metal that stands at another level;
+  - an empty vent whose opening is lower than the cup's metal; or
+  - an unfilled part that's low enough for it to fill.
 - What's printed starts with the given text. That it can be read, and reads as just the mended plan, is
   checked on every run before anything is printed, and the program would stop if it didn't.
 - Once both are written, the report is that of the printed plan, and the exit code is 0 if that's sound
@@ -199,8 +202,8 @@ that's refused exits with neither, and nothing is printed on standard output.
 
 **The proofs stop there.** These are only tested, by examples and on drawn plans, whose whole report
 is compared with that of a slow model in src/model.tests:
-- Loading the file, reading its points and settings, that no comment hides a line, that a valid plan
-  is accepted, and why another is refused.
+- Reading the command line and the file, that no comment hides a line, that a valid plan is accepted,
+  and why another is refused.
 - Each segment's own volume, the weights, and the table that shows them.
 - The rest of each line: distances from the cup, how much too low a reservoir is, thicknesses, and the
   other points of a pocket. And that the report has no other lines.
@@ -211,8 +214,11 @@ is compared with that of a slow model in src/model.tests:
 
 The rest of the mend is only tested too, by examples and against a slow model in src/mend_model.tests:
 - Which sections get a feeder, and that it cures them.
+- That each pocket gets just one vent or drain, at the point that the report names, and that no others
+  are added.
 - Each channel's name, thickness, direction and length, and their order.
-- That each vent that isn't joined really would have left air trapped, or changed what fills or spills.
+- That no vent gets an opening needlessly: joining it really would have left air trapped, or changed
+  what fills or spills.
 - How the new lines are laid out, and that a mend is refused only for a number that's too large.
 
 That the checks and the mend finish, and without overflow, is tested on plans of up to 400,000 segments.
