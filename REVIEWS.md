@@ -67,3 +67,68 @@ plan, and are run with `--mend`:
 
 The open question in NOTES.md still stands: a vent that can't be joined gets an opening, and nothing that's
 printed says why.
+
+## 2027-01-07, a second review, of commit 541da21
+**No bug was found.** This one looked where the first didn't, and used a release build.
+
+### What was tried
+- 8,000 random plans of up to 60 points, with `--trace` at every point, against a separate model. Every
+  path was a real one that keeps its rule. The rest of each line matched too: the distances, the
+  thicknesses, the other points of a pocket, and the weights.
+- The same plans, checked and mended by the program from before `vents-to` (commit bbf4d3a). It printed
+  just the same. Each mend's report was also that of a check of the printed plan.
+- The same plans turned and moved, which changed nothing, and with their lines shuffled, which changed no
+  count and no mend's exit code. Swapping a segment's ends changed only which end of a level, unfilled
+  one is named.
+- Eight more mends of 400,000 segments, which took up to 8 s. They had long names, the names that the mend
+  wants, coordinates on a power-of-two grid, a tilted mold, and feeders that are left out. A plan with
+  400 MB of comments took 2 s.
+- Names in other scripts, or that look like options or keywords; UTF-16 and Latin-1; wrong command lines;
+  a terminal as input; slow and non-blocking pipes; signals while reading and writing; and a limit on the
+  output's size. No run that was stopped, or lost output, exited with 0 or 1.
+
+### For the owner to decide
+The first review's five still stand. These follow the written rules too, but could hurt a user. The first
+four add their lines to this plan:
+
+    pour up +z
+    melt-out up -z
+    ratio 0.8
+    point cup 0 0 200 cup
+    point a 0 0 0
+    point b 70 0 0
+    piece lump a b 60
+
+6. **A reservoir can feed over a hill that's higher than itself.** README.md says that nothing pushes
+   metal uphill, but only the two tops are compared. Here the ball's metal would have to climb 130 mm
+   above the ball's top. `--mend` adds two vents and no feeder, and says "No trouble found." Should a
+   path that rises above its reservoir count?
+
+       rod sprue cup a 20
+       point crest 140 0 190
+       point c 210 0 0
+       point d 210 0 60
+       rod up b crest 48
+       rod down crest c 48
+       reservoir ball c d 48
+
+7. **A gate can be as thin as a hair.** With `rod sprue cup a 0.1`, as from a slip for 10, the check says
+   that the lump is cut off. `--mend` adds a feeder and a vent and says "No trouble found", though about
+   3 kg has to pass through 0.1 mm. Should there be a least thickness for filling?
+8. **Heights are those of a segment's center line.** With `rod sprue cup a 48`, and `a` and `b` raised to
+   199, the lump stands 29 mm above the cup. It isn't called unfilled: "No trouble found."
+9. **The blamed neck and `--trace` can point to a reservoir that's too low.** Here the report blames
+   `neck`. Thickening that to 48 only gets "ball is 70 mm too low", while thickening the sprue to 48
+   cures the plan. And with the sprue at 48 and the other two at 50, `--trace b` says that the ball
+   feeds the lump, though it's the sprue that lets the plan pass.
+
+       rod sprue cup a 8
+       point c 70 0 -10
+       point d 70 0 -30
+       rod neck b c 10
+       reservoir ball c d 48
+
+10. **Noise in the measurements becomes vents.** A level bar that's 30 mm thick and in 40 sections needs
+    none. With every other point 0.001 mm higher, `--mend` adds 20. Should a rise that small count?
+11. **`castcheck --mend my.plan > my.plan` loses the plan.** The shell empties the file first, and the
+    program then says that it has no piece. There's no way to mend in place, and README.md doesn't warn.
