@@ -167,6 +167,61 @@ fn expect_report(command: Str, casting: Str, exit_code: u8, stdout: Str) {
   })
 }
 
+const shallow_lump = """
+  pour up +z
+  melt-out up -z
+  ratio 0.8
+  point cup 0 0 200 cup
+  point a 0 0 199
+  point b 70 0 199
+  piece lump a b 60
+  rod sprue cup a 48
+  """
+
+test "a section whose side stands above the cup is unfilled" with scenarios {
+  expect_report("", shallow_lump, 1, """
+    Unfilled: metal rises no higher than the cup
+      lump: its side is 29 mm above the cup
+
+    Metal needed, at 8.8 g/cm3
+      piece     197.9 cm3  1.742 kg
+      channels    1.8 cm3  0.016 kg
+      total     199.7 cm3  1.758 kg
+
+    1 troubled spot found.
+
+    """)
+}
+
+test "a middle that's exactly half the section's thickness below the metal is enough"
+    with scenarios {
+  casting = """
+    pour up +z
+    melt-out up -z
+    ratio 0.8
+    point cup 0 0 200 cup
+    point a 0 0 180
+    point b 70 0 160
+    point c -70 0 160
+    piece exact a b 60
+    piece over a c 60.002
+    rod sprue cup a 50
+    """
+
+  expect_report("", casting, 1, """
+    Unfilled: metal rises no higher than the cup
+      over: its side is less than 0.1 mm above the cup
+
+    Metal needed, at 8.8 g/cm3
+      piece     411.7 cm3  3.623 kg
+      channels   39.3 cm3  0.346 kg
+      total     451.0 cm3  3.968 kg
+
+    1 troubled spot found.
+
+    """)
+}
+
 test "a reservoir that hangs below a section gives it too little head" with scenarios {
   casting = """
     pour up +z
@@ -840,6 +895,10 @@ test "a section whose feeder wouldn't fill stays in trouble" with scenarios {
     """
 
   expect_mend("", "{casting}\n", 1, with_added(casting, added))
+}
+
+test "a mend adds nothing for a side that's above the cup, and doesn't pass it" with scenarios {
+  expect_mend("", "{shallow_lump}\n", 1, "{shallow_lump}\n")
 }
 
 test "with vents-to, the dancer's vents are joined to her cup" with scenarios {
