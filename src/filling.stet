@@ -35,6 +35,25 @@ pub spec fn spills_at(plan: Plan, point: Int) -> Bool {
   }
 }
 
+// Whether the point midway between the ends of `section` lies at least half its thickness below
+// `level`. Both are doubled, and then squared, since heights are multiplied by the length of `up`.
+pub spec fn lies_under(plan: Plan, section: Segment, level: Int) -> Bool {
+  depth =
+    2 * level - height_at(plan, plan.pour, section.from) - height_at(plan, plan.pour, section.to)
+  (x, y, z) = (plan.pour.x.units, plan.pour.y.units, plan.pour.z.units)
+  thickness = section.thickness.units
+  depth >= 0 and depth * depth >= thickness * thickness * (x * x + y * y + z * z)
+}
+
+// Metal gets to both ends of `section` from a cup that's high enough to cover its side.
+pub spec fn is_covered(plan: Plan, section: Segment) -> Bool {
+  any level: Int {
+    is_poured_from(plan, section.from, level)
+      and is_poured_from(plan, section.to, level)
+      and lies_under(plan, section, level)
+  }
+}
+
 pub spec fn is_unfilled(plan: Plan, segment: Segment) -> Bool {
   segment.role is not :rod and not fills(plan, segment)
 }

@@ -1,7 +1,7 @@
 // Runs every check on a plan.
 import ./escape { lets_air_out, lets_wax_out }
 import ./feeding { Feeding, is_cut_off, is_fed, is_to_blame }
-import ./filling { holds_metal, is_filled, is_unfilled, spills_at }
+import ./filling { holds_metal, is_covered, is_filled, is_unfilled, spills_at }
 import ./head { Head, has_head, lacks_head }
 import ./plan { Plan, is_ascending }
 import ./pockets { Pocket, find_pockets, is_in_any, is_pocket, times_listed }
@@ -54,6 +54,13 @@ pub spec fn is_sound(plan: Plan) -> Bool {
 pub fn examine(plan: Plan) -> Findings {
   // A plan with any trouble never passes, and one with none always does.
   claim (result.trouble_count() == 0) == is_sound(plan)
+
+  // In a plan that passes, the metal stands over the side of every section.
+  claim if result.trouble_count() == 0 {
+    every section in plan.segments {
+      if section.role is :piece { is_covered(plan, section) }
+    }
+  }
 
   // Each troubled spot is listed under its own kind of trouble, and nothing else is.
   claim every point in 0..plan.points.size {

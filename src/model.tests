@@ -227,7 +227,8 @@ fn Model.distance(self, rise: Int) -> Text {
 }
 
 fn Model.unfilled(self, segment: Segment) -> Line? {
-  if segment.role is :rod or @fills(segment) { return none }
+  if segment.role is :rod { return none }
+  if @fills(segment) { return @high_side(segment) }
 
   is_to_higher = @pour_height(segment.to) > @pour_height(segment.from)
   (top, bottom) = if is_to_higher { (segment.to, segment.from) } else { (segment.from, segment.to) }
@@ -238,6 +239,19 @@ fn Model.unfilled(self, segment: Segment) -> Line? {
   } else {
     exactly("  {segment.name}: no path from the cup gets there without rising above it")
   }
+}
+
+// Where `up` has a whole length, these floats are exact. Elsewhere no drawn plan comes near a tie.
+fn Model.high_side(self, section: Segment) -> Line? {
+  up = @casting.pour
+  length = F64(up.x.units.pow(2) + up.y.units.pow(2) + up.z.units.pow(2)).sqrt()
+  middle = F64(@pour_height(section.from) + @pour_height(section.to)) / 2.0
+  side = middle + F64(section.thickness.units) / 2.0 * length
+  excess = (side - F64(try @levels[section.to])) / length / 1000.0
+  if section.role is not :piece or excess <= 0.0 { return none }
+
+  distance = if excess < 0.1 { "less than 0.1" } else { excess.to_fixed(1).trim_suffix(".0") }
+  exactly("  {section.name}: its side is {distance} mm above the cup")
 }
 
 fn Model.spill(self, point: Int) -> Line? {
