@@ -11,8 +11,9 @@
    somewhere, in the pouring position.
 2. Wax is reported as undrained at a point exactly when every path from there to an opening rises
    somewhere, in the melt-out position.
-3. A part of the piece is reported as unfilled exactly when metal can't reach all of it without
-   rising above the cup that it was poured into.
+3. A section of the piece is reported as unfilled exactly when metal can't reach both of its ends
+   without rising above the cup that it was poured into, or its middle lies less than half its
+   thickness below the metal there. Such a plan is never called sound.
 4. A section of the piece is reported as cut off exactly when every path of metal from it to a
    reservoir narrows below the foundry's ratio.
 5. Each segment's volume is counted once, however many paths run through it.
@@ -57,7 +58,7 @@
 - Every cup is poured, and metal stands at the highest cup that it can come from. A lower cup or vent
   that it reaches is reported as a spill, and the other checks go on as if that were mended.
 - An unfilled part is measured from the cup whose metal gets to its lower end, or from the plan's
-  highest cup if none does.
+  highest cup if none does. A section that has an end above the cup is listed for that alone.
 - A point that lies under several pockets' tops is named once, under the highest.
 - The neck that's blamed is the thinnest segment on a section's best path, and of several that tie,
   the nearest to the reservoir. A section is its own neck only if it ends at a cup, and so is its own

@@ -32,6 +32,17 @@ The first point on a line of trapped air or wax is where a vent or a drain shoul
 It exits with 0 for no trouble, 1 for trouble, 2 if the plan or the command line can't be read, and 3
 if the report couldn't be written.
 
+## How deep a section has to lie
+A section of the piece is *full* if metal gets to both of its ends. It's still unfilled if the point
+midway between them lies less than half its thickness below the metal there. Exactly half is enough, in
+a tilted mold too. It's listed among the unfilled parts, with how much lower it has to lie:
+
+    Unfilled: metal rises no higher than the cup
+      lump: its side is 29 mm above the cup
+
+Rods and reservoirs aren't judged so. Such a section counts as full for every other check, and for
+choosing what the mend adds. All other heights are those of center lines.
+
 ## How high a reservoir has to stand
 Once the sprue has frozen, nothing pushes metal uphill. So a section of the piece needs a reservoir in
 reach that ends at a cup, or whose top is above the section's top by at least the section's thickness.
@@ -116,7 +127,7 @@ The check treats a joined vent like any other rod that ends at a cup, so metal r
 still gets an opening of its own if, and only if, joining it would:
 - leave its air trapped, because its point is above the cup in the pouring position;
 - make a cup or a vent spill, as by linking two cups whose metal stands at different levels; or
-- fill a part that's unfilled, which would then have nothing but a vent to fill through.
+- fill a part that isn't full, which would then have nothing but a vent to fill through.
 
 ## Writing a plan
 A plan has one statement on each line, in any order, and `#` starts a comment. Measure the model in
@@ -158,8 +169,9 @@ run between the same two places, and no two segments or two points have the same
   leave the pocket. So each pocket needs a vent of its own, and one at its top is enough. The same
   goes for wax and drains.
 - A section or a declared reservoir is unfilled exactly when one of its ends has no path from a cup
-  that stays at or below that cup. A cup or a vent spills exactly when it has such a path from a cup
-  that's higher than it.
+  that stays at or below that cup, or it's a section and no cup with such a path is half its thickness
+  above its middle. A plan with such a section never passes.
+- A cup or a vent spills exactly when it has such a path from a cup that's higher than it.
 - A section is cut off exactly when it has no path of full segments to a full reservoir in which each
   of them, and the reservoir, is at least the ratio times the section's thickness.
 - The neck that's blamed is just as thick as the section's best path. It's that path's reservoir, or
@@ -194,7 +206,7 @@ that's refused exits with neither, and nothing is printed on standard output.
   would run down it from the cup would get to:
   - metal that stands at another level;
   - an empty vent whose opening is lower than the cup's metal; or
-  - an unfilled part that's low enough for it to fill.
+  - a part that isn't full, and whose ends are both low enough for it.
 - What's printed starts with the given text. That it can be read, and reads as just the mended plan, is
   checked on every run before anything is printed, and the program would stop if it didn't.
 - Once both are written, the report is that of the printed plan, and the exit code is 0 if that's sound

@@ -1,7 +1,7 @@
 // Where the metal gets to. It runs down and up again through any channel, but never above the cup
 // that it was poured into.
 import ./escape { is_open_in_pour }
-import ./plan { Plan, Segment, height_at, indexes, is_ascending }
+import ./plan { Plan, Segment, height, height_at, indexes, is_ascending, rises_by }
 import ./routes { Course, Passage, Path, Route, end_of, is_path, leads, open_if, widest }
 
 part proofs/filling
@@ -55,11 +55,12 @@ pub spec fn is_covered(plan: Plan, section: Segment) -> Bool {
 }
 
 pub spec fn is_unfilled(plan: Plan, segment: Segment) -> Bool {
-  segment.role is not :rod and not fills(plan, segment)
+  (segment.role is not :rod and not fills(plan, segment))
+    or (segment.role is :piece and not is_covered(plan, segment))
 }
 
 pub spec fn is_filled(plan: Plan) -> Bool {
-  every segment in plan.segments { segment.role is :rod or fills(plan, segment) }
+  every segment in plan.segments { not is_unfilled(plan, segment) }
 }
 
 pub spec fn holds_metal(plan: Plan) -> Bool {
@@ -137,7 +138,7 @@ pub fn metal_levels(plan: Plan) -> List<Int?> {
   levels
 }
 
-fn is_at_least(found: Int?, level: Int) -> Bool { found is some(height) and height >= level }
+fn is_at_least(found: Int?, level: Int) -> Bool { found is some(own) and own >= level }
 
 pub fn is_full(segment: Segment, levels: [Int?]) -> Bool {
   levels[segment.from] is not none and levels[segment.to] is not none
@@ -169,7 +170,7 @@ pub fn metal_routes(plan: Plan, levels: [Int?]) -> List<Route> {
   widest(plan, course)
 }
 
-// The segments that have to fill and don't. A rod may stay empty, as the top of a tall vent does.
+// The segments that have to fill and don't.
 pub fn unfilled(plan: Plan, levels: [Int?]) -> List<Size> {
   proved require are_metal_levels(plan, levels)
   claim result.is_empty() == is_filled(plan)
@@ -179,9 +180,27 @@ pub fn unfilled(plan: Plan, levels: [Int?]) -> List<Size> {
   claim is_ascending(result)
   claim result.size == plan.segments.count(segment => is_unfilled(plan, segment))
 
-  indexes(plan.segments.size).filter(index => {
-    plan.segments[index].role is not :rod and not is_full(plan.segments[index], levels)
-  })
+  indexes(plan.segments.size).filter(index => lacks_metal(plan, levels, plan.segments[index]))
+}
+
+// A rod may stay empty, as the top of a tall vent does. Only a section's side has to be covered.
+fn lacks_metal(plan: Plan, levels: [Int?], segment: Segment) -> Bool {
+  proved require are_metal_levels(plan, levels) and plan.segments.has(segment)
+  claim result == is_unfilled(plan, segment)
+
+  if segment.role is :rod { return false }
+
+  (some(level), some(_)) = (levels[segment.from], levels[segment.to]) else return true
+  proof highest_covers(plan, levels, segment, level)
+  segment.role is :piece
+    and not rises_by(twice_depth(plan, segment, level), segment.thickness, plan.pour)
+}
+
+// How far the point midway between a section's ends lies below `level`. Doubling keeps it whole.
+pub fn twice_depth(plan: Plan, section: Segment, level: Int) -> Int {
+  2 * level
+    - height(plan.points[section.from].position, plan.pour)
+    - height(plan.points[section.to].position, plan.pour)
 }
 
 // The points where metal runs out of the mold.

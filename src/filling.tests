@@ -1,4 +1,5 @@
 import ./helpers { Sketch, reached_from, upright }
+import ./plan { Vector }
 
 fn unfilled_names(casting: Plan) -> List<Text> {
   unfilled(casting, metal_levels(casting)).map(index => casting.segments[index].name)
@@ -29,6 +30,33 @@ test "a rod may stay empty, but a reservoir may not" {
   expect unfilled_names(figure("80", "point out 40 0 120 vent\nrod tall head out 3")) == []
   expect unfilled_names(figure("80", "point out 40 0 120 vent\nreservoir tall head out 30"))
     == ["tall"]
+}
+
+// Its middle is 50 below the cup.
+test "only a section of the piece needs metal over its side" {
+  expect unfilled_names(figure("80", "point knee 90 0 20\npiece arm head knee 100")) == []
+  thick = "point knee 90 0 20\npiece arm {each("head knee", "knee head")} 100.001"
+  expect unfilled_names(figure("80", thick)) == ["arm"]
+  expect unfilled_names(figure("80", thick.replace("piece", each("rod", "reservoir")))) == []
+}
+
+// A point's height is 0.6 x + 0.8 z, so the cup is at 80 and the arm's middle is at 44.
+test "exactly half is enough in a tilted mold, however long its direction is written" {
+  pour = each(
+    Vector { x: 3, y: 0, z: 4 },
+    Vector { x: 0.003, y: 0, z: 0.004 },
+    Vector { x: 74_999.997, y: 0, z: 99_999.996 },
+  )
+
+  arm = "point knee 0 9 30\npiece arm head knee"
+  expect unfilled_names(Plan { ..figure("50", "{arm} 72"), pour }) == []
+  expect unfilled_names(Plan { ..figure("50", "{arm} 72.001"), pour }) == ["arm"]
+}
+
+test "a side is measured from the metal that gets there, and not from a higher cup" {
+  apart = "point lip 90 0 20 cup\npoint heel 90 0 0\npiece stump lip heel 20.001"
+  expect unfilled_names(figure("80", apart)) == ["stump"]
+  expect unfilled_names(figure("80", "{apart}\nrod runner foot heel 9")) == []
 }
 
 test "metal doesn't cross a hump above the cup, or reach a part that isn't attached" {

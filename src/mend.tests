@@ -120,6 +120,21 @@ test "a part that's not attached isn't filled through a joined vent" {
     """
 }
 
+// The knob draws its metal through the lump, and needs no feeder of its own.
+test "a section whose side is above the cup still feeds, and its vent is joined" {
+  more = """
+    point hip 0 30 90
+    point tip 30 30 95
+    point toe 60 30 0
+    rod gate cup hip 30
+    piece lump hip tip 30
+    piece knob tip toe 20
+    vents-to cup
+    """
+
+  expect added_to("{post}\n{more}") == "rod vent-1 tip cup 3"
+}
+
 test "a vent isn't joined to a cup that would spill, or make another spill" {
   low = """
     point lip 90 0 80 cup

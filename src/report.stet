@@ -1,6 +1,7 @@
 // Puts the results into words.
 import unicode
 import ./feeding { Feeding, thickness_needed }
+import ./filling { is_full, twice_depth }
 import ./findings { Findings }
 import ./head { Head }
 import ./metal
@@ -183,6 +184,8 @@ fn pocket_line(plan: Plan, touching: [List<Size>], pocket: Pocket) -> Text {
 fn unfilled_line(plan: Plan, levels: [Int?], highest: Int, segment: Segment) -> Text {
   claim result.starts_with(segment.name + ": ")
 
+  if is_full(segment, levels) { return side_line(plan, levels, segment) }
+
   top = if pour_height(plan, segment.from) >= pour_height(plan, segment.to) {
     segment.from
   } else {
@@ -197,6 +200,14 @@ fn unfilled_line(plan: Plan, levels: [Int?], highest: Int, segment: Segment) -> 
 
   distance = pour_distance(plan, excess)
   "{segment.name}: its end at {plan.points[top].name} is {distance} above the cup"
+}
+
+fn side_line(plan: Plan, levels: [Int?], part: Segment) -> Text {
+  claim result.starts_with(part.name + ": ")
+
+  level = levels[part.from] else panic("a full section has metal")
+  excess = millimeters_short(twice_depth(plan, part, level), part.thickness, plan.pour) / 2.0
+  "{part.name}: its side is {in_words(excess)} above the cup"
 }
 
 fn spill_line(plan: Plan, levels: [Int?], point: Size) -> Text {

@@ -4,7 +4,7 @@
 set -eu
 size=200000
 
-settings() { printf 'pour up +z\nmelt-out up -z\nratio 0.8\npoint p0 0 0 1 cup\n'; }
+settings() { printf 'pour up +z\nmelt-out up -z\nratio 0.8\npoint p0 0 0 200 cup\n'; }
 
 check() {
   code=0
@@ -20,6 +20,11 @@ check() {
   }
 }'; } > chain
 check chain 1 "199,999 troubled spots found."
+
+# The same, just under its cup, so each of those sections is unfilled as well.
+sed 's/ 200 cup$/ 1 cup/' chain > shallow
+check shallow 1 "399,998 troubled spots found."
+grep -qxF "  s$size: its side is 104 mm above the cup" out
 
 # Spikes that all rise from one hub, so each holds both air and wax.
 { settings; awk -v n=$size 'BEGIN {

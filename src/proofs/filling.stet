@@ -1,4 +1,4 @@
-// The invariants and lemmas for the proofs of `metal_levels` and `metal_routes`.
+// The invariants and lemmas for the proofs of `metal_levels`, `metal_routes` and `unfilled`.
 part of filling
 
 spec fn stands_at(levels: [Int?], point: Int, least: Int) -> Bool {
@@ -80,9 +80,7 @@ spec fn is_filling_course(plan: Plan, levels: [Int?], course: Course) -> Bool {
     and are_metal_levels(plan, levels)
     and (every point, level in levels {
       (course.goals[point] > 0)
-        == (is_cup(plan, point)
-          and level is some(height)
-          and height == height_at(plan, plan.pour, point))
+        == (is_cup(plan, point) and level is some(own) and own == height_at(plan, plan.pour, point))
     })
     and every index, segment in plan.segments {
       (course.passages[index].forward > 0) == fills(plan, segment)
@@ -131,5 +129,44 @@ proof fn routes_where_filled(plan: Plan, levels: [Int?], course: Course, start: 
     } by {
       highest_leads(plan, levels, course, path, start)
     }
+  }
+}
+
+// Metal stands at one level all along a full segment.
+proof fn is_level(plan: Plan, levels: [Int?], segment: Segment) {
+  require are_metal_levels(plan, levels) and plan.segments.has(segment)
+  claim if fills(plan, segment) { levels[segment.from] == levels[segment.to] }
+
+  if plan.segments.find(segment) is some(index)
+      and levels[segment.from] is some(first)
+      and levels[segment.to] is some(second) {
+    if first > second {
+      flows_on(plan, segment.from, first, index, segment.to)
+    } else {
+      flows_on(plan, segment.to, second, index, segment.from)
+    }
+  }
+}
+
+pub proof fn lies_under_higher(plan: Plan, section: Segment, level: Int, higher: Int) {
+  require section.from < plan.points.size and section.to < plan.points.size
+  claim if lies_under(plan, section, level) and level <= higher {
+    lies_under(plan, section, higher)
+  }
+}
+
+// If the metal of the highest cup doesn't cover a section, none does.
+proof fn highest_covers(plan: Plan, levels: [Int?], section: Segment, level: Int) {
+  require are_metal_levels(plan, levels) and plan.segments.has(section)
+  require fills(plan, section) and levels[section.from] == level
+  claim is_covered(plan, section) == lies_under(plan, section, level)
+
+  is_level(plan, levels, section)
+  prove every lower: Int {
+    if is_poured_from(plan, section.from, lower) and lies_under(plan, section, lower) {
+      lies_under(plan, section, level)
+    }
+  } by {
+    lies_under_higher(plan, section, lower, level)
   }
 }

@@ -166,6 +166,45 @@ proof fn had_metal(before: Plan, after: Plan, index: Int, end: Int, other: Int) 
   prove any level: Int { takes_level(before, other, level) }
 }
 
+// Metal stands no higher than it did at a point that had any.
+proof fn keeps_level(before: Plan, after: Plan, point: Int, level: Int) {
+  require has_safe_ends(before, after) and 0 <= point < before.points.size
+  require gets_metal(before, point) and is_poured_from(after, point, level)
+  claim any was: Int { was >= level and is_poured_from(before, point, was) }
+
+  takes_all_metal(before, after, point)
+  joining.is_not_upset(before, point)
+}
+
+proof fn covers_no_section(before: Plan, after: Plan, index: Int) {
+  require has_safe_ends(before, after) and 0 <= index < before.segments.size
+  require fills(before, before.segments[index])
+  claim is_covered(after, before.segments[index]) == is_covered(before, before.segments[index])
+
+  section = before.segments[index]
+  keeps_metal(before, after, section.from)
+  keeps_metal(before, after, section.to)
+  prove every level: Int {
+    filling.lies_under(after, section, level) == filling.lies_under(before, section, level)
+  }
+
+  prove every level: Int {
+    if is_poured_from(after, section.from, level)
+        and is_poured_from(after, section.to, level)
+        and filling.lies_under(before, section, level) {
+      is_covered(before, section)
+    }
+  } by {
+    keeps_level(before, after, section.from, level)
+    prove every was: Int {
+      if was >= level and is_poured_from(before, section.from, was) { is_covered(before, section) }
+    } by {
+      filling.flows_on(before, section.from, was, index, section.to)
+      filling.lies_under_higher(before, section, level, was)
+    }
+  }
+}
+
 pub proof fn fills_no_part(before: Plan, after: Plan, index: Int) {
   require has_safe_ends(before, after) and 0 <= index < before.segments.size
   claim is_unfilled(after, before.segments[index]) == is_unfilled(before, before.segments[index])
@@ -176,5 +215,6 @@ pub proof fn fills_no_part(before: Plan, after: Plan, index: Int) {
   if segment.role is not :rod and fills(after, segment) {
     had_metal(before, after, index, segment.from, segment.to)
     had_metal(before, after, index, segment.to, segment.from)
+    covers_no_section(before, after, index)
   }
 }
