@@ -1,7 +1,7 @@
-// Finds the best reservoir in reach of each section. A thinner section can draw through all that a
-// thicker one can, so one pass from the thickest to the thinnest serves them all.
+// Finds the best reservoir in reach of each section. A section that needs less can draw through all
+// that one which needs more can, so one pass from the thickest to the thinnest serves them all.
 import graph { UnionFind }
-import ./feeding { can_feed, is_reservoir_at, thickness_needed }
+import ./feeding { can_feed, carries, is_reservoir_at, thickness_needed }
 import ./filling { are_metal_levels, is_cup, is_full }
 import ./plan { Plan, Segment, height_at, indexes }
 import ./routes { Path, end_of, is_path }
@@ -16,6 +16,28 @@ pub spec fn is_in_reach(plan: Plan, reservoir: Segment, section: Segment) -> Boo
       and (every index in path.segments { can_feed(plan, plan.segments[index], section) })
       and is_reservoir_at(plan, reservoir, end_of(path))
   }
+}
+
+// The same, for any `width` that neither the reservoir nor the path to it may narrow below.
+pub spec fn is_within(plan: Plan, reservoir: Segment, segment: Segment, width: Int) -> Bool {
+  carries(plan, reservoir, width) and any path: Path {
+    is_path(plan, path)
+      and (path.points[0] == segment.from or path.points[0] == segment.to)
+      and (every index in path.segments { carries(plan, plan.segments[index], width) })
+      and is_reservoir_at(plan, reservoir, end_of(path))
+  }
+}
+
+// A path from `start` to `end` that doesn't narrow below `width`.
+pub spec fn links(plan: Plan, path: Path, width: Int, start: Int, end: Int) -> Bool {
+  is_path(plan, path)
+    and path.points[0] == start
+    and end_of(path) == end
+    and every index in path.segments { carries(plan, plan.segments[index], width) }
+}
+
+pub spec fn are_linked(plan: Plan, width: Int, start: Int, end: Int) -> Bool {
+  any path: Path { links(plan, path, width, start, end) }
 }
 
 pub spec fn is_at_cup(plan: Plan, segment: Segment) -> Bool {
@@ -45,52 +67,77 @@ pub spec fn is_best_in_reach(plan: Plan, found: Size?, section: Segment) -> Bool
     }
 }
 
+pub spec fn is_best_within(plan: Plan, found: Size?, segment: Segment, width: Int) -> Bool {
+  (if found is some(best) {
+    best < plan.segments.size and is_within(plan, plan.segments[best], segment, width)
+  })
+    and every index, reservoir in plan.segments {
+      if is_within(plan, reservoir, segment, width) {
+        found is some(best) and is_no_worse(plan, best, index)
+      }
+    }
+}
+
 // For each segment, the best reservoir in its reach.
 pub fn best_reservoirs(plan: Plan, levels: [Int?]) -> List<Size?> {
   proved require are_metal_levels(plan, levels)
   claim result.size == plan.segments.size
   claim every index, section in plan.segments { is_best_in_reach(plan, result[index], section) }
 
+  widths = plan.segments.map(section => Int(thickness_needed(plan, section).units))
+  found = best_within(plan, levels, widths)
+  prove every index, section in plan.segments { is_best_in_reach(plan, found[index], section) } by {
+    within_is_in_reach(plan, found[index], section, widths[index])
+  }
+
+  found
+}
+
+// For each segment, the best reservoir that it gets to without narrowing below its own of `widths`.
+pub fn best_within(plan: Plan, levels: [Int?], widths: [Int]) -> List<Size?> {
+  proved require are_metal_levels(plan, levels) and widths.size == plan.segments.size
+  claim result.size == plan.segments.size
+  claim every index, segment in plan.segments {
+    is_best_within(plan, result[index], segment, widths[index])
+  }
+
   thicknesses = plan.segments.map(segment => segment.thickness.units)
-  var order = indexes(plan.segments.size)
+  var order = indexes(plan.segments.size), turns = indexes(plan.segments.size)
   order.sort_by_int(index => -thicknesses[index])
+  turns.sort_by_int(index => -widths[index])
 
   var pools = Pools { sets: UnionFind.new(), best: List<Size?>.filled(plan.points.size, none) }
   var found = List<Size?>.filled(plan.segments.size, none), opened = 0
-  prove every section in plan.segments { is_backed(plan, pools, section) } by {
-    starts_backed(plan, pools, section)
-  }
+  prove every width: Int { is_backed(plan, pools, width) } by { starts_backed(plan, pools, width) }
 
-  prove every index in 0..order.size { order.has(index) }
-  for at, index in order {
-    // All that's been joined can feed the sections that are left, and the others have their answer.
+  prove every index in 0..order.size { order.has(index) and turns.has(index) }
+  for at, index in turns {
+    // All that's been joined will do for the segments that are left. The others have their answer.
     invariant 0 <= opened <= order.size and fits(plan, pools) and found.size == order.size
     invariant every done in order[..opened] { has_joined(plan, pools, done) }
-    invariant every later in order[at..] { is_backed(plan, pools, plan.segments[later]) }
-    invariant every done in order[..at] { is_best_in_reach(plan, found[done], plan.segments[done]) }
+    invariant every later in turns[at..] { is_backed(plan, pools, widths[later]) }
+    invariant every done in turns[..at] {
+      is_best_within(plan, found[done], plan.segments[done], widths[done])
+    }
 
-    section = plan.segments[index]
-    needed = thickness_needed(plan, section).units
-    while opened < order.size and thicknesses[order[opened]] >= needed {
+    width = widths[index]
+    while opened < order.size and thicknesses[order[opened]] >= width {
       invariant 0 <= opened <= order.size and fits(plan, pools)
       invariant every done in order[..opened] { has_joined(plan, pools, done) }
-      invariant every later in order[at..] { is_backed(plan, pools, plan.segments[later]) }
+      invariant every later in turns[at..] { is_backed(plan, pools, widths[later]) }
 
-      prove every later in order[at..] {
-        thicknesses[order[opened]] * 1000 >= plan.ratio.units * plan.segments[later].thickness.units
-      }
-
+      prove every later in turns[at..] { thicknesses[order[opened]] >= widths[later] }
       if is_full(plan.segments[order[opened]], levels) { pools.join(plan, order[opened]) }
       opened += 1
     }
 
     prove every other, segment in plan.segments {
-      if can_feed(plan, segment, section) { has_joined(plan, pools, other) }
+      if carries(plan, segment, width) { has_joined(plan, pools, other) }
     }
 
     spec before = pools
-    best = pools.best_at_ends(plan, section)
-    proof finds_best(plan, before, section, best)
+    best = pools.best_at_ends(plan, plan.segments[index])
+    proof finds_best(plan, before, plan.segments[index], width, best)
     proof keeps_all(plan, before, pools)
     found[index] = best
   }
@@ -111,9 +158,9 @@ fn Pools.join(edit self, plan: Plan, index: Size) {
     if has_joined(plan, old self, other) { has_joined(plan, self, other) }
   }
 
-  claim every section in plan.segments {
-    if is_backed(plan, old self, section) and can_feed(plan, plan.segments[index], section) {
-      is_backed(plan, self, section)
+  claim every width: Int {
+    if is_backed(plan, old self, width) and carries(plan, plan.segments[index], width) {
+      is_backed(plan, self, width)
     }
   }
 
@@ -125,12 +172,12 @@ fn Pools.join(edit self, plan: Plan, index: Size) {
   merged = @sets.find(segment.from)
   @best[merged] = best
   prove merges(plan, old self, self, index)
-  prove every section in plan.segments {
-    if is_backed(plan, old self, section) and can_feed(plan, segment, section) {
-      is_backed(plan, self, section)
+  prove every width: Int {
+    if is_backed(plan, old self, width) and carries(plan, segment, width) {
+      is_backed(plan, self, width)
     }
   } by {
-    stays_backed(plan, old self, self, index, section)
+    stays_backed(plan, old self, self, index, width)
   }
 }
 

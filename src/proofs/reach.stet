@@ -1,4 +1,4 @@
-// The invariants and lemmas for the proof of `best_reservoirs`.
+// The invariants and lemmas for the proofs of `best_within` and `best_reservoirs`.
 part of reach
 
 spec fn root(pools: Pools, point: Int) -> Int { pools.sets.smallest_in_set(point) }
@@ -28,41 +28,29 @@ spec fn is_better_of(plan: Plan, found: Size?, first: Size?, second: Size?) -> B
   (found == first or found == second) and rivals(plan, found, first) and rivals(plan, found, second)
 }
 
-// A path from `start` to `end` that can feed `section`.
-spec fn links(plan: Plan, path: Path, section: Segment, start: Int, end: Int) -> Bool {
-  is_path(plan, path)
-    and path.points[0] == start
-    and end_of(path) == end
-    and every index in path.segments { can_feed(plan, plan.segments[index], section) }
-}
-
-spec fn are_linked(plan: Plan, section: Segment, start: Int, end: Int) -> Bool {
-  any path: Path { links(plan, path, section, start, end) }
-}
-
-// The points of each pool have paths between them that can feed `section`.
-spec fn is_connected(plan: Plan, pools: Pools, section: Segment) -> Bool {
+// The points of each pool have paths between them that are at least `width` thick.
+spec fn is_connected(plan: Plan, pools: Pools, width: Int) -> Bool {
   every start in 0..plan.points.size {
     every end in 0..plan.points.size {
-      if root(pools, start) == root(pools, end) { are_linked(plan, section, start, end) }
+      if root(pools, start) == root(pools, end) { are_linked(plan, width, start, end) }
     }
   }
 }
 
-// Each pool's best reservoir is in that pool, and can feed `section`.
-spec fn is_stocked(plan: Plan, pools: Pools, section: Segment) -> Bool {
+// Each pool's best reservoir is in that pool, and is at least `width` thick.
+spec fn is_stocked(plan: Plan, pools: Pools, width: Int) -> Bool {
   every point in 0..plan.points.size {
     if best_at(pools, point) is some(best) {
       reservoir = plan.segments[best]
       is_reservoir_at(plan, reservoir, reservoir.from)
-        and can_feed(plan, reservoir, section)
+        and carries(plan, reservoir, width)
         and root(pools, reservoir.from) == root(pools, point)
     }
   }
 }
 
-spec fn is_backed(plan: Plan, pools: Pools, section: Segment) -> Bool {
-  fits(plan, pools) and is_connected(plan, pools, section) and is_stocked(plan, pools, section)
+spec fn is_backed(plan: Plan, pools: Pools, width: Int) -> Bool {
+  fits(plan, pools) and is_connected(plan, pools, width) and is_stocked(plan, pools, width)
 }
 
 // If the segment is full, its ends are in one pool, which has no worse a reservoir than it.
@@ -100,16 +88,16 @@ spec fn merges(plan: Plan, before: Pools, after: Pools, index: Int) -> Bool {
     }
 }
 
-proof fn starts_backed(plan: Plan, pools: Pools, section: Segment) {
+proof fn starts_backed(plan: Plan, pools: Pools, width: Int) {
   require fits(plan, pools)
   require every point in 0..plan.points.size {
     root(pools, point) == point and pools.best[point] is none
   }
 
-  claim is_backed(plan, pools, section)
+  claim is_backed(plan, pools, width)
 
-  prove every point in 0..plan.points.size { are_linked(plan, section, point, point) } by {
-    prove links(plan, Path { points: [point], segments: [] }, section, point, point)
+  prove every point in 0..plan.points.size { are_linked(plan, width, point, point) } by {
+    prove links(plan, Path { points: [point], segments: [] }, width, point, point)
   }
 }
 
@@ -120,39 +108,39 @@ proof fn keeps_all(plan: Plan, before: Pools, after: Pools) {
     if has_joined(plan, before, index) { has_joined(plan, after, index) }
   }
 
-  claim every section in plan.segments {
-    if is_backed(plan, before, section) { is_backed(plan, after, section) }
+  claim every width: Int {
+    if is_backed(plan, before, width) { is_backed(plan, after, width) }
   }
 }
 
-proof fn links_back(plan: Plan, section: Segment, index: Int, start: Int, next: Int, end: Int) {
+proof fn links_back(plan: Plan, width: Int, index: Int, start: Int, next: Int, end: Int) {
   require 0 <= index < plan.segments.size and routes.joins(plan.segments[index], start, next)
-  require can_feed(plan, plan.segments[index], section) and are_linked(plan, section, next, end)
-  claim are_linked(plan, section, start, end)
+  require carries(plan, plan.segments[index], width) and are_linked(plan, width, next, end)
+  claim are_linked(plan, width, start, end)
 
   prove every path: Path {
-    if links(plan, path, section, next, end) { are_linked(plan, section, start, end) }
+    if links(plan, path, width, next, end) { are_linked(plan, width, start, end) }
   } by {
-    prove links(plan, routes.extended(path, index, start), section, start, end)
+    prove links(plan, routes.extended(path, index, start), width, start, end)
   }
 }
 
-proof fn links_along(plan: Plan, section: Segment, path: Path, end: Int, at: Int) {
-  require is_path(plan, path) and links(plan, path, section, path.points[0], end_of(path))
-  require are_linked(plan, section, end_of(path), end) and 0 <= at < path.points.size
-  claim are_linked(plan, section, path.points[at], end)
+proof fn links_along(plan: Plan, width: Int, path: Path, end: Int, at: Int) {
+  require is_path(plan, path) and links(plan, path, width, path.points[0], end_of(path))
+  require are_linked(plan, width, end_of(path), end) and 0 <= at < path.points.size
+  claim are_linked(plan, width, path.points[at], end)
   decreases path.points.size - at
 
   if at < path.segments.size {
-    links_along(plan, section, path, end, at + 1)
-    links_back(plan, section, path.segments[at], path.points[at], path.points[at + 1], end)
+    links_along(plan, width, path, end, at + 1)
+    links_back(plan, width, path.segments[at], path.points[at], path.points[at + 1], end)
   }
 }
 
 // Two paths, with a segment between them, make one.
 proof fn links_across(
   plan: Plan,
-  section: Segment,
+  width: Int,
   index: Int,
   start: Int,
   near: Int,
@@ -160,72 +148,86 @@ proof fn links_across(
   end: Int,
 ) {
   require 0 <= index < plan.segments.size and routes.joins(plan.segments[index], near, far)
-  require can_feed(plan, plan.segments[index], section)
-  claim if are_linked(plan, section, start, near) and are_linked(plan, section, far, end) {
-    are_linked(plan, section, start, end)
+  require carries(plan, plan.segments[index], width)
+  claim if are_linked(plan, width, start, near) and are_linked(plan, width, far, end) {
+    are_linked(plan, width, start, end)
   } by {
-    links_back(plan, section, index, near, far, end)
+    links_back(plan, width, index, near, far, end)
     prove every path: Path {
-      if links(plan, path, section, start, near) { are_linked(plan, section, start, end) }
+      if links(plan, path, width, start, near) { are_linked(plan, width, start, end) }
     } by {
-      links_along(plan, section, path, end, 0)
+      links_along(plan, width, path, end, 0)
     }
   }
 }
 
-proof fn stays_backed(plan: Plan, before: Pools, after: Pools, index: Int, section: Segment) {
-  require 0 <= index < plan.segments.size and can_feed(plan, plan.segments[index], section)
-  require is_backed(plan, before, section)
+proof fn stays_backed(plan: Plan, before: Pools, after: Pools, index: Int, width: Int) {
+  require 0 <= index < plan.segments.size and carries(plan, plan.segments[index], width)
+  require is_backed(plan, before, width)
     and fits(plan, after)
     and merges(plan, before, after, index)
-  claim is_backed(plan, after, section)
+  claim is_backed(plan, after, width)
 
   segment = plan.segments[index]
   prove every start in 0..plan.points.size {
     every end in 0..plan.points.size {
-      if root(after, start) == root(after, end) { are_linked(plan, section, start, end) }
+      if root(after, start) == root(after, end) { are_linked(plan, width, start, end) }
     }
   } by {
-    links_across(plan, section, index, start, segment.from, segment.to, end)
-    links_across(plan, section, index, start, segment.to, segment.from, end)
+    links_across(plan, width, index, start, segment.from, segment.to, end)
+    links_across(plan, width, index, start, segment.to, segment.from, end)
   }
 }
 
-// Whether every segment that can feed `section` has been joined.
-spec fn is_complete(plan: Plan, pools: Pools, section: Segment) -> Bool {
+// Whether every segment that's full and at least `width` thick has been joined.
+spec fn is_complete(plan: Plan, pools: Pools, width: Int) -> Bool {
   every index, segment in plan.segments {
-    if can_feed(plan, segment, section) { has_joined(plan, pools, index) }
+    if carries(plan, segment, width) { has_joined(plan, pools, index) }
   }
 }
 
-proof fn stays_in_pool(plan: Plan, pools: Pools, section: Segment, path: Path, at: Int) {
-  require fits(plan, pools) and is_complete(plan, pools, section)
-  require is_path(plan, path) and links(plan, path, section, path.points[0], end_of(path))
+proof fn stays_in_pool(plan: Plan, pools: Pools, width: Int, path: Path, at: Int) {
+  require fits(plan, pools) and is_complete(plan, pools, width)
+  require is_path(plan, path) and links(plan, path, width, path.points[0], end_of(path))
   require 0 <= at < path.points.size
   claim root(pools, path.points[at]) == root(pools, path.points[0])
   decreases at
 
-  if at > 0 { stays_in_pool(plan, pools, section, path, at - 1) }
+  if at > 0 { stays_in_pool(plan, pools, width, path, at - 1) }
 }
 
-proof fn finds_best(plan: Plan, pools: Pools, section: Segment, found: Size?) {
-  require section.from < plan.points.size and section.to < plan.points.size
-  require is_backed(plan, pools, section) and is_complete(plan, pools, section)
-  require is_better_of(plan, found, best_at(pools, section.from), best_at(pools, section.to))
-  claim is_best_in_reach(plan, found, section)
+proof fn finds_best(plan: Plan, pools: Pools, segment: Segment, width: Int, found: Size?) {
+  require segment.from < plan.points.size and segment.to < plan.points.size
+  require is_backed(plan, pools, width) and is_complete(plan, pools, width)
+  require is_better_of(plan, found, best_at(pools, segment.from), best_at(pools, segment.to))
+  claim is_best_within(plan, found, segment, width)
 
   prove every index, reservoir in plan.segments {
-    if is_in_reach(plan, reservoir, section) {
+    if is_within(plan, reservoir, segment, width) {
       found is some(best) and is_no_worse(plan, best, index)
     }
   } by {
     prove has_joined(plan, pools, index)
     prove every path: Path {
-      if is_path(plan, path) and links(plan, path, section, path.points[0], end_of(path)) {
+      if is_path(plan, path) and links(plan, path, width, path.points[0], end_of(path)) {
         root(pools, end_of(path)) == root(pools, path.points[0])
       }
     } by {
-      stays_in_pool(plan, pools, section, path, path.points.size - 1)
+      stays_in_pool(plan, pools, width, path, path.points.size - 1)
     }
+  }
+}
+
+proof fn within_is_in_reach(plan: Plan, found: Size?, section: Segment, needed: Int) {
+  require (needed - 1) * 1000 < plan.ratio.units * section.thickness.units <= needed * 1000
+  require is_best_within(plan, found, section, needed)
+  claim is_best_in_reach(plan, found, section)
+
+  prove every segment in plan.segments {
+    can_feed(plan, segment, section) == carries(plan, segment, needed)
+  }
+
+  prove every reservoir in plan.segments {
+    is_in_reach(plan, reservoir, section) == is_within(plan, reservoir, section, needed)
   }
 }
