@@ -222,6 +222,71 @@ test "a middle that's exactly half the section's thickness below the metal is en
     """)
 }
 
+test "the neck that's blamed isn't on the way to a reservoir that's too low" with scenarios {
+  casting = """
+    pour up +z
+    melt-out up -z
+    ratio 0.8
+    point cup 0 0 200 cup
+    point a 0 0 0
+    point b 70 0 0
+    piece lump a b 60
+    rod sprue cup a 8
+    point c 70 0 -10
+    point d 70 0 -30
+    rod neck b c 10
+    reservoir ball c d 48
+    """
+
+  expect_report("", casting, 1, """
+    Cut off from molten metal: every path to a reservoir narrows below the ratio of 0.8
+      lump (60 mm) needs 48 mm, but its best path narrows to 8 mm at sprue
+
+    Metal needed, at 8.8 g/cm3
+      piece     197.9 cm3  1.742 kg
+      channels   47.0 cm3  0.414 kg
+      total     244.9 cm3  2.156 kg
+
+    1 troubled spot found.
+
+    """)
+}
+
+test "a reservoir can be high enough for one section's best path, and not for another's"
+    with scenarios {
+  casting = """
+    pour up +z
+    melt-out up -z
+    ratio 0.8
+    point cup 0 0 200 cup
+    point a 0 0 0
+    point b 70 0 0
+    piece lump a b 60
+    point e -50 0 0
+    piece limb a e 40
+    rod sprue cup a 8
+    point c 70 0 10
+    point d 70 0 40
+    rod link b c 20
+    reservoir tall c d 48
+    rod breather d cup 3
+    """
+
+  expect_report("", casting, 1, """
+    Cut off from molten metal: every path to a reservoir narrows below the ratio of 0.8
+      lump (60 mm) needs 48 mm, but its best path narrows to 8 mm at sprue
+      limb (40 mm) needs 32 mm, but its best path narrows to 20 mm at link
+
+    Metal needed, at 8.8 g/cm3
+      piece     260.8 cm3  2.295 kg
+      channels   68.7 cm3  0.605 kg
+      total     329.5 cm3  2.899 kg
+
+    2 troubled spots found.
+
+    """)
+}
+
 test "a reservoir that hangs below a section gives it too little head" with scenarios {
   casting = """
     pour up +z
