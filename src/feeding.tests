@@ -1,4 +1,4 @@
-import ./drawing { draw_plans }
+import ./drawing { draw_plans, draw_plans_to_mend, draw_plans_with_thin_sprues }
 import ./helpers { Sketch, reached_from, upright }
 import ./model { Model }
 
@@ -115,8 +115,12 @@ test "a section at the cup is its own reservoir, which a ratio above 1 finds too
   expect cut_off(Plan { ..casting, ratio: 1.2 }) == ["post at post"]
 }
 
+fn drawn(seed: u64) -> List<Plan> {
+  draw_plans(seed, 10) + draw_plans_with_thin_sprues(seed, 3) + draw_plans_to_mend(seed, 3)
+}
+
 test "the neck that's blamed is one that holds the section back" (seed: u64) {
-  for casting in draw_plans(seed, 10) {
+  for casting in drawn(seed) {
     slow = Model(casting)
     feeding = feeding_of(casting)
     for section in casting.segments {
@@ -130,7 +134,7 @@ test "the neck that's blamed is one that holds the section back" (seed: u64) {
 }
 
 test "the neck that's blamed doesn't depend on which way round segments are written" (seed: u64) {
-  for casting in draw_plans(seed, 10) {
+  for casting in drawn(seed) {
     turned =
       casting.segments.map(section => Segment { ..section, from: section.to, to: section.from })
     feeding = feeding_of(casting)

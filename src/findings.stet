@@ -1,8 +1,9 @@
 // Runs every check on a plan.
 import ./escape { lets_air_out, lets_wax_out }
-import ./feeding { Feeding, is_cut_off, is_fed, is_to_blame }
+import ./feeding { Feeding, is_cut_off, is_fed }
 import ./filling { holds_metal, is_covered, is_filled, is_unfilled, spills_at }
 import ./head { Head, has_head, lacks_head }
+import ./necks { is_to_blame }
 import ./plan { Plan, is_ascending }
 import ./pockets { Pocket, find_pockets, is_in_any, is_pocket, times_listed }
 import ./reach { is_best_in_reach }

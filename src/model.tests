@@ -7,7 +7,6 @@ import ./plan { Amount, Plan, Segment, Up }
 pub data Model {
   casting: Plan,
   levels: List<Int?>,  // For each point, the height of the highest cup whose metal gets there.
-  supply: List<Int>,   // For each point, its `thickest_supply`.
 }
 
 pub fn Model.new(casting: Plan) -> Model {
@@ -16,9 +15,7 @@ pub fn Model.new(casting: Plan) -> Model {
     sources.map(cup => height(casting, casting.pour, cup)).max()
   })
 
-  var model = Model { casting, levels, supply: [] }
-  model.supply = points_of(casting).map(point => model.thickest_supply(point))
-  model
+  Model { casting, levels }
 }
 
 pub fn points_of(casting: Plan) -> List<Int> { List.filled_by(casting.points.size, point => point) }
@@ -53,15 +50,35 @@ pub fn Model.carries(self, segment: Segment, width: Int) -> Bool {
   @fills(segment) and segment.thickness.units >= width
 }
 
-// The most that a path from `point` to a reservoir can be thick all along, or 0 if there's no path.
-fn Model.thickest_supply(self, point: Int) -> Int {
+// Where `up` has a whole length, these floats are exact. Elsewhere no drawn plan comes near a tie.
+fn Model.up_length(self) -> F64 {
+  up = @casting.pour
+  F64(up.x.units.pow(2) + up.y.units.pow(2) + up.z.units.pow(2)).sqrt()
+}
+
+// How high the top of a reservoir has to be for `section`, unless it's at a cup.
+fn Model.top_wanted(self, section: Segment) -> F64 {
+  F64(@top(section)) + F64(section.thickness.units) * @up_length()
+}
+
+// Whether `segment` is a reservoir that's high enough for `section`. With no section, any will do.
+pub fn Model.serves(self, segment: Segment, section: Segment?) -> Bool {
+  if not @is_reservoir(segment) { return false }
+
+  part = section else return true
+  @is_at_cup(segment) or F64(@top(segment)) >= @top_wanted(part)
+}
+
+// The most that a path from `point` to a reservoir that serves `section` can be thick all along, or
+// 0 if there's no path.
+pub fn Model.thickest_supply(self, point: Int, section: Segment?) -> Int {
   widths = Set.of(@casting.segments.map(segment => Int(segment.thickness.units))).keys()
   widths
       .filter(width => {
         reached =
           reached_from(@casting, point, (via, _, _) => @carries(@casting.segments[via], width))
         @casting.segments.any(segment => {
-          @is_reservoir(segment) and @carries(segment, width) and reached.has(segment.from)
+          @serves(segment, section) and @carries(segment, width) and reached.has(segment.from)
         })
       })
       .max()
@@ -69,23 +86,23 @@ fn Model.thickest_supply(self, point: Int) -> Int {
 }
 
 // The segments that may be blamed for holding `section` back. Each is just as thick as the best
-// path, can be reached by such a path, and is a reservoir or has a thicker supply at its far end.
+// path, and is a reservoir that serves the section or has a thicker supply at its far end. Such a
+// path gets to it before getting to any point that has a thicker supply.
 pub fn Model.necks(self, section: Segment) -> List<Int> {
-  best = max(@supply[section.from], @supply[section.to])
+  supply = points_of(@casting).map(point => @thickest_supply(point, section))
+  best = max(supply[section.from], supply[section.to])
   var necks = List<Int>()
   for index, neck in @casting.segments {
     if neck.thickness.units != best or not @fills(neck) { continue }
 
     reached = [section.from, section.to].flat_map(end => {
-      reached_from(
-        @casting,
-        end,
-        (via, _, _) => via != index and @carries(@casting.segments[via], best),
-      )
+      reached_from(@casting, end, (via, _, to) => {
+        via != index and @carries(@casting.segments[via], best) and supply[to] == best
+      })
     })
 
     for (near, far) in [(neck.from, neck.to), (neck.to, neck.from)] {
-      if reached.has(near) and (@is_reservoir(neck) or @supply[far] > best) {
+      if reached.has(near) and (@serves(neck, section) or supply[far] > best) {
         necks.push_unique(index)
       }
     }
@@ -241,10 +258,8 @@ fn Model.unfilled(self, segment: Segment) -> Line? {
   }
 }
 
-// Where `up` has a whole length, these floats are exact. Elsewhere no drawn plan comes near a tie.
 fn Model.high_side(self, section: Segment) -> Line? {
-  up = @casting.pour
-  length = F64(up.x.units.pow(2) + up.y.units.pow(2) + up.z.units.pow(2)).sqrt()
+  length = @up_length()
   middle = F64(@pour_height(section.from) + @pour_height(section.to)) / 2.0
   side = middle + F64(section.thickness.units) / 2.0 * length
   excess = (side - F64(try @levels[section.to])) / length / 1000.0
@@ -260,13 +275,17 @@ fn Model.spill(self, point: Int) -> Line? {
   exactly("  at {@name(point)}, {@distance(depth)} below the cup")
 }
 
-fn Model.cut_off(self, section: Segment) -> Line? {
-  best = max(@supply[section.from], @supply[section.to])
-  millionths = @casting.ratio.units * section.thickness.units
-  if section.role is not :piece or best * 1000 >= millionths { return none }
+fn Model.is_cut_off(self, section: Segment) -> Bool {
+  best = max(@thickest_supply(section.from, none), @thickest_supply(section.to, none))
+  section.role is :piece and best * 1000 < @casting.ratio.units * section.thickness.units
+}
 
-  needed = Amount.units((millionths + 999) / 1000)
+fn Model.cut_off(self, section: Segment) -> Line? {
+  if not @is_cut_off(section) { return none }
+
+  needed = Amount.units((@casting.ratio.units * section.thickness.units + 999) / 1000)
   need = "  {section.name} ({plain(section.thickness)} mm) needs {plain(needed)} mm, but"
+  best = max(@thickest_supply(section.from, section), @thickest_supply(section.to, section))
   if best == 0 {
     return exactly("{need} no path of metal leads to a reservoir")
   }
@@ -276,24 +295,17 @@ fn Model.cut_off(self, section: Segment) -> Line? {
 }
 
 pub fn Model.lacks_metal(self, section: Segment) -> Bool {
-  @cut_off(section) is not none or @too_little_head(section) is not none
+  @is_cut_off(section) or @too_little_head(section) is not none
 }
 
 fn Model.too_little_head(self, section: Segment) -> Line? {
   reservoirs = @in_reach(section).map(index => @casting.segments[index])
-  if section.role is not :piece or reservoirs.any(reservoir => @is_at_cup(reservoir)) {
+  if section.role is not :piece or reservoirs.any(reservoir => @serves(reservoir, section)) {
     return none
   }
 
-  // Where `up` has a whole length, these floats are exact. Elsewhere no drawn plan comes near a
-  // tie.
-  up = @casting.pour
-  length = F64(up.x.units.pow(2) + up.y.units.pow(2) + up.z.units.pow(2)).sqrt()
-  wanted = F64(@top(section)) + F64(section.thickness.units) * length
-  if reservoirs.any(reservoir => F64(@top(reservoir)) >= wanted) { return none }
-
   highest = try reservoirs.sorted_by(reservoir => -@top(reservoir)).first()
-  short = (wanted - F64(@top(highest))) / length / 1000.0
+  short = (@top_wanted(section) - F64(@top(highest))) / @up_length() / 1000.0
   distance = if short < 0.1 { "less than 0.1" } else { short.to_fixed(1).trim_suffix(".0") }
   exactly(
     "  {section.name} ({plain(section.thickness)} mm): {highest.name} is {distance} mm too low"

@@ -90,7 +90,7 @@ test "a draining path leads to an opening, and never rises" (seed: u64) {
 test "a feeding path comes from a reservoir, and is as thick as any" (seed: u64) {
   at_each_point(seed, (slow, found, point) => {
     casting = slow.casting
-    best = slow.supply[point]
+    best = slow.thickest_supply(point, none)
     text = traced(casting, found, point, "feeding")
     expect (text is not none) == (best > 0)
 
