@@ -19,8 +19,8 @@
 5. Each segment's volume is counted once, however many paths run through it.
 6. A plan with any trouble is never called sound, and a plan that can't be read gets no verdict.
 7. The report names every troubled spot, once under each kind of trouble that it has, and counts them.
-8. The neck that's blamed for a section is one that holds it back, whichever way round the segments
-   are written.
+8. The neck that's blamed for a section lies on its thickest path to a reservoir that's high enough for
+   it, and holds it back, whichever way round the segments are written.
 9. A section of the piece is reported with too little head exactly when it has a reservoir in reach,
    and none of those ends at a cup or rises the section's thickness above it. Such a plan is never
    called sound.
@@ -62,7 +62,7 @@
 - A point that lies under several pockets' tops is named once, under the highest.
 - The neck that's blamed is the thinnest segment on a section's best path, and of several that tie,
   the nearest to the reservoir. A section is its own neck only if it ends at a cup, and so is its own
-  reservoir.
+  reservoir. Of several paths that are equally thick, any may be taken.
 - One fault can be several troubled spots: a part that's not attached is unvented, undrained, unfilled
   and cut off.
 - A plan is refused if it has two points with one name or in one place, two segments with one name or

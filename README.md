@@ -56,6 +56,10 @@ is listed with the highest of them, and how much higher its top has to be:
     Too little head: no reservoir in reach rises a section's thickness above it
       lump (60 mm): ball is 60 mm too low
 
+A reservoir that ends at a cup or rises that far is *high enough*. A section that's cut off is listed with
+the neck of its *best path*, which is its thickest to a reservoir that's high enough for it. That path
+may run through lower reservoirs.
+
 How much a reservoir holds isn't judged. One that's thick enough and stands high enough passes, however
 short it is.
 

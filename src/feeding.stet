@@ -61,7 +61,7 @@ pub spec fn has_supply(plan: Plan, segment: Segment, width: Int) -> Bool {
 
 // The section has a path as thick as the neck, and none that's thicker. The neck is that path's
 // reservoir, or else is on it and has a thicker supply of its own.
-pub spec fn holds_back(plan: Plan, neck: Int, section: Segment) -> Bool {
+pub spec fn narrows_supply(plan: Plan, neck: Int, section: Segment) -> Bool {
   if not 0 <= neck < plan.segments.size { return false }
 
   segment = plan.segments[neck]
@@ -73,10 +73,10 @@ pub spec fn holds_back(plan: Plan, neck: Int, section: Segment) -> Bool {
   }
 }
 
-// No neck is blamed only if no path of metal leads to a reservoir at all.
-pub spec fn is_to_blame(plan: Plan, neck: Size?, section: Segment) -> Bool {
+// There's no neck only if no path of metal leads to a reservoir at all.
+pub spec fn is_narrowest(plan: Plan, neck: Size?, section: Segment) -> Bool {
   if neck is some(index) {
-    holds_back(plan, index, section)
+    narrows_supply(plan, index, section)
   } else {
     not has_supply(plan, section, 1)
   }
@@ -85,7 +85,7 @@ pub spec fn is_to_blame(plan: Plan, neck: Size?, section: Segment) -> Bool {
 // Nobody is sent to thicken a segment that's thick enough already, or told that a section is in its
 // own way when it draws its metal from elsewhere.
 pub proof fn blame_is_fair(plan: Plan, neck: Int, section: Segment) {
-  require holds_back(plan, neck, section) and is_cut_off(plan, section)
+  require narrows_supply(plan, neck, section) and is_cut_off(plan, section)
   claim not can_feed(plan, plan.segments[neck], section)
   claim if plan.segments[neck] == section { is_cup(plan, section.from) or is_cup(plan, section.to) }
 }
@@ -116,7 +116,7 @@ pub fn trace_feeding(plan: Plan, levels: [Int?]) -> Feeding {
   claim every index in result.cut_off { index < plan.segments.size }
   claim is_ascending(result.cut_off)
   claim result.cut_off.size == plan.segments.count(section => is_cut_off(plan, section))
-  claim every section in plan.segments { is_to_blame(plan, result.neck(section), section) }
+  claim every section in plan.segments { is_narrowest(plan, result.narrowest(section), section) }
 
   reservoirs = thickest_reservoirs(plan, levels)
   course = Course {
@@ -148,24 +148,26 @@ pub fn trace_feeding(plan: Plan, levels: [Int?]) -> Feeding {
 
   prove every index, section in plan.segments { cut_off.has(index) == is_cut_off(plan, section) }
   feeding = Feeding { reservoirs, routes: found, cut_off }
-  prove every section in plan.segments { is_to_blame(plan, feeding.neck(section), section) } by {
-    blames(
+  prove every section in plan.segments {
+    is_narrowest(plan, feeding.narrowest(section), section)
+  } by {
+    limits(
       plan,
       feeding.reservoirs,
       course,
       feeding.routes,
       section,
       section.from,
-      feeding.neck(section),
+      feeding.narrowest(section),
     )
-    blames(
+    limits(
       plan,
       feeding.reservoirs,
       course,
       feeding.routes,
       section,
       section.to,
-      feeding.neck(section),
+      feeding.narrowest(section),
     )
   }
 
@@ -180,9 +182,9 @@ fn better_route(section: Segment, found: [Route]) -> Route {
   if first.width >= second.width { first } else { second }
 }
 
-// The thinnest segment on the section's best path, or none if no path of metal leads to a
-// reservoir.
-pub fn Feeding.neck(self, section: Segment) -> Size? {
+// The thinnest segment on the section's thickest path to any reservoir, or none if no path of metal
+// leads to one.
+pub fn Feeding.narrowest(self, section: Segment) -> Size? {
   match better_route(section, @routes).narrowest {
     :segment(index) => index
     :goal(point) => @reservoirs[point]

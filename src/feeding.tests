@@ -1,15 +1,22 @@
 import ./drawing { draw_plans, draw_plans_to_mend, draw_plans_with_thin_sprues }
 import ./helpers { Sketch, reached_from, upright }
 import ./model { Model }
+import ./necks
 
 fn feeding_of(casting: Plan) -> Feeding { trace_feeding(casting, filling.metal_levels(casting)) }
 
+// The neck that each segment would be given, if it were cut off.
+fn necks_of(casting: Plan) -> List<Size?> {
+  levels = filling.metal_levels(casting)
+  necks.find_necks(casting, levels, feeding_of(casting), indexes(casting.segments.size))
+}
+
 // Each section that's cut off, with the neck that's to blame.
 fn cut_off(casting: Plan) -> List<Text> {
-  feeding = feeding_of(casting)
-  feeding.cut_off.map(index => {
+  blamed = necks_of(casting)
+  feeding_of(casting).cut_off.map(index => {
     section = casting.segments[index]
-    neck = feeding.neck(section) else return "{section.name} has no path"
+    neck = blamed[index] else return "{section.name} has no path"
     "{section.name} at {casting.segments[neck].name}"
   })
 }
@@ -48,8 +55,62 @@ test "one thick path is enough, from either end, but thin ones don't add up" {
 
 test "a reservoir has to be thick enough itself" {
   expect cut_off(bust("10", "point bulb 50 0 30\nreservoir bob crown bulb 40")) == []
-  expect cut_off(bust("10", "point bulb 50 0 30\nreservoir bob crown bulb 39")) == ["head at bob"]
+  expect cut_off(bust("10", "point bulb 50 0 90\nreservoir bob crown bulb 39")) == ["head at bob"]
   expect cut_off(bust("10", "point bulb 50 0 30\nrod bob crown bulb 90")) == ["head at neck"]
+}
+
+test "a reservoir is blamed only if it rises the section's thickness above it" {
+  bob = "reservoir bob crown bulb 39\npoint bulb 50 0"
+  expect cut_off(bust("10", "{bob} {each("30", "89.999")}")) == ["head at neck"]
+  expect cut_off(bust("10", "{bob} 90")) == ["head at bob"]
+  expect cut_off(bust("10", "{bob} 30 cup")) == ["head at bob"]
+}
+
+// The way to a high reservoir is through a low one, and then along two rods.
+fn beyond_low(low: Str, first: Str, second: Str) -> Plan {
+  bust(
+    "10",
+    """
+      point a 50 0 0
+      point b 60 0 0
+      point c 70 0 0
+      point d 70 0 90
+      reservoir high c d 45
+      rod second b c {second}
+      rod first a b {first}
+      reservoir low crown a {low}
+      """,
+  )
+}
+
+test "the best path may run through a lower reservoir, which may be its neck" {
+  expect cut_off(beyond_low("39", "20", "30")) == ["head at first"]
+  expect cut_off(beyond_low("19", "20", "30")) == ["head at low"]
+  expect cut_off(beyond_low("39", "9", "30")) == ["head at neck"]
+}
+
+test "of equal necks beyond a lower reservoir, the nearest to the high one is blamed" {
+  expect cut_off(beyond_low(each("20", "39"), "20", "20")) == ["head at second"]
+}
+
+test "the best path ends at the first reservoir that's high enough" {
+  casting = bust(
+    "10",
+    """
+      point a 50 0 0
+      point b 60 0 0
+      point c 60 0 90
+      point d 70 0 0
+      point e 70 0 99
+      reservoir higher d e 45
+      rod onward b d 20
+      reservoir high b c 45
+      rod link crown b 20
+      reservoir low crown a 39
+      """,
+  )
+
+  expect cut_off(casting) == ["head at link"]
 }
 
 test "a reservoir or a path that stays empty feeds nothing" {
@@ -122,9 +183,9 @@ fn drawn(seed: u64) -> List<Plan> {
 test "the neck that's blamed is one that holds the section back" (seed: u64) {
   for casting in drawn(seed) {
     slow = Model(casting)
-    feeding = feeding_of(casting)
-    for section in casting.segments {
-      if feeding.neck(section) is some(neck) {
+    blamed = necks_of(casting)
+    for index, section in casting.segments {
+      if blamed[index] is some(neck) {
         expect slow.necks(section).has(neck)
       } else {
         expect slow.necks(section) == []
@@ -137,11 +198,7 @@ test "the neck that's blamed doesn't depend on which way round segments are writ
   for casting in drawn(seed) {
     turned =
       casting.segments.map(section => Segment { ..section, from: section.to, to: section.from })
-    feeding = feeding_of(casting)
-    turned_feeding = feeding_of(Plan { ..casting, segments: turned })
-    for index, section in casting.segments {
-      expect turned_feeding.neck(turned[index]) == feeding.neck(section)
-    }
+    expect necks_of(Plan { ..casting, segments: turned }) == necks_of(casting)
   }
 }
 
@@ -149,6 +206,7 @@ test "a section is cut off just where a slow search says" (sketch: Sketch) {
   casting = sketch.plan()
   levels = filling.metal_levels(casting)
   feeding = feeding_of(casting)
+  blamed = necks_of(casting)
   for index, bar in sketch.bars {
     will_do = sketch.bars.map(other => {
       other.gauge * 4 >= bar.gauge * sketch.ratio
@@ -167,7 +225,7 @@ test "a section is cut off just where a slow search says" (sketch: Sketch) {
     }
 
     expect feeding.cut_off.has(index) == (bar.role is :piece and not has_supply)
-    if feeding.cut_off.has(index) and feeding.neck(casting.segments[index]) is some(neck) {
+    if feeding.cut_off.has(index) and blamed[index] is some(neck) {
       expect sketch.bars[neck].gauge * 4 < bar.gauge * sketch.ratio
     }
   }

@@ -3,7 +3,7 @@ import ./escape { lets_air_out, lets_wax_out }
 import ./feeding { Feeding, is_cut_off, is_fed }
 import ./filling { holds_metal, is_covered, is_filled, is_unfilled, spills_at }
 import ./head { Head, has_head, lacks_head }
-import ./necks { is_to_blame }
+import ./necks { find_necks, is_to_blame }
 import ./plan { Plan, is_ascending }
 import ./pockets { Pocket, find_pockets, is_in_any, is_pocket, times_listed }
 import ./reach { is_best_in_reach }
@@ -19,6 +19,7 @@ pub data Findings {
   unfilled: List<Size>,  // Segments.
   spills: List<Size>,    // Points.
   feeding: Feeding,
+  necks: List<Size?>,  // For each section that's cut off, the segment to blame.
   head: Head,
 }
 
@@ -105,7 +106,11 @@ pub fn examine(plan: Plan) -> Findings {
       + plan.segments.count(section => is_cut_off(plan, section))
       + plan.segments.count(section => lacks_head(plan, section))
 
-  claim every section in plan.segments { is_to_blame(plan, result.feeding.neck(section), section) }
+  claim result.necks.size == result.feeding.cut_off.size
+    and every i, index in result.feeding.cut_off {
+      index < plan.segments.size and is_to_blame(plan, result.necks[i], plan.segments[index])
+    }
+
   claim result.head.reservoirs.size == plan.segments.size
   claim every index, section in plan.segments {
     is_best_in_reach(plan, result.head.reservoirs[index], section)
@@ -118,6 +123,7 @@ pub fn examine(plan: Plan) -> Findings {
   undrained_wax = find_pockets(plan, escape.melt_out_depths(plan), wax)
   unfilled = filling.unfilled(plan, levels)
   spills = filling.spills(plan, levels)
+  supply = feeding.trace_feeding(plan, levels)
   prove trapped_air.is_empty() == is_vented(plan)
   prove undrained_wax.is_empty() == is_drained(plan)
   Findings {
@@ -129,7 +135,8 @@ pub fn examine(plan: Plan) -> Findings {
     undrained_wax,
     unfilled,
     spills,
-    feeding: feeding.trace_feeding(plan, levels),
+    feeding: supply,
+    necks: find_necks(plan, levels, supply, supply.cut_off),
     head: head.check_head(plan, levels),
   }
 }

@@ -2,7 +2,7 @@
 // reservoir that doesn't end at a cup has to stand above what it feeds.
 import ./feeding
 import ./filling { are_metal_levels }
-import ./plan { Plan, Segment, indexes, is_ascending, rises_by }
+import ./plan { Plan, Segment, indexes, is_ascending, least_rise, rises_by }
 import ./reach { best_reservoirs, is_at_cup, is_best_in_reach, is_in_reach, top_of }
 
 part proofs/head
@@ -101,4 +101,9 @@ fn gives_head(plan: Plan, reservoir: Segment, section: Segment) -> Bool {
 
   plan.ends_at_cup(reservoir)
     or rises_by(plan.top(reservoir) - plan.top(section), section.thickness, plan.pour)
+}
+
+// The lowest that a reservoir's top can be, and still stand above `section`.
+pub fn lowest_top(plan: Plan, section: Segment) -> Int {
+  plan.top(section) + least_rise(section.thickness, plan.pour)
 }

@@ -1,10 +1,11 @@
 // Which segment is to blame for a section that's cut off. It's the neck of the section's thickest
 // path to a reservoir that's high enough for it, since thickening the way to a lower one is no
 // cure.
-import ./feeding { has_supply, is_reservoir_at }
-import ./filling { fills }
-import ./head { stands_above }
-import ./plan { Plan, Segment }
+import ./feeding { Feeding, has_supply, is_cut_off, is_reservoir_at }
+import ./filling { are_metal_levels, fills }
+import ./head { lowest_top, stands_above }
+import ./junctions { Junctions, supply_heights }
+import ./plan { Plan, Segment, indexes }
 import ./reach { are_linked, is_at_cup, is_within }
 
 pub spec fn is_high_enough(plan: Plan, reservoir: Segment, section: Segment) -> Bool {
@@ -38,4 +39,28 @@ pub spec fn is_to_blame(plan: Plan, neck: Size?, section: Segment) -> Bool {
   } else {
     not has_supply(plan, section, 1)
   }
+}
+
+// The neck to blame for each of `sections`.
+pub fn find_necks(plan: Plan, levels: [Int?], supply: Feeding, sections: [Size]) -> List<Size?> {
+  proved require are_metal_levels(plan, levels)
+
+  if sections.is_empty() { return [] }
+
+  // The neck on the way to any reservoir stands, if it leads to one that's high enough.
+  heights = supply_heights(plan, levels)
+  wanted = sections.map(index => lowest_top(plan, plan.segments[index]))
+  var necks = sections.map(index => supply.narrowest(plan.segments[index]))
+  var misled =
+    indexes(sections.size).filter(at => necks[at] is some(neck) and heights[neck] < wanted[at])
+  if misled.is_empty() { return necks }
+
+  misled.sort_by_int(at => wanted[at])
+  var junctions = Junctions(plan, levels, heights)
+  for at in misled {
+    necks[at] = junctions.neck(plan.segments[sections[at]], wanted[at])
+      else panic("a section with a neck has metal")
+  }
+
+  necks
 }

@@ -28,6 +28,15 @@ pub fn rises_by(rise: Int, length: Positive, up: Up) -> Bool {
   rise >= 0 and i128(rise) * rise >= i128(length.units) * length.units * height(up, up)
 }
 
+// The least difference in `height` that comes to `length`.
+pub fn least_rise(length: Positive, up: Up) -> Int {
+  estimate = F64(length.units) * F64(height(up, up)).sqrt()
+  var rise = estimate.to_int() else panic("a length in any direction fits in an Int")
+  while rises_by(rise - 1, length, up) { rise -= 1 }
+  while not rises_by(rise, length, up) { rise += 1 }
+  rise
+}
+
 // How far a difference in `height` falls short of `length`, for people to read. Subtracting whole
 // units first keeps exactly 0.1 mm from coming out as a little less.
 pub fn millimeters_short(rise: Int, length: Positive, up: Up) -> F64 {

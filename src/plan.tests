@@ -33,3 +33,8 @@ test "a rise across the whole of the largest mold can be compared" {
   expect rises_by(2 * height(corner, corner), 100_000, corner)
   expect not rises_by(-2 * height(corner, corner), 100_000, corner)
 }
+
+test "the least rise comes to the length, and one less doesn't" (length: Positive, up: Up) {
+  rise = least_rise(length, up)
+  expect rises_by(rise, length, up) and not rises_by(rise - 1, length, up)
+}

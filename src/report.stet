@@ -1,6 +1,6 @@
 // Puts the results into words.
 import unicode
-import ./feeding { Feeding, thickness_needed }
+import ./feeding { thickness_needed }
 import ./filling { is_full, twice_depth }
 import ./findings { Findings }
 import ./head { Head }
@@ -53,7 +53,7 @@ spec fn lays_out(text: [u8], layout: Layout, plan: Plan, found: Findings) -> Boo
     and name_tops(layout.undrained_wax, plan, found.undrained_wax)
     and name_unfilled(layout.unfilled, plan, found.unfilled)
     and name_spills(layout.spills, plan, found.spills)
-    and name_cut_off(layout.cut_off, plan, found.feeding)
+    and name_cut_off(layout.cut_off, plan, found.feeding.cut_off, found.necks)
     and name_too_little_head(layout.too_little_head, plan, found.head)
 }
 
@@ -87,10 +87,11 @@ spec fn name_spills(lines: [[u8]], plan: Plan, points: [Size]) -> Bool {
   }
 }
 
-spec fn name_cut_off(lines: [[u8]], plan: Plan, supply: Feeding) -> Bool {
-  lines.size == supply.cut_off.size and every i, index in supply.cut_off {
+spec fn name_cut_off(lines: [[u8]], plan: Plan, sections: [Size], necks: [Size?]) -> Bool {
+  lines.size == sections.size and every i, index in sections {
     index < plan.segments.size
-      and names_neck(lines[i], plan, plan.segments[index], supply.neck(plan.segments[index]))
+      and i < necks.size
+      and names_neck(lines[i], plan, plan.segments[index], necks[i])
   }
 }
 
@@ -129,8 +130,10 @@ pub fn describe(plan: Plan, found: Findings, traced_points: [Size]) -> Text {
   unfilled =
     found.unfilled.map(index => unfilled_line(plan, found.levels, highest, plan.segments[index]))
   spills = found.spills.map(point => spill_line(plan, found.levels, point))
-  cut_off =
-    found.feeding.cut_off.map(index => cut_off_line(plan, found.feeding, plan.segments[index]))
+  cut_off = List.filled_by(found.feeding.cut_off.size, at => {
+    cut_off_line(plan, plan.segments[found.feeding.cut_off[at]], found.necks[at])
+  })
+
   too_little_head = found.head.too_little.map(index => {
     head_line(plan, plan.segments[index], found.head.reservoirs[index])
   })
@@ -160,7 +163,7 @@ pub fn describe(plan: Plan, found: Findings, traced_points: [Size]) -> Text {
   prove name_tops(layout.undrained_wax, plan, found.undrained_wax)
   prove name_unfilled(layout.unfilled, plan, found.unfilled)
   prove name_spills(layout.spills, plan, found.spills)
-  prove name_cut_off(layout.cut_off, plan, found.feeding)
+  prove name_cut_off(layout.cut_off, plan, found.feeding.cut_off, found.necks)
   prove name_too_little_head(layout.too_little_head, plan, found.head)
   prove lays_out(text, layout, plan, found)
   text
@@ -226,11 +229,11 @@ fn in_words(millimeters: F64) -> Text {
   "{millimeters.to_fixed(1).without_trailing_zeros()} mm"
 }
 
-fn cut_off_line(plan: Plan, supply: Feeding, part: Segment) -> Text {
-  claim names_neck(result, plan, part, supply.neck(part))
+fn cut_off_line(plan: Plan, part: Segment, blamed: Size?) -> Text {
+  claim names_neck(result, plan, part, blamed)
 
   need = "{part.name} ({plain(part.thickness)} mm) needs {plain(thickness_needed(plan, part))} mm"
-  index = supply.neck(part) else return "{need}, but no path of metal leads to a reservoir"
+  index = blamed else return "{need}, but no path of metal leads to a reservoir"
   neck = plan.segments[index]
   "{need}, but its best path narrows to {plain(neck.thickness)} mm at {neck.name}"
 }

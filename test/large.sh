@@ -64,3 +64,18 @@ check stair 1 "200,000 troubled spots found."
 check feeders 1 "450,000 troubled spots found."
 [ "$(grep -c ": r$size is .* too low$" out)" = 50000 ]
 grep -qxF "  s$size (250 mm): r$size is 50 mm too low" out
+
+# Such a bar from 50 mm to 150, whose reservoirs are all too thin, and thinner as they get higher.
+# So each section has a best path of its own, past all the reservoirs that are too low for it.
+{ settings; awk -v n=$size 'BEGIN {
+  print "point q0 0 0 -400\nrod sprue p0 q0 1"
+  for (i = 1; i <= n; i++) {
+    printf "point q%d %.1f 0 -400\n", i, i / 10
+    printf "point p%d %.1f 0 %.3f\n", i, i / 10, i / 1000 - 400
+    printf "piece s%d q%d q%d %.3f\n", i, i - 1, i, 50 + int(i / 2) / 1000
+    printf "reservoir r%d q%d p%d %.3f\n", i, i, i, 35 - int(i / 10) / 1000
+  }
+}'; } > necks
+check necks 1 "600,000 troubled spots found."
+grep -qxF "  s1 (50 mm) needs 40 mm, but its best path narrows to 30 mm at r50000" out
+grep -qxF "  s$size (150 mm) needs 120 mm, but its best path narrows to 20 mm at r150000" out

@@ -78,8 +78,8 @@ proof fn leads_is_supplies(
   claim leads(plan, course, path, start, width) == supplies(plan, path, start, width)
 }
 
-// What limits the route from the section's better end is the neck to blame.
-proof fn blames(
+// What limits the route from the section's better end is its narrowest.
+proof fn limits(
   plan: Plan,
   reservoirs: [Size?],
   course: Course,
@@ -93,7 +93,7 @@ proof fn blames(
   require is_feeding_course(plan, reservoirs, course) and are_widest(plan, course, found)
   claim if found[end].width == max(found[section.from].width, found[section.to].width)
       and names(reservoirs, found[end], neck) {
-    is_to_blame(plan, neck, section)
+    is_narrowest(plan, neck, section)
   }
 
   route = found[end]
@@ -106,10 +106,10 @@ proof fn blames(
 
     prove every path: Path {
       if leads(plan, course, path, end, route.width) and is_limited(plan, course, path, route) {
-        is_to_blame(plan, neck, section)
+        is_narrowest(plan, neck, section)
       }
     } by {
-      blames_along(plan, reservoirs, course, route, section, path, end, neck)
+      limits_along(plan, reservoirs, course, route, section, path, end, neck)
     }
   }
 }
@@ -122,7 +122,7 @@ spec fn names(reservoirs: [Size?], route: Route, neck: Size?) -> Bool {
   }
 }
 
-proof fn blames_along(
+proof fn limits_along(
   plan: Plan,
   reservoirs: [Size?],
   course: Course,
@@ -136,7 +136,7 @@ proof fn blames_along(
   require end == section.from or end == section.to
   require leads(plan, course, path, end, route.width) and is_limited(plan, course, path, route)
   require not has_supply(plan, section, route.width + 1)
-  claim is_to_blame(plan, neck, section)
+  claim is_narrowest(plan, neck, section)
 
   if route.width > 0 {
     leads_is_supplies(plan, reservoirs, course, path, end, route.width)
