@@ -178,10 +178,10 @@ run between the same two places, and no two segments or two points have the same
 - A cup or a vent spills exactly when it has such a path from a cup that's higher than it.
 - A section is cut off exactly when it has no path of full segments to a full reservoir in which each
   of them, and the reservoir, is at least the ratio times the section's thickness.
-- The neck that's blamed is just as thick as the section's best path. It's that path's reservoir, or
-  else it's on that path and has a thicker supply of its own. It's never thick enough already, and is
-  the section itself only if it ends at a cup. None is blamed exactly when no path of metal leads to
-  a reservoir.
+- The neck that's blamed is just as thick as the section's thickest path to a reservoir that's high
+  enough for it, and a path that thick leads to it. It's such a reservoir, or has a thicker path to one.
+  It's never thick enough already, and is the section itself only if it ends at a cup. None is blamed
+  exactly when no path of metal leads to a reservoir.
 - A section has too little head exactly when it has a reservoir in reach, and none of those ends at a
   cup or rises the section's thickness above it. The one that's named is in reach, has the highest top
   of those, and is the first in the plan of any that tie.
@@ -223,7 +223,8 @@ is compared with that of a slow model in src/model.tests:
 - Each segment's own volume, the weights, and the table that shows them.
 - The rest of each line: distances from the cup, how much too low a reservoir is, thicknesses, and the
   other points of a pocket. And that the report has no other lines.
-- Which pocket gets a point that lies under several tops, and that the neck that's blamed doesn't
+- Which pocket gets a point that lies under several tops.
+- That the best path needn't double back to take in the neck that's blamed, and that the neck doesn't
   depend on which way round a segment is written.
 - That `vents-to` changes nothing in a check.
 - The paths that `--trace` shows, and which failure exits with 2 and which with 3.

@@ -82,14 +82,6 @@ pub spec fn is_narrowest(plan: Plan, neck: Size?, section: Segment) -> Bool {
   }
 }
 
-// Nobody is sent to thicken a segment that's thick enough already, or told that a section is in its
-// own way when it draws its metal from elsewhere.
-pub proof fn blame_is_fair(plan: Plan, neck: Int, section: Segment) {
-  require narrows_supply(plan, neck, section) and is_cut_off(plan, section)
-  claim not can_feed(plan, plan.segments[neck], section)
-  claim if plan.segments[neck] == section { is_cup(plan, section.from) or is_cup(plan, section.to) }
-}
-
 // The least thickness that can feed `section`.
 pub fn thickness_needed(plan: Plan, section: Segment) -> Amount {
   claim (result.units - 1) * 1000

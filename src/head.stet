@@ -105,5 +105,20 @@ fn gives_head(plan: Plan, reservoir: Segment, section: Segment) -> Bool {
 
 // The lowest that a reservoir's top can be, and still stand above `section`.
 pub fn lowest_top(plan: Plan, section: Segment) -> Int {
-  plan.top(section) + least_rise(section.thickness, plan.pour)
+  proved require plan.segments.has(section)
+  claim top_of(plan, section) < result <= top_of(plan, section) + (1 << 56)
+  claim every reservoir in plan.segments {
+    stands_above(plan, reservoir, section) == (top_of(plan, reservoir) >= result)
+  }
+
+  rise = least_rise(section.thickness, plan.pour)
+  prove every reservoir in plan.segments {
+    stands_above(plan, reservoir, section)
+      == (top_of(plan, reservoir) - top_of(plan, section) >= rise)
+  } by {
+    squares_in_order(rise, top_of(plan, reservoir) - top_of(plan, section))
+    squares_in_order(top_of(plan, reservoir) - top_of(plan, section), rise - 1)
+  }
+
+  plan.top(section) + rise
 }

@@ -1,12 +1,18 @@
 // Which segment is to blame for a section that's cut off. It's the neck of the section's thickest
 // path to a reservoir that's high enough for it, since thickening the way to a lower one is no
 // cure.
-import ./feeding { Feeding, has_supply, is_cut_off, is_reservoir_at }
+import ./feeding {
+  Feeding, can_feed, carries, has_supply, is_cut_off, is_narrowest, is_reservoir_at, narrows_supply,
+  supplies,
+}
 import ./filling { are_metal_levels, fills }
 import ./head { lowest_top, stands_above }
-import ./junctions { Junctions, supply_heights }
+import ./junctions { Junctions, either_draws, is_neck_for, is_neck_of, standing_of, supply_heights }
 import ./plan { Plan, Segment, indexes }
-import ./reach { are_linked, is_at_cup, is_within }
+import ./reach { are_linked, is_at_cup, is_within, links }
+import ./routes { Path, end_of }
+
+part proofs/necks
 
 pub spec fn is_high_enough(plan: Plan, reservoir: Segment, section: Segment) -> Bool {
   is_reservoir_at(plan, reservoir, reservoir.from)
@@ -41,25 +47,63 @@ pub spec fn is_to_blame(plan: Plan, neck: Size?, section: Segment) -> Bool {
   }
 }
 
+// Nobody is sent to thicken a segment that's thick enough already, or told that a section is in its
+// own way when it draws its metal from elsewhere.
+pub proof fn blame_is_fair(plan: Plan, neck: Segment, section: Segment) {
+  require plan.segments.has(neck) and plan.segments.has(section)
+  require holds_back(plan, neck, section) and is_cut_off(plan, section)
+  claim not can_feed(plan, neck, section)
+  claim if neck == section { is_at_cup(plan, section) }
+
+  has_neck_supply(plan, neck, section)
+}
+
 // The neck to blame for each of `sections`.
 pub fn find_necks(plan: Plan, levels: [Int?], supply: Feeding, sections: [Size]) -> List<Size?> {
   proved require are_metal_levels(plan, levels)
+  proved require every index in sections {
+    index < plan.segments.size
+      and is_narrowest(plan, supply.narrowest(plan.segments[index]), plan.segments[index])
+  }
+
+  claim result.size == sections.size
+  claim every at, index in sections { is_to_blame(plan, result[at], plan.segments[index]) }
 
   if sections.is_empty() { return [] }
 
-  // The neck on the way to any reservoir stands, if it leads to one that's high enough.
+  // The neck of the thickest path to any reservoir is kept if it leads to one that's high enough.
   heights = supply_heights(plan, levels)
   wanted = sections.map(index => lowest_top(plan, plan.segments[index]))
   var necks = sections.map(index => supply.narrowest(plan.segments[index]))
   var misled =
     indexes(sections.size).filter(at => necks[at] is some(neck) and heights[neck] < wanted[at])
+  prove every at, index in sections { is_wanted(plan, plan.segments[index], wanted[at]) }
+  prove every at, index in sections {
+    if not misled.has(at) { is_to_blame(plan, necks[at], plan.segments[index]) }
+  } by {
+    if necks[at] is some(neck) {
+      narrowest_holds_back(plan, neck, plan.segments[index], wanted[at])
+    }
+  }
+
   if misled.is_empty() { return necks }
 
   misled.sort_by_int(at => wanted[at])
-  var junctions = Junctions(plan, levels, heights)
-  for at in misled {
-    necks[at] = junctions.neck(plan.segments[sections[at]], wanted[at])
-      else panic("a section with a neck has metal")
+  var pools = Junctions(plan, levels, heights)
+  spec var asked = junctions.no_reservoir
+  for turn, at in misled {
+    invariant necks.size == sections.size and junctions.are_ready(plan, pools, asked)
+    invariant every later in misled[turn..] { asked <= wanted[later] }
+    invariant every other, index in sections {
+      misled[turn..].has(other) or is_to_blame(plan, necks[other], plan.segments[index])
+    }
+
+    section = plan.segments[sections[at]]
+    proof junctions.stay_ready(plan, pools, asked, wanted[at])
+    spec asked = wanted[at]
+    neck = pools.neck(plan, section, wanted[at]) else panic("a section with a neck has metal")
+    proof neck_holds_back(plan, plan.segments[neck], section, wanted[at])
+    necks[at] = neck
   }
 
   necks

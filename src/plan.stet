@@ -30,10 +30,17 @@ pub fn rises_by(rise: Int, length: Positive, up: Up) -> Bool {
 
 // The least difference in `height` that comes to `length`.
 pub fn least_rise(length: Positive, up: Up) -> Int {
+  claim rises_by(result, length, up) and not rises_by(result - 1, length, up)
+
   estimate = F64(length.units) * F64(height(up, up)).sqrt()
   var rise = estimate.to_int() else panic("a length in any direction fits in an Int")
   while rises_by(rise - 1, length, up) { rise -= 1 }
-  while not rises_by(rise, length, up) { rise += 1 }
+  while not rises_by(rise, length, up) {
+    invariant not rises_by(rise - 1, length, up)
+
+    rise += 1
+  }
+
   rise
 }
 

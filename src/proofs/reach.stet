@@ -137,6 +137,73 @@ proof fn links_along(plan: Plan, width: Int, path: Path, end: Int, at: Int) {
   }
 }
 
+pub proof fn links_through(plan: Plan, width: Int, start: Int, middle: Int, end: Int) {
+  claim if are_linked(plan, width, start, middle) and are_linked(plan, width, middle, end) {
+    are_linked(plan, width, start, end)
+  } by {
+    prove every path: Path {
+      if links(plan, path, width, start, middle) { are_linked(plan, width, start, end) }
+    } by {
+      links_along(plan, width, path, end, 0)
+    }
+  }
+}
+
+pub proof fn links_thinner(plan: Plan, thick: Int, thin: Int, start: Int, end: Int) {
+  require are_linked(plan, thick, start, end) and thin <= thick
+  claim are_linked(plan, thin, start, end)
+}
+
+// The ends of a segment are linked to themselves and to each other.
+pub proof fn links_ends(plan: Plan, width: Int, segment: Segment) {
+  require plan.segments.has(segment) and carries(plan, segment, width)
+  claim are_linked(plan, width, segment.from, segment.from)
+    and are_linked(plan, width, segment.to, segment.to)
+  claim are_linked(plan, width, segment.from, segment.to)
+    and are_linked(plan, width, segment.to, segment.from)
+
+  prove links(
+    plan,
+    Path { points: [segment.from], segments: [] },
+    width,
+    segment.from,
+    segment.from,
+  )
+  prove links(plan, Path { points: [segment.to], segments: [] }, width, segment.to, segment.to)
+
+  if plan.segments.find(segment) is some(index) {
+    links_back(plan, width, index, segment.from, segment.to, segment.to)
+    links_back(plan, width, index, segment.to, segment.from, segment.from)
+  }
+}
+
+// Each point of a path is linked to its start.
+pub proof fn links_to_start(plan: Plan, width: Int, path: Path, at: Int) {
+  require is_path(plan, path) and links(plan, path, width, path.points[0], end_of(path))
+  require 0 <= at < path.points.size
+  claim are_linked(plan, width, path.points[at], path.points[0])
+  decreases at
+
+  start = path.points[0]
+  if at == 0 {
+    prove links(plan, Path { points: [start], segments: [] }, width, start, start)
+  } else {
+    links_to_start(plan, width, path, at - 1)
+    links_back(plan, width, path.segments[at - 1], path.points[at], path.points[at - 1], start)
+  }
+}
+
+pub proof fn links_both_ways(plan: Plan, width: Int, start: Int, end: Int) {
+  require are_linked(plan, width, start, end)
+  claim are_linked(plan, width, end, start)
+
+  prove every path: Path {
+    if links(plan, path, width, start, end) { are_linked(plan, width, end, start) }
+  } by {
+    links_to_start(plan, width, path, path.points.size - 1)
+  }
+}
+
 // Two paths, with a segment between them, make one.
 proof fn links_across(
   plan: Plan,
@@ -153,11 +220,7 @@ proof fn links_across(
     are_linked(plan, width, start, end)
   } by {
     links_back(plan, width, index, near, far, end)
-    prove every path: Path {
-      if links(plan, path, width, start, near) { are_linked(plan, width, start, end) }
-    } by {
-      links_along(plan, width, path, end, 0)
-    }
+    links_through(plan, width, start, near, end)
   }
 }
 
