@@ -380,7 +380,7 @@ test "a higher reservoir that's out of reach neither helps nor is named" with sc
     """)
 }
 
-test "a far reservoir can give head, while --trace shows the thickest path" with scenarios {
+test "a far reservoir can give head, and --trace shows the path from it" with scenarios {
   casting = """
     pour up +z
     melt-out up -z
@@ -405,7 +405,7 @@ test "a far reservoir can give head, while --trace shows the thickest path" with
       filling   cup -(sprue)-> a
       venting   a -(sprue)-> cup
       draining  a -(sprue)-> cup
-      feeding   from low, at least 60 mm thick: b -(lump)-> a
+      feeding   from high, at least 48 mm thick: d -(link)-> c -(low)-> b -(lump)-> a
 
     Metal needed, at 8.8 g/cm3
       piece     197.9 cm3  1.742 kg
@@ -692,6 +692,39 @@ test "--trace shows the paths at a point" with scenarios {
 
     expect run_command("post -t nose") == refused("there's no point named 'nose' to trace")
   })
+}
+
+test "--trace doesn't show feeding from a reservoir that's too low" with scenarios {
+  casting = """
+    pour up +z
+    melt-out up -z
+    ratio 0.8
+    point cup 0 0 200 cup
+    point a 0 0 0
+    point b 70 0 0
+    piece lump a b 60
+    rod sprue cup a 48
+    point c 70 0 -10
+    point d 70 0 -30
+    rod neck b c 50
+    reservoir ball c d 50
+    """
+
+  expect_report("--trace b", casting, 0, """
+    Paths at b
+      filling   cup -(sprue)-> a -(lump)-> b
+      venting   b -(lump)-> a -(sprue)-> cup
+      draining  b -(lump)-> a -(sprue)-> cup
+      feeding   from sprue, at least 48 mm thick: a -(lump)-> b
+
+    Metal needed, at 8.8 g/cm3
+      piece     197.9 cm3  1.742 kg
+      channels  420.8 cm3  3.703 kg
+      total     618.7 cm3  5.445 kg
+
+    No trouble found.
+
+    """)
 }
 
 test "--trace shows each point that's asked for, by its whole name" with scenarios {
