@@ -1,5 +1,5 @@
 // These read the printed paths back, and walk them through the plan.
-import ./drawing { draw_plans }
+import ./drawing { draw_plans, draw_plans_to_mend, draw_plans_with_thin_sprues }
 import ./model { Model, height }
 import ./plan { Segment }
 
@@ -43,7 +43,9 @@ fn read_walk(casting: Plan, text: Str) -> Walk {
 
 // Passes `check` each point of some drawn plans.
 fn at_each_point(seed: u64, check: fn(Model, Findings, Size)) {
-  for casting in draw_plans(seed, 5) {
+  for casting in draw_plans(seed, 5)
+      + draw_plans_with_thin_sprues(seed, 2)
+      + draw_plans_to_mend(seed, 2) {
     slow = Model(casting)
     found = findings.examine(casting)
     for point in 0..casting.points.size { check(slow, found, point) }
@@ -87,10 +89,22 @@ test "a draining path leads to an opening, and never rises" (seed: u64) {
   })
 }
 
-test "a feeding path comes from a reservoir, and is as thick as any" (seed: u64) {
+// The thickest section that ends at `point`, or the first of several that tie.
+fn section_at(casting: Plan, point: Size) -> Segment? {
+  sections = casting.segments.filter(segment => {
+    segment.role is :piece and [segment.from, segment.to].has(point)
+  })
+
+  sections.first_where(section => sections.all(other => other.thickness <= section.thickness))
+}
+
+test "a feeding path comes from a reservoir that's high enough, and is as thick as any" (
+  seed: u64,
+) {
   at_each_point(seed, (slow, found, point) => {
     casting = slow.casting
-    best = slow.thickest_supply(point, none)
+    section = section_at(casting, point)
+    best = slow.thickest_supply(point, section)
     text = traced(casting, found, point, "feeding")
     expect (text is not none) == (best > 0)
 
@@ -99,7 +113,7 @@ test "a feeding path comes from a reservoir, and is as thick as any" (seed: u64)
     (source, some(path)) = row.cut_text(thickness) else panic("'{row}' lacks '{thickness}'")
     reservoir = segment_named(casting, source.trim_prefix("from "))
     walk = read_walk(casting, path)
-    expect slow.is_reservoir(reservoir) and slow.carries(reservoir, best)
+    expect slow.serves(reservoir, section) and slow.carries(reservoir, best)
     expect [reservoir.from, reservoir.to].has(walk.points[0]) and walk.end() == point
     expect walk.segments.all(index => slow.carries(casting.segments[index], best))
   })
