@@ -29,6 +29,10 @@ The first point on a line of trapped air or wax is where a vent or a drain shoul
 
     out/castcheck --trace hand examples/dancer-mended.plan
 
+The feeding path is the thickest from the point to a reservoir. Where sections of the piece end there,
+that reservoir has to be high enough, as below, for the thickest of them, or the first in the plan of
+several that tie.
+
 It exits with 0 for no trouble, 1 for trouble, 2 if the plan or the command line can't be read, and 3
 if the report couldn't be written.
 

@@ -110,19 +110,8 @@ pub fn trace_feeding(plan: Plan, levels: [Int?]) -> Feeding {
   claim result.cut_off.size == plan.segments.count(section => is_cut_off(plan, section))
   claim every section in plan.segments { is_narrowest(plan, result.narrowest(section), section) }
 
-  reservoirs = thickest_reservoirs(plan, levels)
-  course = Course {
-    goals: reservoirs.map(found => if found is some(index) {
-      width_of(plan.segments[index])
-    } else {
-      0
-    }),
-    passages: plan.segments.map(segment => {
-      width = if is_full(segment, levels) { width_of(segment) } else { 0 }
-      Passage { forward: width, backward: width }
-    }),
-  }
-
+  reservoirs = thickest_reservoirs(plan, levels, _ => true)
+  course = course_to(plan, levels, reservoirs)
   found = widest(plan, course)
   prove every section in plan.segments {
     (max(found[section.from].width, found[section.to].width)
@@ -183,15 +172,42 @@ pub fn Feeding.narrowest(self, section: Segment) -> Size? {
   }
 }
 
+// The `reservoirs` and `routes` that a Feeding would have, if only those that `will_do` counted.
+pub fn routes_to(
+  plan: Plan,
+  levels: [Int?],
+  will_do: fn(Segment) -> Bool,
+) -> (List<Size?>, List<Route>) {
+  reservoirs = thickest_reservoirs(plan, levels, will_do)
+  routes = widest(plan, course_to(plan, levels, reservoirs))
+  (reservoirs, routes)
+}
+
+fn course_to(plan: Plan, levels: [Int?], reservoirs: [Size?]) -> Course {
+  Course {
+    goals: reservoirs.map(found => if found is some(index) {
+      width_of(plan.segments[index])
+    } else {
+      0
+    }),
+    passages: plan.segments.map(segment => {
+      width = if is_full(segment, levels) { width_of(segment) } else { 0 }
+      Passage { forward: width, backward: width }
+    }),
+  }
+}
+
 fn width_of(segment: Segment) -> Size { segment.thickness.units }
 
-fn thickest_reservoirs(plan: Plan, levels: [Int?]) -> List<Size?> {
-  proved require are_metal_levels(plan, levels)
-  claim are_thickest(plan, result, plan.segments.size)
+fn thickest_reservoirs(plan: Plan, levels: [Int?], will_do: fn(Segment) -> Bool) -> List<Size?> {
+  claim result.size == plan.points.size
+  claim if are_metal_levels(plan, levels) and every segment in plan.segments { will_do(segment) } {
+    are_thickest(plan, result, plan.segments.size)
+  }
 
   var thickest = List<Size?>.filled(plan.points.size, none)
   for index, segment in plan.segments {
-    if plan.is_reservoir(segment) and is_full(segment, levels) {
+    if plan.is_reservoir(segment) and is_full(segment, levels) and will_do(segment) {
       thickest[segment.from] = thicker(plan, thickest[segment.from], index)
       thickest[segment.to] = thicker(plan, thickest[segment.to], index)
     }

@@ -96,7 +96,7 @@ pub fn check_head(plan: Plan, levels: [Int?]) -> Head {
   Head { reservoirs, too_little }
 }
 
-fn gives_head(plan: Plan, reservoir: Segment, section: Segment) -> Bool {
+pub fn gives_head(plan: Plan, reservoir: Segment, section: Segment) -> Bool {
   claim result == (is_at_cup(plan, reservoir) or stands_above(plan, reservoir, section))
 
   plan.ends_at_cup(reservoir)

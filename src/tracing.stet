@@ -1,7 +1,9 @@
 // Spells out the paths that metal, air and wax take to and from one point.
 import unicode
+import ./feeding { routes_to }
 import ./findings { Findings }
-import ./plan { Amount, Plan }
+import ./head { gives_head }
+import ./plan { Amount, Plan, Segment, plain }
 import ./routes { Route, Walk, follow }
 
 pub fn describe_paths(plan: Plan, found: Findings, point: Size) -> Text {
@@ -27,11 +29,38 @@ fn way_out(plan: Plan, ways: [Route], point: Size) -> Text {
   spelled(plan, walk.points, walk.segments)
 }
 
+// Where a section ends at the point, the reservoir has to be high enough for it. The search is made
+// again only if the thickest path of all is from one that isn't.
 fn supply(plan: Plan, found: Findings, point: Size) -> Text {
-  walk = follow(plan, found.feeding.routes, point) else return no_path
-  reservoir = found.feeding.reservoirs[walk.end()] else panic("a feeding path ends at a reservoir")
-  narrowest = Amount.units(found.feeding.routes[point].width).text().without_trailing_zeros()
-  "from {plan.segments[reservoir].name}, at least {narrowest} mm thick: {inward(plan, walk)}"
+  thickest =
+    source_of(plan, found.feeding.reservoirs, found.feeding.routes, point) else return no_path
+  section = thickest_section(plan, point) else return thickest.text(plan)
+  if gives_head(plan, thickest.reservoir, section) { return thickest.text(plan) }
+
+  (reservoirs, routes) =
+    routes_to(plan, found.levels, reservoir => gives_head(plan, reservoir, section))
+  high = source_of(plan, reservoirs, routes, point) else panic("metal comes from a cup")
+  high.text(plan)
+}
+
+// Of the sections that end at `point`. A tie goes to the first in the plan.
+fn thickest_section(plan: Plan, point: Size) -> Segment? {
+  plan.segments
+    .filter(segment => segment.role is :piece and (segment.from == point or segment.to == point))
+    .min_by(section => -section.thickness.units)
+}
+
+// A reservoir, and the path to it.
+data Source { reservoir: Segment, walk: Walk, narrowest: Amount }
+
+fn source_of(plan: Plan, reservoirs: [Size?], routes: [Route], point: Size) -> Source? {
+  walk = try follow(plan, routes, point)
+  index = reservoirs[walk.end()] else panic("a feeding path ends at a reservoir")
+  Source { reservoir: plan.segments[index], walk, narrowest: Amount.units(routes[point].width) }
+}
+
+fn Source.text(self, plan: Plan) -> Text {
+  "from {@reservoir.name}, at least {plain(@narrowest)} mm thick: {inward(plan, @walk)}"
 }
 
 // Metal flows toward the point, which is against the direction of its walk.

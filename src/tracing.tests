@@ -1,7 +1,7 @@
 // These read the printed paths back, and walk them through the plan.
 import ./drawing { draw_plans, draw_plans_to_mend, draw_plans_with_thin_sprues }
+import ./helpers { upright }
 import ./model { Model, height }
-import ./plan { Segment }
 
 // What's printed after `label` in the paths at `point`, or none for "no path".
 fn traced(casting: Plan, found: Findings, point: Size, label: Str) -> Text? {
@@ -117,4 +117,32 @@ test "a feeding path comes from a reservoir that's high enough, and is as thick 
     expect [reservoir.from, reservoir.to].has(walk.points[0]) and walk.end() == point
     expect walk.segments.all(index => slow.carries(casting.segments[index], best))
   })
+}
+
+// The ball's top is at 50, so it's high enough for a section that's level and at most 50 thick.
+fn source_at_hub(sections: Str) -> Text {
+  casting = upright("""
+    point hub 0 0 0
+    point mouth 0 0 200 cup
+    point tip 0 9 50
+    point level 70 0 0
+    point raised -70 0 10
+    rod sprue mouth hub 8
+    reservoir ball hub tip 48
+    {sections}
+    """)
+
+  row = traced(casting, findings.examine(casting), 0, "feeding") else panic("the hub is fed")
+  row.cut(',').0
+}
+
+test "the reservoir is high enough for the thickest section at the point, or the first of those" {
+  expect source_at_hub("piece b hub raised 49\npiece a hub level 50") == "from ball"
+  expect source_at_hub("piece a hub level 49\npiece b hub raised 50") == "from sprue"
+  expect source_at_hub("piece a hub level 50\npiece b hub raised 50") == "from ball"
+  expect source_at_hub("piece b hub raised 50\npiece a hub level 50") == "from sprue"
+}
+
+test "at a point where no section ends, any reservoir will do" {
+  expect source_at_hub("rod a hub level 60\npiece b level raised 60") == "from ball"
 }
