@@ -41,6 +41,14 @@ test "a plan comes from a file or from standard input" with scenarios {
   })
 }
 
+test "--help says to send a mended plan to another file, and why" with scenarios {
+  with_tool(() => {
+    help = run_command("--help").stdout.words().list().join(" ")
+    expect help.contains("Send a mended plan to another file")
+    expect help.contains("the shell empties my.plan before castcheck can read it")
+  })
+}
+
 test "a command line that can't be read gets no verdict" with scenarios {
   with_tool(() => {
     outcome = run_command(each("post --ratio 1", "post post", "post --trace"))
