@@ -72,6 +72,9 @@ short it is.
 to standard error. It and the exit code are those of a check of the printed plan, and `--trace` can name
 the new points.
 
+**Send the mended plan to another file.** With `castcheck --mend my.plan > my.plan`, the shell empties
+my.plan before castcheck can read it, and the plan is lost.
+
     $ out/castcheck --mend examples/dancer.plan > new.plan
     Metal needed, at 8.8 g/cm3
       piece      69.5 cm3  0.612 kg

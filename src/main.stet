@@ -15,6 +15,9 @@ import ./report
 
 // Checks the wax channels planned around a bronze for trapped air, undrained wax, and parts that
 // won't fill, will be cut off from molten metal or have too little head.
+//
+// Send a mended plan to another file, as in `castcheck --mend my.plan > new.plan`. With
+// `> my.plan`, the shell empties my.plan before castcheck can read it, and the plan is lost.
 data Options {
   plan: cli.FileOrDash?,  // the plan to check; standard input if there's none
   mend: Bool,  // print the plan with the feeders, vents and drains that it lacks, and check that
