@@ -1118,6 +1118,38 @@ test "a vent is joined to the cup that's named, though another is nearer" with s
   expect_mend("", "{casting}\n", 0, with_added(casting, added))
 }
 
+const tilted_arm = """
+  pour up +z
+  melt-out up -1 0 -2
+  ratio 0.8
+  point cup 0 0 100 cup
+  point base 0 0 0
+  rod sprue cup base 30
+  point hand 60 0 95
+  piece arm base hand 8
+  vents-to cup
+  """
+
+test "no vent is joined if that would leave more openings" with scenarios {
+  added = """
+    point vent-1 60 0 105 vent
+    rod vent-1 hand vent-1 3
+    """
+
+  expect_mend("", "{tilted_arm}\n", 0, with_added(tilted_arm, added))
+}
+
+test "a vent is joined if that leaves just as many openings" with scenarios {
+  casting = tilted_arm.replace("up -1 0 -2", "up -2 0 -1")
+  added = """
+    rod vent-1 hand cup 3
+    point drain-1 70 0 95 drain
+    rod drain-1 hand drain-1 3
+    """
+
+  expect_mend("", "{casting}\n", 0, with_added(casting, added))
+}
+
 test "a sound plan comes back byte for byte" with scenarios {
   casting = each("", "\u{feff}")
     + "pour up +z\r\nmelt-out up -z\r\nratio 0.80\r\npoint cup 0 0 100 cup\r\npoint base 0 0 0\r\n"
