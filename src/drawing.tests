@@ -61,6 +61,24 @@ pub fn draw_plans_to_mend(seed: u64, count: Size) -> List<Plan> {
   })
 }
 
+// Plans that are melted out nearly upside down, and whose cup is barely above them. There a vent's
+// opening often drains wax that couldn't get to the cup.
+pub fn draw_plans_with_low_cups(seed: u64, count: Size) -> List<Plan> {
+  var rng = random.new(seed)
+  draw_plans(seed, count).map(casting => {
+    var points = casting.points.map(point => Point { ..point, opening: none })
+    sprue = Segment { name: "sprue", role: :rod, from: points.size, to: 0, thickness: 50 }
+    points.push(Point { name: "mouth", position: Vector { x: -20, y: 5, z: 41 }, opening: :cup })
+    Plan {
+      ..casting,
+      points,
+      segments: casting.segments + [sprue],
+      pour: Vector { x: 0, y: 0, z: 1 },
+      melt_out: Vector { x: pick(edit rng, slopes), y: pick(edit rng, slopes), z: -2.5 },
+    }
+  })
+}
+
 // The plan as it is, and then with its vents to be joined to each of its cups in turn.
 pub fn with_each_vents_to(casting: Plan) -> List<Plan> {
   [casting] + casting.cups().map(cup => Plan { ..casting, vents_to: cup })

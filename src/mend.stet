@@ -43,6 +43,17 @@ pub fn mend(plan: Plan) -> Plan {
   mended
 }
 
+pub spec fn openings_in(plan: Plan) -> Int {
+  plan.points.count(point => point.opening is some(:vent | :drain))
+}
+
+// A mend with `vents_to` never leaves more openings than that of the same plan without it.
+pub proof fn joining_adds_no_opening(plan: Plan) {
+  claim if mend(plan) returns mended and mend(Plan { ..plan, vents_to: none }) returns unjoined {
+    openings_in(mended) <= openings_in(unjoined)
+  }
+}
+
 // The text of `given` as it was written, followed by the channels that `mended` has as well.
 pub fn mended_text(text: Str, given: Plan, mended: Plan) -> Text {
   claim result.starts_with(text)

@@ -1,6 +1,7 @@
 import ./channels { TooLarge }
 import ./drawing {
-  draw_plans, draw_plans_to_mend, draw_plans_with_thin_sprues, spelled, with_each_vents_to, written,
+  draw_plans, draw_plans_to_mend, draw_plans_with_low_cups, draw_plans_with_thin_sprues, spelled,
+  with_each_vents_to, written,
 }
 import ./findings { examine }
 import ./mend_model
@@ -159,7 +160,10 @@ test "wax that can't run down a joined vent gets a drain" {
 }
 
 fn drawn(seed: u64) -> List<Plan> {
-  plans = draw_plans(seed, 1) + draw_plans_with_thin_sprues(seed, 1) + draw_plans_to_mend(seed, 4)
+  plans = draw_plans(seed, 1)
+    + draw_plans_with_thin_sprues(seed, 1)
+    + draw_plans_to_mend(seed, 4)
+    + draw_plans_with_low_cups(seed, 3)
   plans.flat_map(casting => with_each_vents_to(casting))
 }
 
@@ -182,6 +186,13 @@ test "a mended plan reads back, and has no trouble that a mend cures or that's n
 
     if before.trouble_count() == 0 { expect printed == text }
     if after.trouble_count() == 0 { expect mend(mended) == mended }
+  }
+}
+
+test "vents-to never leaves a drawn plan more openings" (seed: u64) {
+  for given in draw_plans_with_low_cups(seed, 10) + draw_plans_to_mend(seed, 5) {
+    counts = with_each_vents_to(given).map(casting => mend_model.openings(mend(casting)))
+    expect counts.max() == counts[0]
   }
 }
 

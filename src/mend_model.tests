@@ -5,6 +5,20 @@ import ./model { Model, cups_of, height, points_of }
 import ./plan { Amount, Opening, Plan, Point, Positive, Role, Segment, Up, Vector }
 
 pub fn mend(given: Plan) -> Plan {
+  as_told = with_channels(given)
+  if given.vents_to is none { return as_told }
+
+  unjoined = with_channels(Plan { ..given, vents_to: none })
+  if openings(as_told) <= openings(unjoined) { return as_told }
+  Plan { ..given, points: unjoined.points, segments: unjoined.segments }
+}
+
+pub fn openings(casting: Plan) -> Int {
+  casting.points.count(point => point.opening == :vent)
+    + casting.points.count(point => point.opening == :drain)
+}
+
+fn with_channels(given: Plan) -> Plan {
   vented = with_vents(with_feeders(given))
   lowest = points_of(given).map(point => height(given, given.melt_out, point)).min()
   with_vents(with_drains(vented, lowest else panic("a plan has a point")))
