@@ -1,10 +1,7 @@
 # Notes
 
 ## Open questions about the spec
-- Is an opening what you want where a vent can't be joined? With `vents-to`, the ticket joins every new
-  vent, but on some plans that breaks rule 12. A rod that descends to the cup lets no air out. And a rod
-  carries metal, so it can make an opening spill, or fill a part that was unfilled through nothing but a
-  thin vent. Rule 12 is kept: just those vents get openings of their own, as they do without the setting.
+None.
 
 ## Rules that must always hold
 1. Air is reported as trapped at a point exactly when every path from there to open air descends
@@ -32,6 +29,7 @@
 13. The mend exits with 0 only if the printed plan is sound.
 14. A plan without `vents-to` gets no joined vent, and a valid `vents-to` changes nothing without `--mend`.
 15. A joined vent ends at the cup that `vents-to` names, and adds no opening.
+16. A mend with `vents-to` never leaves more openings than that of the same plan without it.
 
 ## Other rules that a user would notice
 - The cup is open air, so air may leave by a path that climbs to it, and a plan with no vent can pass.
@@ -85,9 +83,10 @@
 - A feeder at a cup fills only if a higher cup's metal gets there. It then ends at a cup, and so gives
   enough head to every section that has it in reach.
 - The mend exits with 3 if either the plan or its report couldn't be written.
-- With `vents-to`, a new vent is joined unless that would break rule 12. So one is joined from a point
-  that's level with the cup, or from one that got no metal, if all that then fills is rods and nothing
-  spills. A vent that can't be joined to the named cup isn't tried at another.
+- With `vents-to`, a new vent is joined unless that would break rule 12, or joining all that can be would
+  break rule 16. So one is joined from a point that's level with the cup, or from one that got no metal,
+  if all that then fills is rods and nothing spills. A vent that can't be joined to the named cup isn't
+  tried at another.
 - Joined vents and those with openings are numbered in one series. A joined vent takes up no place, and
   never gets a mend refused for a number that's too large.
 - A joined vent is a reservoir, like any rod at a cup, but feeders are chosen before it's there. It can

@@ -135,10 +135,15 @@ openings. Each is one straight rod, however short, and adds no point.
     rod vent-2 hand mouth 3
 
 The check treats a joined vent like any other rod that ends at a cup, so metal runs down it too. A vent
-still gets an opening of its own if, and only if, joining it would:
+still gets an opening of its own if joining it would:
 - leave its air trapped, because its point is above the cup in the pouring position;
 - make a cup or a vent spill, as by linking two cups whose metal stands at different levels; or
 - fill a part that isn't full, which would then have nothing but a vent to fill through.
+
+A vent's own opening can drain wax that a joined vent can't. If joining would leave more openings than
+the mend without the setting, counting vents and drains, then no vent is joined, and just the lines of
+that mend are added. On a tie, they're joined. If either of the two would need too large a number, the
+answer is that of the joined one: its lines, or its refusal.
 
 ## Writing a plan
 A plan has one statement on each line, in any order, and `#` starts a comment. Measure the model in
@@ -213,8 +218,9 @@ that's refused exits with neither, and nothing is printed on standard output.
   section that was fed, with enough head, stops being so.
 - A joined vent ends at the cup that `vents-to` names, and adds no opening. Without that setting, no
   vent is joined.
-- With the setting, a vent is given an opening exactly when its point is above the cup, or the metal that
-  would run down it from the cup would get to:
+- A mend with the setting never leaves more openings than that of the same plan without it.
+- In the mend that joins vents, one is given an opening exactly when its point is above the cup, or the
+  metal that would run down it from the cup would get to:
   - metal that stands at another level;
   - an empty vent whose opening is lower than the cup's metal; or
   - a part that isn't full, and whose ends are both low enough for it.
@@ -241,8 +247,8 @@ The rest of the mend is only tested too, by examples and against a slow model in
 - That each pocket gets just one vent or drain, at the point that the report names, and that no others
   are added.
 - Each channel's name, thickness, direction and length, and their order.
-- That no vent gets an opening needlessly: joining it really would have left air trapped, or changed
-  what fills or spills.
+- That no vent gets an opening needlessly: joining it really would have left air trapped, changed what
+  fills or spills, or left more openings. And that the lines are then those of a mend without `vents-to`.
 - How the new lines are laid out, and that a mend is refused only for a number that's too large.
 
 That the checks and the mend finish, and without overflow, is tested on plans of up to 400,000 segments.

@@ -1,10 +1,15 @@
 // Adds the channels that a plan lacks.
+import ./channels { TooLarge }
 import ./escape { melt_out_depths }
 import ./feeders { add_feeders }
+import ./filling { is_unfilled, spills_at }
 import ./findings { is_drained, is_sound, is_vented }
 import ./growth { ends_as_told, fills_alike, is_extended, is_supplied }
 import ./outlets { add_drains, add_vents }
 import ./plan { Plan, plain }
+import ./routes { Path, is_path }
+
+part proofs/mend
 
 pub fn mend(plan: Plan) -> Plan {
   // The mended plan is the given plan plus new channels, and a sound plan comes back unchanged.
@@ -27,13 +32,7 @@ pub fn mend(plan: Plan) -> Plan {
   // every channel ends at a new point.
   claim if succeeds { ends_as_told(plan, result) }
 
-  lowest = melt_out_depths(plan).max() else panic("a plan has a point")
-  fed = add_feeders(plan)
-  vented = add_vents(fed)
-  drained = add_drains(vented, lowest)
-
-  // A drain is plugged for the pour, so it can trap air.
-  mended = add_vents(drained)
+  mended = with_fewest_openings(plan)
   prove every section in plan.segments {
     if is_supplied(plan, section) { is_supplied(mended, section) }
   } by {
@@ -41,6 +40,59 @@ pub fn mend(plan: Plan) -> Plan {
   }
 
   mended
+}
+
+// Joins the vents that it can, unless joining none would leave fewer openings.
+fn with_fewest_openings(plan: Plan) -> Plan {
+  claim if succeeds { is_cured(plan, result) }
+  claim if is_sound(plan) { succeeds and result == plan }
+  claim if plan.vents_to is none and succeeds { add_channels(plan) returns own and result == own }
+  claim if succeeds and add_channels(Plan { ..plan, vents_to: none }) returns unjoined {
+    openings_in(result) <= openings_in(unjoined)
+  }
+
+  mended = add_channels(plan)
+  if plan.vents_to is none or openings(mended) == openings(plan) { return mended }
+
+  // A vent's own opening may drain wax too, so joining it can cost a drain, and a vent for that.
+  unjoined = add_channels(Plan { ..plan, vents_to: none }) catch TooLarge(_) { return mended }
+  if openings(mended) <= openings(unjoined) { return mended }
+
+  proof cures_either(plan, unjoined, Plan { ..unjoined, vents_to: plan.vents_to })
+  Plan { ..unjoined, vents_to: plan.vents_to }
+}
+
+// The vents and drains that a plan has.
+fn openings(plan: Plan) -> Int {
+  claim result == openings_in(plan)
+
+  plan.points.count(point => point.opening is not none and point.opening != :cup)
+}
+
+// Joins every vent that it can.
+fn add_channels(plan: Plan) -> Plan {
+  claim if succeeds {
+    is_cured(plan, result) and openings_in(result) >= openings_in(plan)
+  }
+
+  claim if is_sound(plan) { succeeds and result == plan }
+
+  lowest = melt_out_depths(plan).max() else panic("a plan has a point")
+  fed = add_feeders(plan)
+  vented = add_vents(fed)
+  drained = add_drains(vented, lowest)
+
+  // A drain is plugged for the pour, so it can trap air.
+  mended = add_vents(drained)
+  proof keeps_openings(plan, mended)
+  mended
+}
+
+spec fn is_cured(given: Plan, mended: Plan) -> Bool {
+  is_vented(mended)
+    and is_drained(mended)
+    and fills_alike(given, mended)
+    and ends_as_told(given, mended)
 }
 
 pub spec fn openings_in(plan: Plan) -> Int {

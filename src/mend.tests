@@ -159,6 +159,25 @@ test "wax that can't run down a joined vent gets a drain" {
     == "rod vent-1 hand cup 3\npoint drain-1 40 0 90 drain\nrod drain-1 hand drain-1 3"
 }
 
+// A vent from the hand takes 10 steps, and so does a drain.
+fn near_the_limit(melt_out: Str, hand: Str) -> Text {
+  high = post.replace("0 0 100 cup", "0 0 99995 cup").replace("up -z", "up {melt_out}")
+  "{high}\npoint hand 60 0 {hand}\npiece arm base hand 8"
+}
+
+test "vents are joined if the mend without vents-to would be too large" {
+  text = near_the_limit("-2 0 -1", "99991")
+  expect added_to(text) fails TooLarge { kind: :vent, point: "hand" }
+  expect added_to("{text}\nvents-to cup")
+    == "rod vent-1 hand cup 3\npoint drain-1 70 0 99991 drain\nrod drain-1 hand drain-1 3"
+}
+
+test "a mend that's too large with its vents joined is refused, though it would fit without" {
+  text = near_the_limit("-1 0 -2", "99990")
+  expect added_to(text) == "point vent-1 60 0 100000 vent\nrod vent-1 hand vent-1 3"
+  expect added_to("{text}\nvents-to cup") fails TooLarge { kind: :vent, point: "drain-1" }
+}
+
 fn drawn(seed: u64) -> List<Plan> {
   plans = draw_plans(seed, 1)
     + draw_plans_with_thin_sprues(seed, 1)
