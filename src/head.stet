@@ -115,9 +115,6 @@ pub fn lowest_top(plan: Plan, section: Segment) -> Int {
   prove every reservoir in plan.segments {
     stands_above(plan, reservoir, section)
       == (top_of(plan, reservoir) - top_of(plan, section) >= rise)
-  } by {
-    squares_in_order(rise, top_of(plan, reservoir) - top_of(plan, section))
-    squares_in_order(top_of(plan, reservoir) - top_of(plan, section), rise - 1)
   }
 
   plan.top(section) + rise

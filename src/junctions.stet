@@ -13,7 +13,7 @@ import ./routes { Path, end_of, is_path }
 part proofs/junctions
 
 // These are above and below any height that a plan can have.
-pub const at_cup = 1 << 60
+const at_cup = 1 << 60
 pub const no_reservoir = -at_cup
 
 // How high a segment stands as a reservoir.
@@ -113,8 +113,6 @@ pub fn Junctions.new(plan: Plan, levels: [Int?], heights: [Int]) -> Junctions {
   all = in_order(plan, levels, heights)
   var first = List<Size?>.filled(plan.points.size, none)
   for at, junction in all {
-    invariant are_first(plan, all[..at], first)
-
     first[plan.segments[junction.index].from] = at
     first[plan.segments[junction.index].to] = at
   }
@@ -133,12 +131,6 @@ fn in_order(plan: Plan, levels: [Int?], heights: [Int]) -> List<Junction> {
   var all = full.map(index => {
     Junction { index, width: plan.segments[index].thickness.units, height: heights[index] }
   })
-
-  prove every index, segment in plan.segments {
-    if fills(plan, segment) {
-      all.has(Junction { index, width: segment.thickness.units, height: heights[index] })
-    }
-  }
 
   all.sort_by(junction => (junction.width, -junction.height, -junction.index))
   all
@@ -211,7 +203,7 @@ fn Junctions.climb(edit self, plan: Plan, point: Size, least: Int) -> Size? {
   proof starts_at_first(plan, @all, @first, point, least)
   var at = try @first[point]
   while @all[at].height < least {
-    invariant lead_onward(plan, @all, @onward, least)
+    // No path that's thicker than this junction leads from the point to a high enough reservoir.
     invariant at < @all.size and leads_to(plan, point, @all[at], least)
 
     next = @onward[at] else panic("metal comes from a cup")

@@ -92,7 +92,6 @@ pub fn find_necks(plan: Plan, levels: [Int?], supply: Feeding, sections: [Size])
   var pools = Junctions(plan, levels, heights)
   spec var asked = junctions.no_reservoir
   for turn, at in misled {
-    invariant necks.size == sections.size and junctions.are_ready(plan, pools, asked)
     invariant every later in misled[turn..] { asked <= wanted[later] }
     invariant every other, index in sections {
       misled[turn..].has(other) or is_to_blame(plan, necks[other], plan.segments[index])

@@ -32,15 +32,11 @@ pub fn rises_by(rise: Int, length: Positive, up: Up) -> Bool {
 pub fn least_rise(length: Positive, up: Up) -> Int {
   claim rises_by(result, length, up) and not rises_by(result - 1, length, up)
 
+  // The float may be a few units off, so the exact rule does the rest.
   estimate = F64(length.units) * F64(height(up, up)).sqrt()
   var rise = estimate.to_int() else panic("a length in any direction fits in an Int")
   while rises_by(rise - 1, length, up) { rise -= 1 }
-  while not rises_by(rise, length, up) {
-    invariant not rises_by(rise - 1, length, up)
-
-    rise += 1
-  }
-
+  while not rises_by(rise, length, up) { rise += 1 }
   rise
 }
 

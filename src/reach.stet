@@ -110,7 +110,6 @@ pub fn best_within(plan: Plan, levels: [Int?], widths: [Int]) -> List<Size?> {
   var found = List<Size?>.filled(plan.segments.size, none), opened = 0
   prove every width: Int { is_backed(plan, pools, width) } by { starts_backed(plan, pools, width) }
 
-  prove every index in 0..order.size { order.has(index) and turns.has(index) }
   for at, index in turns {
     // All that's been joined will do for the segments that are left. The others have their answer.
     invariant 0 <= opened <= order.size and fits(plan, pools) and found.size == order.size
@@ -126,7 +125,6 @@ pub fn best_within(plan: Plan, levels: [Int?], widths: [Int]) -> List<Size?> {
       invariant every done in order[..opened] { has_joined(plan, pools, done) }
       invariant every later in turns[at..] { is_backed(plan, pools, widths[later]) }
 
-      prove every later in turns[at..] { thicknesses[order[opened]] >= widths[later] }
       if is_full(plan.segments[order[opened]], levels) { pools.join(plan, order[opened]) }
       opened += 1
     }

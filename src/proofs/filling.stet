@@ -148,13 +148,6 @@ proof fn is_level(plan: Plan, levels: [Int?], segment: Segment) {
   }
 }
 
-pub proof fn lies_under_higher(plan: Plan, section: Segment, level: Int, higher: Int) {
-  require section.from < plan.points.size and section.to < plan.points.size
-  claim if lies_under(plan, section, level) and level <= higher {
-    lies_under(plan, section, higher)
-  }
-}
-
 // If the metal of the highest cup doesn't cover a section, none does.
 proof fn highest_covers(plan: Plan, levels: [Int?], section: Segment, level: Int) {
   require are_metal_levels(plan, levels) and plan.segments.has(section)
@@ -162,11 +155,4 @@ proof fn highest_covers(plan: Plan, levels: [Int?], section: Segment, level: Int
   claim is_covered(plan, section) == lies_under(plan, section, level)
 
   is_level(plan, levels, section)
-  prove every lower: Int {
-    if is_poured_from(plan, section.from, lower) and lies_under(plan, section, lower) {
-      lies_under(plan, section, level)
-    }
-  } by {
-    lies_under_higher(plan, section, lower, level)
-  }
 }

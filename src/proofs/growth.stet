@@ -200,7 +200,6 @@ proof fn covers_no_section(before: Plan, after: Plan, index: Int) {
       if was >= level and is_poured_from(before, section.from, was) { is_covered(before, section) }
     } by {
       filling.flows_on(before, section.from, was, index, section.to)
-      filling.lies_under_higher(before, section, level, was)
     }
   }
 }

@@ -1,4 +1,4 @@
-// The lemmas for the proofs of `check_head` and `lowest_top`.
+// The lemmas for the proof of `check_head`.
 part of head
 
 // If the best reservoir in reach is too low, they all are.
@@ -10,8 +10,4 @@ proof fn best_decides(plan: Plan, section: Segment, found: Size?) {
       and found is some(best)
       and not is_at_cup(plan, plan.segments[best])
       and not stands_above(plan, plan.segments[best], section))
-}
-
-proof fn squares_in_order(low: Int, high: Int) {
-  claim if 0 <= low <= high { low * low <= high * high }
 }

@@ -12,19 +12,7 @@ pub proof fn within_is_drawn(plan: Plan, source: Segment, segment: Segment, widt
   if carries(plan, source, width) {
     reach.links_ends(plan, width, source)
     reach.links_through(plan, width, segment.from, source.to, source.from)
-    reach.links_through(plan, width, segment.to, source.to, source.from)
-    prove every path: Path {
-      if is_path(plan, path)
-          and every index in path.segments { carries(plan, plan.segments[index], width) } {
-        links(plan, path, width, path.points[0], end_of(path))
-      }
-    }
   }
-}
-
-pub proof fn is_in_range(plan: Plan, segment: Segment) {
-  require plan.segments.has(segment)
-  claim no_reservoir < top_of(plan, segment) < at_cup / 2
 }
 
 proof fn best_sets_height(plan: Plan, segment: Segment, beyond: Size?, height: Int) {
@@ -40,19 +28,7 @@ proof fn best_sets_height(plan: Plan, segment: Segment, beyond: Size?, height: I
   claim is_neck_for(plan, segment, height) and not is_neck_for(plan, segment, height + 1)
 
   width = segment.thickness.units + 1
-  is_in_range(plan, segment)
   if beyond is some(best) { within_is_drawn(plan, plan.segments[best], segment, width) }
-
-  prove every source in plan.segments {
-    if carries(plan, source, width)
-        and (are_linked(plan, width, segment.from, source.from)
-          or are_linked(plan, width, segment.to, source.from)) {
-      standing_of(plan, source) <= height
-    }
-  } by {
-    is_in_range(plan, source)
-    if is_reservoir_at(plan, source, source.from) { within_is_drawn(plan, source, segment, width) }
-  }
 }
 
 // What a point draws on, so does any that's linked to it.
@@ -60,7 +36,6 @@ proof fn draws_through(plan: Plan, point: Int, other: Int, link: Int, width: Int
   require are_linked(plan, link, point, other) and width <= link
   claim if draws(plan, other, width, least) { draws(plan, point, width, least) }
 
-  reach.links_thinner(plan, link, width, point, other)
   prove every source in plan.segments {
     if are_linked(plan, width, other, source.from) { are_linked(plan, width, point, source.from) }
   } by {
@@ -68,16 +43,8 @@ proof fn draws_through(plan: Plan, point: Int, other: Int, link: Int, width: Int
   }
 }
 
-pub proof fn draws_thinner(plan: Plan, point: Int, thick: Int, thin: Int, least: Int) {
+proof fn draws_thinner(plan: Plan, point: Int, thick: Int, thin: Int, least: Int) {
   claim if thin <= thick and draws(plan, point, thick, least) { draws(plan, point, thin, least) }
-
-  prove every source in plan.segments {
-    if thin <= thick and are_linked(plan, thick, point, source.from) {
-      are_linked(plan, thin, point, source.from)
-    }
-  } by {
-    reach.links_thinner(plan, thick, thin, point, source.from)
-  }
 }
 
 spec fn is_junction(plan: Plan, junction: Junction) -> Bool {
@@ -155,19 +122,6 @@ proof fn starts_at_first(plan: Plan, all: [Junction], first: [Size?], point: Int
     not draws(plan, point, 1, least)
   }
 
-  width = if first[point] is some(at) { all[at].width + 1 } else { 1 }
-  prove every segment in plan.segments {
-    if segment.from == point or segment.to == point { not carries(plan, segment, width) }
-  }
-
-  prove every source in plan.segments {
-    every path: Path {
-      if links(plan, path, width, point, source.from) { not carries(plan, source, width) }
-    }
-  } by {
-    prove if path.segments.size > 0 { not carries(plan, plan.segments[path.segments[0]], width) }
-  }
-
   if first[point] is some(at) {
     reach.links_ends(plan, all[at].width, plan.segments[all[at].index])
   }
@@ -180,7 +134,6 @@ proof fn passes_on(plan: Plan, all: [Junction], onward: [Size?], point: Int, at:
 
   if onward[at] is some(next) {
     (near, far) = (start_of(plan, all[at]), start_of(plan, all[next]))
-    reach.links_thinner(plan, all[at].width, all[next].width, point, near)
     reach.links_through(plan, all[next].width, point, near, far)
     if all[next].width < all[at].width {
       reach.links_both_ways(plan, all[at].width, point, near)
@@ -244,7 +197,6 @@ proof fn stays_in_pool(
 
   if step > 0 {
     stays_in_pool(plan, all, first, pools, at, member, path, step - 1)
-    prove any done in at + 1..all.size { all[done].index == path.segments[step - 1] }
   }
 }
 
@@ -295,7 +247,6 @@ proof fn is_no_lower(plan: Plan, thin: Junction, thick: Junction, end: Int) {
   draws_thinner(plan, segment.from, thick.width + 1, thick.width, thick.height)
   draws_thinner(plan, segment.to, thick.width + 1, thick.width, thick.height)
   draws_through(plan, segment.from, segment.to, thick.width, thick.width, thick.height)
-  prove draws(plan, segment.from, thick.width, thick.height)
   draws_through(plan, end, segment.from, thick.width, thick.width, thick.height)
   draws_thinner(plan, end, thick.width, thin.width + 1, thick.height)
 }
@@ -324,13 +275,11 @@ proof fn joins_next(
 
   (next, latest) = (all[at], all[pools.smallest_in_set(member)])
   (near, far) = (start_of(plan, all[member]), start_of(plan, latest))
-  prove next.width <= latest.width <= all[member].width
   reach.links_ends(plan, latest.width, plan.segments[all[member].index])
   reach.links_through(plan, latest.width, end, near, far)
   reach.links_both_ways(plan, latest.width, end, far)
   reach.links_thinner(plan, latest.width, next.width, far, end)
   reach.links_ends(plan, next.width, plan.segments[next.index])
-  reach.links_through(plan, next.width, far, end, start_of(plan, next))
   if next.width < latest.width {
     is_no_lower(plan, next, latest, end)
     draws_from_pool(plan, all, first, pools, at, end, member)

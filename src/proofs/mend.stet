@@ -45,6 +45,4 @@ proof fn cures_either(given: Plan, unjoined: Plan, mended: Plan) {
 proof fn keeps_openings(given: Plan, mended: Plan) {
   require is_extended(given, mended)
   claim openings_in(mended) >= openings_in(given)
-
-  prove mended.points == given.points + mended.points[given.points.size..]
 }

@@ -29,7 +29,6 @@ proof fn neck_holds_back(plan: Plan, neck: Segment, section: Segment, least: Int
   require is_neck_of(plan, neck, section, least)
   claim holds_back(plan, neck, section)
 
-  draws_is_supply(plan, neck, neck.thickness.units + 1, section, least)
   draws_is_supply(plan, section, neck.thickness.units + 1, section, least)
 }
 
@@ -66,7 +65,6 @@ proof fn narrowest_holds_back(plan: Plan, index: Int, section: Segment, least: I
 
   neck = plan.segments[index]
   width = neck.thickness.units
-  draws_is_supply(plan, neck, width + 1, section, least)
   prove not has_high_supply(plan, section, width + 1, section)
   prove every path: Path {
     if path.segments.has(index)
@@ -100,8 +98,6 @@ proof fn has_neck_supply(plan: Plan, neck: Segment, section: Segment) {
     }
   } by {
     prove is_within(plan, source, neck, width)
-    junctions.within_is_drawn(plan, source, neck, width)
-    junctions.within_is_drawn(plan, source, section, width)
     reach.links_through(plan, width, neck.from, neck.to, source.from)
     reach.links_through(plan, width, section.from, neck.from, source.from)
     reach.links_through(plan, width, section.to, neck.from, source.from)

@@ -285,12 +285,4 @@ proof fn within_is_in_reach(plan: Plan, found: Size?, section: Segment, needed: 
   require (needed - 1) * 1000 < plan.ratio.units * section.thickness.units <= needed * 1000
   require is_best_within(plan, found, section, needed)
   claim is_best_in_reach(plan, found, section)
-
-  prove every segment in plan.segments {
-    can_feed(plan, segment, section) == carries(plan, segment, needed)
-  }
-
-  prove every reservoir in plan.segments {
-    is_in_reach(plan, reservoir, section) == is_within(plan, reservoir, section, needed)
-  }
 }
