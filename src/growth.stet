@@ -43,11 +43,15 @@ pub spec fn ends_as_told(before: Plan, after: Plan) -> Bool {
     }
 }
 
-// `after` is `before` with new channels, and has just the same unfilled parts and spills.
+// `after` is `before` with new channels, and has just the same unfilled parts and spills. No part
+// that was empty gets metal either, even if its side would leave it unfilled.
 pub spec fn fills_alike(before: Plan, after: Plan) -> Bool {
   is_extended(before, after)
     and (every index, segment in after.segments {
       is_unfilled(after, segment) == (index < before.segments.size and is_unfilled(before, segment))
+    })
+    and (every segment in before.segments {
+      segment.role is :rod or fills(after, segment) == fills(before, segment)
     })
     and every point in 0..after.points.size {
       spills_at(after, point) == (point < before.points.size and spills_at(before, point))

@@ -31,6 +31,7 @@ proof fn does_no_harm(before: Plan, after: Plan, kind: Kind, channels: [Channel]
 
   prove every index, segment in before.segments {
     filling.is_unfilled(after, segment) == filling.is_unfilled(before, segment)
+      and (segment.role is :rod or filling.fills(after, segment) == filling.fills(before, segment))
   } by {
     growth.fills_no_part(before, after, index)
   }

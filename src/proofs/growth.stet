@@ -207,6 +207,8 @@ proof fn covers_no_section(before: Plan, after: Plan, index: Int) {
 pub proof fn fills_no_part(before: Plan, after: Plan, index: Int) {
   require has_safe_ends(before, after) and 0 <= index < before.segments.size
   claim is_unfilled(after, before.segments[index]) == is_unfilled(before, before.segments[index])
+  claim before.segments[index].role is :rod
+    or fills(after, before.segments[index]) == fills(before, before.segments[index])
 
   segment = before.segments[index]
   keeps_metal(before, after, segment.from)

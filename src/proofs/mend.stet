@@ -8,6 +8,10 @@ proof fn checks_alike(plan: Plan, other: Plan) {
   claim if is_vented(plan) { is_vented(other) }
   claim if is_drained(plan) { is_drained(other) }
   claim every segment in plan.segments { is_unfilled(other, segment) == is_unfilled(plan, segment) }
+  claim every segment in plan.segments {
+    filling.fills(other, segment) == filling.fills(plan, segment)
+  }
+
   claim every point in 0..plan.points.size { spills_at(other, point) == spills_at(plan, point) }
 
   prove every path: Path { is_path(other, path) == is_path(plan, path) }
