@@ -110,7 +110,7 @@ pub fn trace_feeding(plan: Plan, levels: [Int?]) -> Feeding {
   claim result.cut_off.size == plan.segments.count(section => is_cut_off(plan, section))
   claim every section in plan.segments { is_narrowest(plan, result.narrowest(section), section) }
 
-  reservoirs = thickest_reservoirs(plan, levels, _ => true)
+  reservoirs = thickest_reservoirs(plan, levels, List.filled(plan.segments.size, true))
   course = course_to(plan, levels, reservoirs)
   found = widest(plan, course)
   prove every section in plan.segments {
@@ -172,12 +172,9 @@ pub fn Feeding.narrowest(self, section: Segment) -> Size? {
   }
 }
 
-// The `reservoirs` and `routes` that a Feeding would have, if only those that `will_do` counted.
-pub fn routes_to(
-  plan: Plan,
-  levels: [Int?],
-  will_do: fn(Segment) -> Bool,
-) -> (List<Size?>, List<Route>) {
+// The `reservoirs` and `routes` that a Feeding would have, if only the segments that `will_do`
+// marks could be its reservoirs.
+pub fn routes_to(plan: Plan, levels: [Int?], will_do: [Bool]) -> (List<Size?>, List<Route>) {
   reservoirs = thickest_reservoirs(plan, levels, will_do)
   routes = widest(plan, course_to(plan, levels, reservoirs))
   (reservoirs, routes)
@@ -199,15 +196,16 @@ fn course_to(plan: Plan, levels: [Int?], reservoirs: [Size?]) -> Course {
 
 fn width_of(segment: Segment) -> Size { segment.thickness.units }
 
-fn thickest_reservoirs(plan: Plan, levels: [Int?], will_do: fn(Segment) -> Bool) -> List<Size?> {
+fn thickest_reservoirs(plan: Plan, levels: [Int?], will_do: [Bool]) -> List<Size?> {
+  require will_do.size == plan.segments.size
   claim result.size == plan.points.size
-  claim if are_metal_levels(plan, levels) and every segment in plan.segments { will_do(segment) } {
+  claim if are_metal_levels(plan, levels) and not will_do.has(false) {
     are_thickest(plan, result, plan.segments.size)
   }
 
   var thickest = List<Size?>.filled(plan.points.size, none)
   for index, segment in plan.segments {
-    if plan.is_reservoir(segment) and is_full(segment, levels) and will_do(segment) {
+    if plan.is_reservoir(segment) and is_full(segment, levels) and will_do[index] {
       thickest[segment.from] = thicker(plan, thickest[segment.from], index)
       thickest[segment.to] = thicker(plan, thickest[segment.to], index)
     }

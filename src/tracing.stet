@@ -37,8 +37,8 @@ fn supply(plan: Plan, found: Findings, point: Size) -> Text {
   section = thickest_section(plan, point) else return thickest.text(plan)
   if gives_head(plan, thickest.reservoir, section) { return thickest.text(plan) }
 
-  (reservoirs, routes) =
-    routes_to(plan, found.levels, reservoir => gives_head(plan, reservoir, section))
+  will_do = plan.segments.map(reservoir => gives_head(plan, reservoir, section))
+  (reservoirs, routes) = routes_to(plan, found.levels, will_do)
   high = source_of(plan, reservoirs, routes, point) else panic("metal comes from a cup")
   high.text(plan)
 }
