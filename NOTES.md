@@ -56,7 +56,7 @@ None.
 - Every cup is poured, and metal stands at the highest cup that it can come from. A lower cup or vent
   that it reaches is reported as a spill, and the other checks go on as if that were mended.
 - An unfilled part is measured from the cup whose metal gets to its lower end, or from the plan's
-  highest cup if none does. A section that has an end above the cup is listed for that alone.
+  highest cup if none does. If metal doesn't get to both ends, its line says nothing of its side.
 - A point that lies under several pockets' tops is named once, under the highest.
 - The neck that's blamed is the thinnest segment on a section's best path, and of several that tie,
   the nearest to the reservoir. A section is its own neck only if it ends at a cup, and so is its own

@@ -218,7 +218,8 @@ that's refused exits with neither, and nothing is printed on standard output.
   section that was fed, with enough head, stops being so.
 - A joined vent ends at the cup that `vents-to` names, and adds no opening. Without that setting, no
   vent is joined.
-- A mend with the setting never leaves more openings than that of the same plan without it.
+- A mend with the setting never leaves more openings than that of the same plan without it, where
+  neither is refused.
 - In the mend that joins vents, one is given an opening exactly when its point is above the cup, or the
   metal that would run down it from the cup would get to:
   - metal that stands at another level;
