@@ -41,6 +41,36 @@ test "a plan comes from a file or from standard input" with scenarios {
   })
 }
 
+test "a plan's file may have CR LF, comments, a volume and its lines in any order" with scenarios {
+  bell = """
+    # A hollow bell, whose segments come before their points.
+    piece skirt crown lip 5 volume 140  # measured in water
+    rod sprue mouth crown 20
+    point mouth 0 0 150 cup
+    point crown 0 0 100
+    point lip 0 0 0
+    density 8.5
+    pour up +z
+    melt-out up -z
+    ratio 0.8
+    """
+
+  report = """
+    Metal needed, at 8.5 g/cm3
+      piece     140.0 cm3  1.190 kg
+      channels   15.7 cm3  0.134 kg
+      total     155.7 cm3  1.324 kg
+
+    No trouble found.
+
+    """
+
+  with_tool(() => {
+    write_file("bell.plan", "{bell}\n".replace("\n", "\r\n"))
+    expect run_command("bell.plan") == CommandResult { stdout: report }
+  })
+}
+
 test "--help says to send a mended plan to another file, and why" with scenarios {
   with_tool(() => {
     help = run_command("--help").stdout.words().list().join(" ")
@@ -64,6 +94,23 @@ test "a plan that can't be read gets no verdict" with scenarios {
     expect run_command("binary") == refused("binary: the plan isn't UTF-8 text")
     expect run_command("absent") == refused("\"absent\": no such file or folder")
     expect run_command("", input: "") == refused("standard input: the plan has no piece")
+  })
+}
+
+test "a second segment between two points is refused" with scenarios {
+  casting = """
+    pour up +z
+    melt-out up -z
+    ratio 0.8
+    point cup 0 0 100 cup
+    point base 0 0 0
+    piece post cup base 20
+    rod again base cup 5
+    """
+
+  with_tool(() => {
+    expect run_command("", input: "{casting}\n")
+      == refused("standard input:7: 'again' joins the same points as 'post'")
   })
 }
 
@@ -129,6 +176,47 @@ test "unfilled parts and spills are named" with scenarios {
       7 troubled spots found.
       """
   })
+}
+
+test "a part that's beyond the metal's reach is both unfilled and cut off" with scenarios {
+  casting = """
+    pour up +z
+    melt-out up -z
+    ratio 0.8
+    point cup 0 0 100 cup
+    point base 0 0 0
+    point tip 40 0 112.5 vent
+    point far 80 0 60
+    point hem 80 0 20
+    point low -40 0 70 vent
+    rod sprue cup base 30
+    piece spear base tip 5
+    piece flag tip far 5
+    piece ribbon far hem 5
+    rod short base low 3
+    """
+
+  expect_report("", "{casting}\n", 1, """
+    Unfilled: metal rises no higher than the cup
+      spear: its end at tip is 12.5 mm above the cup
+      flag: its end at tip is 12.5 mm above the cup
+      ribbon: no path from the cup gets there without rising above it
+
+    Spills: metal runs out of an opening that's below the cup
+      at low, 30 mm below the cup
+
+    Cut off from molten metal: every path to a reservoir narrows below the ratio of 0.8
+      flag (5 mm) needs 4 mm, but no path of metal leads to a reservoir
+      ribbon (5 mm) needs 4 mm, but no path of metal leads to a reservoir
+
+    Metal needed, at 8.8 g/cm3
+      piece      4.4 cm3  0.039 kg
+      channels  71.3 cm3  0.627 kg
+      total     75.7 cm3  0.666 kg
+
+    6 troubled spots found.
+
+    """)
 }
 
 // A second tree in the same mold, whose cup is 30 mm below the post's. No channel joins the two.
@@ -291,6 +379,97 @@ test "a reservoir can be high enough for one section's best path, and not for an
       total     329.5 cm3  2.899 kg
 
     2 troubled spots found.
+
+    """)
+}
+
+test "of equal necks past a low reservoir, the nearest to the high one is blamed" with scenarios {
+  casting = """
+    pour up +z
+    melt-out up -z
+    ratio 0.8
+    point cup 0 0 200 cup
+    point a 0 0 0
+    point b 70 0 0
+    point c 100 0 0
+    point d 110 0 0
+    point e 120 0 0
+    point f 120 0 60
+    piece lump a b 60
+    rod sprue cup a 8
+    reservoir low b c 39
+    rod first c d 20
+    rod second d e 20
+    reservoir high e f 50
+    rod breather f cup 3
+    """
+
+  expect_report("", "{casting}\n", 1, """
+    Cut off from molten metal: every path to a reservoir narrows below the ratio of 0.8
+      lump (60 mm) needs 48 mm, but its best path narrows to 20 mm at second
+
+    Metal needed, at 8.8 g/cm3
+      piece     197.9 cm3  1.742 kg
+      channels  171.3 cm3  1.507 kg
+      total     369.2 cm3  3.249 kg
+
+    1 troubled spot found.
+
+    """)
+}
+
+test "of two equally thick paths, that from the point that's listed first is blamed"
+    with scenarios {
+  casting = """
+    pour up +z
+    melt-out up -z
+    ratio 0.8
+    point cup 0 0 200 cup
+    point fork 0 0 100
+    point west -35 0 0
+    point east 35 0 0
+    rod sprue cup fork 50
+    rod east-gate fork east 20
+    rod west-gate fork west 20
+    piece lump east west 60
+    """
+
+  expect_report("", "{casting}\n", 1, """
+    Cut off from molten metal: every path to a reservoir narrows below the ratio of 0.8
+      lump (60 mm) needs 48 mm, but its best path narrows to 20 mm at west-gate
+
+    Metal needed, at 8.8 g/cm3
+      piece     197.9 cm3  1.742 kg
+      channels  262.9 cm3  2.314 kg
+      total     460.8 cm3  4.055 kg
+
+    1 troubled spot found.
+
+    """)
+}
+
+test "at a ratio above 1, a section at the cup is its own neck" with scenarios {
+  casting = """
+    pour up +z
+    melt-out up -z
+    ratio 1.2
+    point cup 0 0 100 cup
+    point base 0 0 0
+    point toe 0 0 -30
+    piece post cup base 20
+    piece pin base toe 10
+    """
+
+  expect_report("", "{casting}\n", 1, """
+    Cut off from molten metal: every path to a reservoir narrows below the ratio of 1.2
+      post (20 mm) needs 24 mm, but its best path narrows to 20 mm at post
+
+    Metal needed, at 8.8 g/cm3
+      piece     33.8 cm3  0.297 kg
+      channels   0.0 cm3  0.000 kg
+      total     33.8 cm3  0.297 kg
+
+    1 troubled spot found.
 
     """)
 }
@@ -700,6 +879,46 @@ test "--trace shows the paths at a point" with scenarios {
 
     expect run_command("post -t nose") == refused("there's no point named 'nose' to trace")
   })
+}
+
+test "--trace shows only draining at a drain that's above the cup" with scenarios {
+  casting = """
+    pour up +z
+    melt-out up -z
+    ratio 0.8
+    point cup 0 0 100 cup
+    point base 0 0 0
+    point hand 30 0 60
+    point out 30 0 110 drain
+    rod sprue cup base 30
+    piece arm base hand 8
+    rod wax-way hand out 3
+    """
+
+  expect_report("--trace hand -t out", "{casting}\n", 1, """
+    Trapped air: in the pouring position, every path to open air descends
+      at out (in wax-way), reaching back to hand
+
+    Paths at hand
+      filling   cup -(sprue)-> base -(arm)-> hand
+      venting   no path
+      draining  hand -(wax-way)-> out
+      feeding   from sprue, at least 8 mm thick: base -(arm)-> hand
+
+    Paths at out
+      filling   no path
+      venting   no path
+      draining  out
+      feeding   no path
+
+    Metal needed, at 8.8 g/cm3
+      piece      3.4 cm3  0.030 kg
+      channels  71.0 cm3  0.625 kg
+      total     74.4 cm3  0.655 kg
+
+    1 troubled spot found.
+
+    """)
 }
 
 test "--trace doesn't show feeding from a reservoir that's too low" with scenarios {
@@ -1113,6 +1332,37 @@ test "a vent is joined to the cup that's named, though another is nearer" with s
 
   added = """
     rod vent-1 tip far 3
+    """
+
+  expect_mend("", "{casting}\n", 0, with_added(casting, added))
+}
+
+test "a vent from above the cup, or under another cup, gets an opening" with scenarios {
+  casting = """
+    pour up +z
+    melt-out up -z
+    ratio 0.8
+    vents-to cup
+    point cup 0 0 100 cup
+    point base 0 0 0
+    point hand 30 0 60
+    point over 0 -30 100.001
+    rod sprue cup base 30
+    piece arm base hand 8
+    rod spike base over 8
+    point lip 90 0 80 cup
+    point foot 90 0 0
+    point toe 70 0 40
+    rod gate lip foot 30
+    piece leg foot toe 8
+    """
+
+  added = """
+    point vent-1 0 -30 110.001 vent
+    rod vent-1 over vent-1 3
+    rod vent-2 hand cup 3
+    point vent-3 70 0 100 vent
+    rod vent-3 toe vent-3 3
     """
 
   expect_mend("", "{casting}\n", 0, with_added(casting, added))
