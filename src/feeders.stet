@@ -8,7 +8,8 @@ import ./feeding { is_fed, thickness_needed, trace_feeding }
 import ./filling { are_metal_levels, is_full, metal_levels }
 import ./growth { ends_as_told, fills_alike }
 import ./head { check_head, has_head }
-import ./plan { Plan, Segment, Vector, height, indexes, rises_by }
+import ./plan { Plan, Segment, Vector, height, indexes }
+import ./standing { head_needed, reservoir_standing, standing_needed }
 import ./steps { Space, lies_ahead, slanted_step, steps_to_rise, straight_step }
 
 pub fn add_feeders(take plan: Plan) -> Plan {
@@ -41,7 +42,7 @@ fn feeders(plan: Plan, levels: [Int?], troubled: [Size]) -> List<Channel> {
   var closed = indexes(plan.segments.size).filter(index => is_full(plan.segments[index], levels))
   closed.sort_by_int(index => plan.segments[index].thickness.units)
 
-  var pools = Pools { sets: UnionFind.new(), best: List<Riser?>.filled(plan.points.size, none) }
+  var pools = Pools { sets: UnionFind.new(), best: List<Int?>.filled(plan.points.size, none) }
   var space = Space(plan), found = List<Channel>()
   for index in troubled {
     section = plan.segments[index]
@@ -51,16 +52,18 @@ fn feeders(plan: Plan, levels: [Int?], troubled: [Size]) -> List<Channel> {
       _ = closed.pop()
     }
 
-    if pools.best_at_ends(section) is some(riser) and riser.gives_head(plan, section) { continue }
+    if pools.best_at_ends(section) is some(best) and best >= standing_needed(plan, section) {
+      continue
+    }
 
     from = top_end(plan, section)
     step = point_steps[from]
-    least = steps_to_rise(section.thickness, step, plan.pour)
+    least = steps_to_rise(head_needed(section), step, plan.pour)
     end = space.first_free(plan.points[from].position, step, least)
     top = end.height(plan.pour)
     if levels[from] is some(level) and top <= level {
       space.occupy(end)
-      pools.add(from, Riser { is_at_cup: plan.points[from].opening == :cup, top })
+      pools.add(from, reservoir_standing(plan.points[from].opening == :cup, top))
       found.push(Channel { from, end: :new_point(end), thickness })
     }
   }
@@ -89,17 +92,10 @@ fn feeder_steps(plan: Plan) -> List<Vector> {
   found
 }
 
-// What decides whether a new feeder gives head to a section that has it in reach.
-data Riser { is_at_cup: Bool, top: Int }
-
-fn Riser.gives_head(self, plan: Plan, section: Segment) -> Bool {
-  @is_at_cup or rises_by(@top - plan.top(section), section.thickness, plan.pour)
-}
-
 // The sets of points that are connected by the segments that have been joined so far.
 data Pools {
   sets: UnionFind,
-  best: List<Riser?>,  // At the root of each set, the best of the new feeders at its points.
+  best: List<Int?>,  // At the root of each set, the best standing of the new feeders at its points.
 }
 
 fn Pools.join(edit self, segment: Segment) {
@@ -108,19 +104,19 @@ fn Pools.join(edit self, segment: Segment) {
   @add(segment.from, best)
 }
 
-fn Pools.add(edit self, point: Size, riser: Riser?) {
+fn Pools.add(edit self, point: Size, standing: Int?) {
   root = @sets.find(point)
-  @best[root] = better(@best[root], riser)
+  @best[root] = better(@best[root], standing)
 }
 
-fn Pools.best_at_ends(edit self, segment: Segment) -> Riser? {
+fn Pools.best_at_ends(edit self, segment: Segment) -> Int? {
   from = @sets.find(segment.from)
   to = @sets.find(segment.to)
   better(@best[from], @best[to])
 }
 
-fn better(first: Riser?, second: Riser?) -> Riser? {
+fn better(first: Int?, second: Int?) -> Int? {
   a = first else return second
   b = second else return first
-  if (a.is_at_cup, a.top) >= (b.is_at_cup, b.top) { a } else { b }
+  max(a, b)
 }

@@ -2,19 +2,11 @@
 // reservoir that doesn't end at a cup has to stand above what it feeds.
 import ./feeding
 import ./filling { are_metal_levels }
-import ./plan { Plan, Segment, indexes, is_ascending, least_rise, rises_by }
-import ./reach { best_reservoirs, is_at_cup, is_best_in_reach, is_in_reach, top_of }
+import ./plan { Plan, Segment, indexes, is_ascending, top_of }
+import ./reach { best_reservoirs, is_best_in_reach, is_in_reach }
+import ./standing { is_at_cup, standing, standing_needed, stands_above }
 
 part proofs/head
-
-// Whether the top of `reservoir` is above the top of `section` by at least the section's thickness.
-// Heights are multiplied by the length of `up`, so the thickness is too, and both are squared.
-pub spec fn stands_above(plan: Plan, reservoir: Segment, section: Segment) -> Bool {
-  rise = top_of(plan, reservoir) - top_of(plan, section)
-  (x, y, z) = (plan.pour.x.units, plan.pour.y.units, plan.pour.z.units)
-  thickness = section.thickness.units
-  rise >= 0 and rise * rise >= thickness * thickness * (x * x + y * y + z * z)
-}
 
 pub spec fn lacks_head(plan: Plan, section: Segment) -> Bool {
   section.role is :piece
@@ -89,33 +81,9 @@ pub fn check_head(plan: Plan, levels: [Int?]) -> Head {
     section = plan.segments[index]
     section.role is :piece
       and reservoirs[index] is some(best)
-      and not gives_head(plan, plan.segments[best], section)
+      and standing(plan, plan.segments[best]) < standing_needed(plan, section)
   })
 
   prove every index, section in plan.segments { too_little.has(index) == lacks_head(plan, section) }
   Head { reservoirs, too_little }
-}
-
-pub fn gives_head(plan: Plan, reservoir: Segment, section: Segment) -> Bool {
-  claim result == (is_at_cup(plan, reservoir) or stands_above(plan, reservoir, section))
-
-  plan.ends_at_cup(reservoir)
-    or rises_by(plan.top(reservoir) - plan.top(section), section.thickness, plan.pour)
-}
-
-// The lowest that a reservoir's top can be, and still stand above `section`.
-pub fn lowest_top(plan: Plan, section: Segment) -> Int {
-  proved require plan.segments.has(section)
-  claim top_of(plan, section) < result <= top_of(plan, section) + (1 << 56)
-  claim every reservoir in plan.segments {
-    stands_above(plan, reservoir, section) == (top_of(plan, reservoir) >= result)
-  }
-
-  rise = least_rise(section.thickness, plan.pour)
-  prove every reservoir in plan.segments {
-    stands_above(plan, reservoir, section)
-      == (top_of(plan, reservoir) - top_of(plan, section) >= rise)
-  }
-
-  plan.top(section) + rise
 }

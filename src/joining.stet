@@ -4,8 +4,7 @@ import ./escape { is_open_in_pour }
 import ./filling {
   are_metal_levels, brings_metal, gets_metal, head_of, is_poured_from, metal_levels,
 }
-import ./plan { Plan, Segment, height_at }
-import ./reach { top_of }
+import ./plan { Plan, Segment, height_at, top_of }
 import ./routes { Course, Passage, Path, end_of, is_path, leads, open_if, widest }
 
 part proofs/joining

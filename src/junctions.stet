@@ -7,27 +7,11 @@ import graph { UnionFind }
 import ./feeding { carries, is_reservoir_at }
 import ./filling { are_metal_levels, fills, is_full }
 import ./plan { Plan, Segment, indexes }
-import ./reach { are_linked, best_within, is_at_cup, is_best_within, is_within, links, top_of }
+import ./reach { are_linked, best_within, is_best_within, is_within, links }
 import ./routes { Path, end_of, is_path }
+import ./standing { no_reservoir, standing, standing_of }
 
 part proofs/junctions
-
-// These are above and below any height that a plan can have.
-const at_cup = 1 << 60
-pub const no_reservoir = -at_cup
-
-// How high a segment stands as a reservoir.
-pub spec fn standing_of(plan: Plan, segment: Segment) -> Int {
-  if is_at_cup(plan, segment) { return at_cup }
-  if segment.role is :reservoir { top_of(plan, segment) } else { no_reservoir }
-}
-
-fn standing(plan: Plan, segment: Segment) -> Int {
-  claim result == standing_of(plan, segment)
-
-  if plan.ends_at_cup(segment) { return at_cup }
-  if segment.role is :reservoir { plan.top(segment) } else { no_reservoir }
-}
 
 // Whether a path from `point` leads to a reservoir that stands at `least` or higher, and neither
 // narrows below `width`.

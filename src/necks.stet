@@ -6,18 +6,13 @@ import ./feeding {
   supplies,
 }
 import ./filling { are_metal_levels, fills }
-import ./head { lowest_top, stands_above }
-import ./junctions { Junctions, either_draws, is_neck_for, is_neck_of, standing_of, supply_heights }
+import ./junctions { Junctions, either_draws, is_neck_for, is_neck_of, supply_heights }
 import ./plan { Plan, Segment, indexes }
-import ./reach { are_linked, is_at_cup, is_within, links }
+import ./reach { are_linked, is_within, links }
 import ./routes { Path, end_of }
+import ./standing { is_at_cup, is_high_enough, no_reservoir, standing_needed, standing_of }
 
 part proofs/necks
-
-pub spec fn is_high_enough(plan: Plan, reservoir: Segment, section: Segment) -> Bool {
-  is_reservoir_at(plan, reservoir, reservoir.from)
-    and (is_at_cup(plan, reservoir) or stands_above(plan, reservoir, section))
-}
 
 // Whether a path from `segment` leads to a reservoir that's high enough for `section`, and neither
 // narrows below `width`.
@@ -73,7 +68,7 @@ pub fn find_necks(plan: Plan, levels: [Int?], supply: Feeding, sections: [Size])
 
   // The neck of the thickest path to any reservoir is kept if it leads to one that's high enough.
   heights = supply_heights(plan, levels)
-  wanted = sections.map(index => lowest_top(plan, plan.segments[index]))
+  wanted = sections.map(index => standing_needed(plan, plan.segments[index]))
   var necks = sections.map(index => supply.narrowest(plan.segments[index]))
   var misled =
     indexes(sections.size).filter(at => necks[at] is some(neck) and heights[neck] < wanted[at])
@@ -90,7 +85,7 @@ pub fn find_necks(plan: Plan, levels: [Int?], supply: Feeding, sections: [Size])
 
   misled.sort_by_int(at => wanted[at])
   var pools = Junctions(plan, levels, heights)
-  spec var asked = junctions.no_reservoir
+  spec var asked = no_reservoir
   for turn, at in misled {
     invariant every later in misled[turn..] { asked <= wanted[later] }
     invariant every other, index in sections {

@@ -127,6 +127,10 @@ pub spec fn height_at(plan: Plan, up: Up, point: Int) -> Int {
   position.x.units * up.x.units + position.y.units * up.y.units + position.z.units * up.z.units
 }
 
+pub spec fn top_of(plan: Plan, segment: Segment) -> Int {
+  max(height_at(plan, plan.pour, segment.from), height_at(plan, plan.pour, segment.to))
+}
+
 // The height of each point.
 pub fn Plan.heights(self, up: Up) -> List<Int> {
   claim result.size == @points.size

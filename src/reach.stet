@@ -2,9 +2,10 @@
 // that one which needs more can, so one pass from the thickest to the thinnest serves them all.
 import graph { UnionFind }
 import ./feeding { can_feed, carries, is_reservoir_at, thickness_needed }
-import ./filling { are_metal_levels, is_cup, is_full }
-import ./plan { Plan, Segment, height_at, indexes }
+import ./filling { are_metal_levels, is_full }
+import ./plan { Plan, Segment, indexes, top_of }
 import ./routes { Path, end_of, is_path }
+import ./standing { is_at_cup, standing }
 
 part proofs/reach
 
@@ -38,14 +39,6 @@ pub spec fn links(plan: Plan, path: Path, width: Int, start: Int, end: Int) -> B
 
 pub spec fn are_linked(plan: Plan, width: Int, start: Int, end: Int) -> Bool {
   any path: Path { links(plan, path, width, start, end) }
-}
-
-pub spec fn is_at_cup(plan: Plan, segment: Segment) -> Bool {
-  is_cup(plan, segment.from) or is_cup(plan, segment.to)
-}
-
-pub spec fn top_of(plan: Plan, segment: Segment) -> Int {
-  max(height_at(plan, plan.pour, segment.from), height_at(plan, plan.pour, segment.to))
 }
 
 // A reservoir at a cup is best, then the one whose top is highest, and then the first in the plan.
@@ -197,7 +190,7 @@ fn better(plan: Plan, first: Size?, second: Size?) -> Size? {
   if rank(plan, a) >= rank(plan, b) { a } else { b }
 }
 
-fn rank(plan: Plan, index: Size) -> (Bool, Int, Int) {
+fn rank(plan: Plan, index: Size) -> (Int, Int, Int) {
   reservoir = plan.segments[index]
-  (plan.ends_at_cup(reservoir), plan.top(reservoir), -index)
+  (standing(plan, reservoir), plan.top(reservoir), -index)
 }

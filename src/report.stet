@@ -7,6 +7,7 @@ import ./head { Head }
 import ./metal
 import ./plan { Plan, Segment, height, millimeters_short, plain, to_millimeters }
 import ./pockets { Pocket }
+import ./standing { head_needed }
 import ./tracing
 
 const air_heading = "Trapped air: in the pouring position, every path to open air descends"
@@ -243,7 +244,7 @@ fn head_line(plan: Plan, part: Segment, best: Size?) -> Text {
 
   reservoir = plan.segments[best else panic("a section with too little head has a reservoir")]
   rise = plan.top(reservoir) - plan.top(part)
-  distance = in_words(millimeters_short(rise, part.thickness, plan.pour))
+  distance = in_words(millimeters_short(rise, head_needed(part), plan.pour))
   "{part.name} ({plain(part.thickness)} mm): {reservoir.name} is {distance} too low"
 }
 

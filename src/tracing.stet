@@ -2,9 +2,9 @@
 import unicode
 import ./feeding { routes_to }
 import ./findings { Findings }
-import ./head { gives_head }
 import ./plan { Amount, Plan, Segment, plain }
 import ./routes { Route, Walk, follow }
+import ./standing { standing, standing_needed }
 
 pub fn describe_paths(plan: Plan, found: Findings, point: Size) -> Text {
   rows: List<List<Text>> = [
@@ -35,9 +35,10 @@ fn supply(plan: Plan, found: Findings, point: Size) -> Text {
   thickest =
     source_of(plan, found.feeding.reservoirs, found.feeding.routes, point) else return no_path
   section = thickest_section(plan, point) else return thickest.text(plan)
-  if gives_head(plan, thickest.reservoir, section) { return thickest.text(plan) }
+  needed = standing_needed(plan, section)
+  if standing(plan, thickest.reservoir) >= needed { return thickest.text(plan) }
 
-  will_do = plan.segments.map(reservoir => gives_head(plan, reservoir, section))
+  will_do = plan.segments.map(segment => standing(plan, segment) >= needed)
   (reservoirs, routes) = routes_to(plan, found.levels, will_do)
   high = source_of(plan, reservoirs, routes, point) else panic("metal comes from a cup")
   high.text(plan)

@@ -3,7 +3,7 @@ part of necks
 
 // The reservoirs that are high enough for `section` are those that stand at `least` or higher.
 spec fn is_wanted(plan: Plan, section: Segment, least: Int) -> Bool {
-  plan.segments.has(section) and least > junctions.no_reservoir and every segment in plan.segments {
+  plan.segments.has(section) and least > no_reservoir and every segment in plan.segments {
     is_high_enough(plan, segment, section) == (standing_of(plan, segment) >= least)
   }
 }
