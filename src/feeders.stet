@@ -2,13 +2,13 @@
 //
 // A feeder is a dead end, so it opens no path and changes no level of metal. What the given plan
 // can't do for a section, only a feeder that's in its reach can.
-import graph { UnionFind }
 import ./channels { Channel, attach, is_harmless }
 import ./feeding { is_fed, thickness_needed, trace_feeding }
 import ./filling { are_metal_levels, is_full, metal_levels }
 import ./growth { ends_as_told, fills_alike }
 import ./head { check_head, has_head }
 import ./plan { Plan, Segment, Vector, height, indexes }
+import ./pools { Pools, Reservoir }
 import ./standing { head_needed, reservoir_standing, standing_needed }
 import ./steps { Space, lies_ahead, slanted_step, steps_to_rise, straight_step }
 
@@ -42,7 +42,8 @@ fn feeders(plan: Plan, levels: [Int?], troubled: [Size]) -> List<Channel> {
   var closed = indexes(plan.segments.size).filter(index => is_full(plan.segments[index], levels))
   closed.sort_by_int(index => plan.segments[index].thickness.units)
 
-  var pools = Pools { sets: UnionFind.new(), best: List<Int?>.filled(plan.points.size, none) }
+  // These hold only the new feeders, since none of the plan's own reservoirs would do.
+  var pools = Pools(plan.points.size)
   var space = Space(plan), found = List<Channel>()
   for index in troubled {
     section = plan.segments[index]
@@ -52,7 +53,8 @@ fn feeders(plan: Plan, levels: [Int?], troubled: [Size]) -> List<Channel> {
       _ = closed.pop()
     }
 
-    if pools.best_at_ends(section) is some(best) and best >= standing_needed(plan, section) {
+    if pools.best_at_ends(section) is some(best)
+        and best.standing >= standing_needed(plan, section) {
       continue
     }
 
@@ -63,7 +65,8 @@ fn feeders(plan: Plan, levels: [Int?], troubled: [Size]) -> List<Channel> {
     top = end.height(plan.pour)
     if levels[from] is some(level) and top <= level {
       space.occupy(end)
-      pools.add(from, reservoir_standing(plan.points[from].opening == :cup, top))
+      standing = reservoir_standing(plan.points[from].opening == :cup, top)
+      pools.add(from, Reservoir { index: plan.segments.size + found.size, standing, top })
       found.push(Channel { from, end: :new_point(end), thickness })
     }
   }
@@ -90,33 +93,4 @@ fn feeder_steps(plan: Plan) -> List<Vector> {
   }
 
   found
-}
-
-// The sets of points that are connected by the segments that have been joined so far.
-data Pools {
-  sets: UnionFind,
-  best: List<Int?>,  // At the root of each set, the best standing of the new feeders at its points.
-}
-
-fn Pools.join(edit self, segment: Segment) {
-  best = @best_at_ends(segment)
-  _ = @sets.union(segment.from, segment.to)
-  @add(segment.from, best)
-}
-
-fn Pools.add(edit self, point: Size, standing: Int?) {
-  root = @sets.find(point)
-  @best[root] = better(@best[root], standing)
-}
-
-fn Pools.best_at_ends(edit self, segment: Segment) -> Int? {
-  from = @sets.find(segment.from)
-  to = @sets.find(segment.to)
-  better(@best[from], @best[to])
-}
-
-fn better(first: Int?, second: Int?) -> Int? {
-  a = first else return second
-  b = second else return first
-  max(a, b)
 }

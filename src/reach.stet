@@ -1,11 +1,11 @@
 // Finds the best reservoir in reach of each section. A section that needs less can draw through all
 // that one which needs more can, so one pass from the thickest to the thinnest serves them all.
-import graph { UnionFind }
 import ./feeding { can_feed, carries, is_reservoir_at, thickness_needed }
 import ./filling { are_metal_levels, is_full }
 import ./plan { Plan, Segment, indexes, top_of }
+import ./pools { Pools, Reservoir }
 import ./routes { Path, end_of, is_path }
-import ./standing { is_at_cup, standing }
+import ./standing { is_at_cup, standing, standing_of }
 
 part proofs/reach
 
@@ -99,7 +99,7 @@ pub fn best_within(plan: Plan, levels: [Int?], widths: [Int]) -> List<Size?> {
   order.sort_by_int(index => -thicknesses[index])
   turns.sort_by_int(index => -widths[index])
 
-  var pools = Pools { sets: UnionFind.new(), best: List<Size?>.filled(plan.points.size, none) }
+  var pools = Pools(plan.points.size)
   var found = List<Size?>.filled(plan.segments.size, none), opened = 0
   prove every width: Int { is_backed(plan, pools, width) } by { starts_backed(plan, pools, width) }
 
@@ -118,7 +118,10 @@ pub fn best_within(plan: Plan, levels: [Int?], widths: [Int]) -> List<Size?> {
       invariant every done in order[..opened] { has_joined(plan, pools, done) }
       invariant every later in turns[at..] { is_backed(plan, pools, widths[later]) }
 
-      if is_full(plan.segments[order[opened]], levels) { pools.join(plan, order[opened]) }
+      if is_full(plan.segments[order[opened]], levels) {
+        open_segment(plan, edit pools, order[opened])
+      }
+
       opened += 1
     }
 
@@ -127,7 +130,7 @@ pub fn best_within(plan: Plan, levels: [Int?], widths: [Int]) -> List<Size?> {
     }
 
     spec before = pools
-    best = pools.best_at_ends(plan, plan.segments[index])
+    best = best_for(plan, edit pools, plan.segments[index])
     proof finds_best(plan, before, plan.segments[index], width, best)
     proof keeps_all(plan, before, pools)
     found[index] = best
@@ -136,61 +139,44 @@ pub fn best_within(plan: Plan, levels: [Int?], widths: [Int]) -> List<Size?> {
   found
 }
 
-// The sets of points that are connected by the segments that have been joined so far.
-data Pools {
-  sets: UnionFind,
-  best: List<Size?>,  // At the root of each set, the best reservoir among its segments.
-}
-
-fn Pools.join(edit self, plan: Plan, index: Size) {
-  proved require fits(plan, self) and index < plan.segments.size
-  claim fits(plan, self) and has_joined(plan, self, index)
+// Lets metal be drawn through the segment `index`, and from it if it's a reservoir.
+fn open_segment(plan: Plan, edit pools: Pools, index: Size) {
+  proved require fits(plan, pools) and index < plan.segments.size
+  claim fits(plan, pools) and has_joined(plan, pools, index)
   claim every other in 0..plan.segments.size {
-    if has_joined(plan, old self, other) { has_joined(plan, self, other) }
+    if has_joined(plan, old pools, other) { has_joined(plan, pools, other) }
   }
 
   claim every width: Int {
-    if is_backed(plan, old self, width) and carries(plan, plan.segments[index], width) {
-      is_backed(plan, self, width)
+    if is_backed(plan, old pools, width) and carries(plan, plan.segments[index], width) {
+      is_backed(plan, pools, width)
     }
   }
 
   segment = plan.segments[index]
-  var best = @best_at_ends(plan, segment)
-  if plan.is_reservoir(segment) { best = better(plan, best, index) }
+  pools.join(segment)
+  if plan.is_reservoir(segment) {
+    reservoir = Reservoir { index, standing: standing(plan, segment), top: plan.top(segment) }
+    pools.add(segment.from, reservoir)
+  }
 
-  _ = @sets.union(segment.from, segment.to)
-  merged = @sets.find(segment.from)
-  @best[merged] = best
-  prove merges(plan, old self, self, index)
+  prove merges(plan, old pools, pools, index)
   prove every width: Int {
-    if is_backed(plan, old self, width) and carries(plan, segment, width) {
-      is_backed(plan, self, width)
+    if is_backed(plan, old pools, width) and carries(plan, segment, width) {
+      is_backed(plan, pools, width)
     }
   } by {
-    stays_backed(plan, old self, self, index, width)
+    stays_backed(plan, old pools, pools, index, width)
   }
 }
 
-fn Pools.best_at_ends(edit self, plan: Plan, segment: Segment) -> Size? {
-  proved require fits(plan, self)
+// The best reservoir in the pools at the ends of `segment`.
+fn best_for(plan: Plan, edit pools: Pools, segment: Segment) -> Size? {
+  proved require fits(plan, pools)
     and segment.from < plan.points.size
     and segment.to < plan.points.size
-  claim are_alike(plan, old self, self)
-  claim is_better_of(plan, result, best_at(old self, segment.from), best_at(old self, segment.to))
+  claim are_alike(plan, old pools, pools)
+  claim is_better_of(plan, result, best_at(old pools, segment.from), best_at(old pools, segment.to))
 
-  from = @sets.find(segment.from)
-  to = @sets.find(segment.to)
-  better(plan, @best[from], @best[to])
-}
-
-fn better(plan: Plan, first: Size?, second: Size?) -> Size? {
-  a = first else return second
-  b = second else return first
-  if rank(plan, a) >= rank(plan, b) { a } else { b }
-}
-
-fn rank(plan: Plan, index: Size) -> (Int, Int, Int) {
-  reservoir = plan.segments[index]
-  (standing(plan, reservoir), plan.top(reservoir), -index)
+  pools.best_at_ends(segment)?.index
 }

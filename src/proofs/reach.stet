@@ -3,13 +3,20 @@ part of reach
 
 spec fn root(pools: Pools, point: Int) -> Int { pools.sets.smallest_in_set(point) }
 
-spec fn best_at(pools: Pools, point: Int) -> Size? { pools.best[root(pools, point)] }
+spec fn best_at(pools: Pools, point: Int) -> Size? { pools.best[root(pools, point)]?.index }
+
+spec fn is_true_to(plan: Plan, reservoir: Reservoir) -> Bool {
+  reservoir.index < plan.segments.size
+    and is_reservoir_at(plan, plan.segments[reservoir.index], plan.segments[reservoir.index].from)
+    and reservoir.standing == standing_of(plan, plan.segments[reservoir.index])
+    and reservoir.top == top_of(plan, plan.segments[reservoir.index])
+}
 
 spec fn fits(plan: Plan, pools: Pools) -> Bool {
   pools.best.size == plan.points.size
     and (every point in 0..plan.points.size { 0 <= root(pools, point) < plan.points.size })
     and every found in pools.best {
-      if found is some(best) { best < plan.segments.size }
+      if found is some(best) { is_true_to(plan, best) }
     }
 }
 
