@@ -3,7 +3,7 @@
 // A feeder is a dead end, so it opens no path and changes no level of metal. What the given plan
 // can't do for a section, only a feeder that's in its reach can.
 import ./channels { Channel, attach, is_harmless }
-import ./feeding { is_fed, thickness_needed, trace_feeding }
+import ./feeding { cut_off, is_fed, thickness_needed, whole_supply }
 import ./filling { are_metal_levels, is_full, metal_levels }
 import ./growth { ends_as_told, fills_alike }
 import ./head { check_head, has_head }
@@ -20,7 +20,7 @@ pub fn add_feeders(take plan: Plan) -> Plan {
   claim if is_fed(old plan) and has_head(old plan) { succeeds and result == old plan }
 
   levels = metal_levels(plan)
-  troubled = trace_feeding(plan, levels).cut_off + check_head(plan, levels).too_little
+  troubled = cut_off(plan, whole_supply(plan, levels)) + check_head(plan, levels).too_little
   found = feeders(plan, levels, troubled.sorted_by(index => turn(plan, index)))
   attach(plan, :feeder, found)
 }

@@ -92,67 +92,66 @@ pub fn thickness_needed(plan: Plan, section: Segment) -> Amount {
   Amount.units((plan.ratio.units * section.thickness.units).ceil_div(1000))
 }
 
-pub data Feeding {
-  reservoirs: List<Size?>,  // For each point, the thickest full reservoir that ends there.
-  routes: List<Route>,  // For each point, the thickest path to a reservoir, in an Amount's units.
-  cut_off: List<Size>,  // Segments.
+// The thickest path of metal from each point to one of a list of reservoirs.
+pub data Supply {
+  reservoirs: List<Size?>,  // For each point, the thickest of them that's full and ends there.
+  routes: List<Route>,      // For each point. Their widths are in an Amount's units.
 }
 
-pub fn trace_feeding(plan: Plan, levels: [Int?]) -> Feeding {
+// The supply from any of the plan's reservoirs, however low it stands.
+pub fn whole_supply(plan: Plan, levels: [Int?]) -> Supply {
   proved require are_metal_levels(plan, levels)
-  claim result.cut_off.is_empty() == is_fed(plan)
-  claim every index, section in plan.segments {
-    result.cut_off.has(index) == is_cut_off(plan, section)
-  }
-
-  claim every index in result.cut_off { index < plan.segments.size }
-  claim is_ascending(result.cut_off)
-  claim result.cut_off.size == plan.segments.count(section => is_cut_off(plan, section))
+  claim is_whole_supply(plan, result)
   claim every section in plan.segments { is_narrowest(plan, result.narrowest(section), section) }
 
-  reservoirs = thickest_reservoirs(plan, levels, List.filled(plan.segments.size, true))
-  course = course_to(plan, levels, reservoirs)
-  found = widest(plan, course)
+  supply = supply_from(plan, levels, plan.reservoirs())
   prove every section in plan.segments {
-    (max(found[section.from].width, found[section.to].width)
+    is_narrowest(plan, supply.narrowest(section), section)
+  } by {
+    limits(plan, supply, section, section.from, supply.narrowest(section))
+    limits(plan, supply, section, section.to, supply.narrowest(section))
+  }
+
+  supply
+}
+
+// `sources` are the indexes of reservoirs. Of two that are equally thick, the earlier is taken.
+pub fn supply_from(plan: Plan, levels: [Int?], sources: [Size]) -> Supply {
+  claim if are_metal_levels(plan, levels) and are_all_reservoirs(plan, sources) {
+    is_whole_supply(plan, result)
+  }
+
+  reservoirs = thickest_reservoirs(plan, levels, sources)
+  course = course_to(plan, levels, reservoirs)
+  routes = widest(plan, course)
+  Supply { reservoirs, routes }
+}
+
+// The sections whose supply is too thin for them.
+pub fn cut_off(plan: Plan, supply: Supply) -> List<Size> {
+  proved require is_whole_supply(plan, supply)
+  claim result.is_empty() == is_fed(plan)
+  claim every index, section in plan.segments { result.has(index) == is_cut_off(plan, section) }
+  claim every index in result { index < plan.segments.size }
+  claim is_ascending(result)
+  claim result.size == plan.segments.count(section => is_cut_off(plan, section))
+
+  prove every section in plan.segments {
+    (max(supply.routes[section.from].width, supply.routes[section.to].width)
         < thickness_needed(plan, section).units)
       == every path: Path { not feeds(plan, path, section) }
   } by {
-    judges(plan, reservoirs, course, found, section, thickness_needed(plan, section).units)
+    judges(plan, supply, section, thickness_needed(plan, section).units)
   }
 
-  cut_off = indexes(plan.segments.size).filter(index => {
+  sections = indexes(plan.segments.size).filter(index => {
     section = plan.segments[index]
     section.role is :piece
-      and better_route(section, found).width < thickness_needed(plan, section).units
+      and better_route(section, supply.routes).width < thickness_needed(plan, section).units
   })
 
-  prove every index, section in plan.segments { cut_off.has(index) == is_cut_off(plan, section) }
-  feeding = Feeding { reservoirs, routes: found, cut_off }
-  prove every section in plan.segments {
-    is_narrowest(plan, feeding.narrowest(section), section)
-  } by {
-    limits(
-      plan,
-      feeding.reservoirs,
-      course,
-      feeding.routes,
-      section,
-      section.from,
-      feeding.narrowest(section),
-    )
-    limits(
-      plan,
-      feeding.reservoirs,
-      course,
-      feeding.routes,
-      section,
-      section.to,
-      feeding.narrowest(section),
-    )
-  }
-
-  feeding
+  prove every index, section in plan.segments { sections.has(index) == is_cut_off(plan, section) }
+  sections
 }
 
 // A section can be fed from either end. A tie goes to the point that's listed first, so that it
@@ -165,19 +164,11 @@ fn better_route(section: Segment, found: [Route]) -> Route {
 
 // The thinnest segment on the section's thickest path to any reservoir, or none if no path of metal
 // leads to one.
-pub fn Feeding.narrowest(self, section: Segment) -> Size? {
+pub fn Supply.narrowest(self, section: Segment) -> Size? {
   match better_route(section, @routes).narrowest {
     :segment(index) => index
     :goal(point) => @reservoirs[point]
   }
-}
-
-// The `reservoirs` and `routes` that a Feeding would have, if only the segments that `will_do`
-// marks could be its reservoirs.
-pub fn routes_to(plan: Plan, levels: [Int?], will_do: [Bool]) -> (List<Size?>, List<Route>) {
-  reservoirs = thickest_reservoirs(plan, levels, will_do)
-  routes = widest(plan, course_to(plan, levels, reservoirs))
-  (reservoirs, routes)
 }
 
 fn course_to(plan: Plan, levels: [Int?], reservoirs: [Size?]) -> Course {
@@ -196,16 +187,20 @@ fn course_to(plan: Plan, levels: [Int?], reservoirs: [Size?]) -> Course {
 
 fn width_of(segment: Segment) -> Size { segment.thickness.units }
 
-fn thickest_reservoirs(plan: Plan, levels: [Int?], will_do: [Bool]) -> List<Size?> {
-  require will_do.size == plan.segments.size
+fn thickest_reservoirs(plan: Plan, levels: [Int?], sources: [Size]) -> List<Size?> {
   claim result.size == plan.points.size
-  claim if are_metal_levels(plan, levels) and not will_do.has(false) {
-    are_thickest(plan, result, plan.segments.size)
+  claim if are_metal_levels(plan, levels) and are_all_reservoirs(plan, sources) {
+    are_thickest(plan, result, range_list(0, plan.segments.size))
   }
 
   var thickest = List<Size?>.filled(plan.points.size, none)
-  for index, segment in plan.segments {
-    if plan.is_reservoir(segment) and is_full(segment, levels) and will_do[index] {
+  for at, index in sources {
+    invariant if are_metal_levels(plan, levels) and are_all_reservoirs(plan, sources) {
+      are_thickest(plan, thickest, sources[..at])
+    }
+
+    segment = plan.segments[index]
+    if is_full(segment, levels) {
       thickest[segment.from] = thicker(plan, thickest[segment.from], index)
       thickest[segment.to] = thicker(plan, thickest[segment.to], index)
     }

@@ -3,18 +3,18 @@ import ./helpers { Sketch, reached_from, upright }
 import ./model { Model }
 import ./necks
 
-fn feeding_of(casting: Plan) -> Feeding { trace_feeding(casting, filling.metal_levels(casting)) }
+fn supply_of(casting: Plan) -> Supply { whole_supply(casting, filling.metal_levels(casting)) }
 
 // The neck that each segment would be given, if it were cut off.
 fn necks_of(casting: Plan) -> List<Size?> {
   levels = filling.metal_levels(casting)
-  necks.find_necks(casting, levels, feeding_of(casting), indexes(casting.segments.size))
+  necks.find_necks(casting, levels, supply_of(casting), indexes(casting.segments.size))
 }
 
 // Each section that's cut off, with the neck that's to blame.
-fn cut_off(casting: Plan) -> List<Text> {
+fn cut_off_in(casting: Plan) -> List<Text> {
   blamed = necks_of(casting)
-  feeding_of(casting).cut_off.map(index => {
+  cut_off(casting, supply_of(casting)).map(index => {
     section = casting.segments[index]
     neck = blamed[index] else return "{section.name} has no path"
     "{section.name} at {casting.segments[neck].name}"
@@ -36,8 +36,8 @@ fn bust(neck: Str, more: Str = "") -> Plan {
 }
 
 test "exactly the ratio is enough" {
-  expect cut_off(bust("40")) == []
-  expect cut_off(bust("39.999")) == ["head at neck"]
+  expect cut_off_in(bust("40")) == []
+  expect cut_off_in(bust("39.999")) == ["head at neck"]
 }
 
 test "the thickness that's needed isn't rounded down" {
@@ -49,21 +49,22 @@ test "the thickness that's needed isn't rounded down" {
 
 test "one thick path is enough, from either end, but thin ones don't add up" {
   around = "point bend 50 0 30\nrod a collar bend 45\nrod b bend crown"
-  expect cut_off(bust("10", "{around} 40")) == []
-  expect cut_off(bust("30", "{around} 35")) == ["head at b"]
+  expect cut_off_in(bust("10", "{around} 40")) == []
+  expect cut_off_in(bust("30", "{around} 35")) == ["head at b"]
 }
 
 test "a reservoir has to be thick enough itself" {
-  expect cut_off(bust("10", "point bulb 50 0 30\nreservoir bob crown bulb 40")) == []
-  expect cut_off(bust("10", "point bulb 50 0 90\nreservoir bob crown bulb 39")) == ["head at bob"]
-  expect cut_off(bust("10", "point bulb 50 0 30\nrod bob crown bulb 90")) == ["head at neck"]
+  expect cut_off_in(bust("10", "point bulb 50 0 30\nreservoir bob crown bulb 40")) == []
+  expect cut_off_in(bust("10", "point bulb 50 0 90\nreservoir bob crown bulb 39"))
+    == ["head at bob"]
+  expect cut_off_in(bust("10", "point bulb 50 0 30\nrod bob crown bulb 90")) == ["head at neck"]
 }
 
 test "a reservoir is blamed only if it rises the section's thickness above it" {
   bob = "reservoir bob crown bulb 39\npoint bulb 50 0"
-  expect cut_off(bust("10", "{bob} {each("30", "89.999")}")) == ["head at neck"]
-  expect cut_off(bust("10", "{bob} 90")) == ["head at bob"]
-  expect cut_off(bust("10", "{bob} 30 cup")) == ["head at bob"]
+  expect cut_off_in(bust("10", "{bob} {each("30", "89.999")}")) == ["head at neck"]
+  expect cut_off_in(bust("10", "{bob} 90")) == ["head at bob"]
+  expect cut_off_in(bust("10", "{bob} 30 cup")) == ["head at bob"]
 }
 
 // The way to a high reservoir is through a low one, and then along two rods.
@@ -84,13 +85,13 @@ fn beyond_low(low: Str, first: Str, second: Str) -> Plan {
 }
 
 test "the best path may run through a lower reservoir, which may be its neck" {
-  expect cut_off(beyond_low("39", "20", "30")) == ["head at first"]
-  expect cut_off(beyond_low("19", "20", "30")) == ["head at low"]
-  expect cut_off(beyond_low("39", "9", "30")) == ["head at neck"]
+  expect cut_off_in(beyond_low("39", "20", "30")) == ["head at first"]
+  expect cut_off_in(beyond_low("19", "20", "30")) == ["head at low"]
+  expect cut_off_in(beyond_low("39", "9", "30")) == ["head at neck"]
 }
 
 test "of equal necks beyond a lower reservoir, the nearest to the high one is blamed" {
-  expect cut_off(beyond_low(each("20", "39"), "20", "20")) == ["head at second"]
+  expect cut_off_in(beyond_low(each("20", "39"), "20", "20")) == ["head at second"]
 }
 
 test "the best path ends at the first reservoir that's high enough" {
@@ -110,25 +111,26 @@ test "the best path ends at the first reservoir that's high enough" {
       """,
   )
 
-  expect cut_off(casting) == ["head at link"]
+  expect cut_off_in(casting) == ["head at link"]
 }
 
 test "a reservoir or a path that stays empty feeds nothing" {
-  expect cut_off(bust("10", "point bulb 50 0 101\nreservoir bob crown bulb 90")) == ["head at neck"]
+  expect cut_off_in(bust("10", "point bulb 50 0 101\nreservoir bob crown bulb 90"))
+    == ["head at neck"]
   arch = "point arch 50 0 101\nrod a collar arch 50\nrod b arch crown 50"
-  expect cut_off(bust("10", arch)) == ["head at neck"]
-  expect cut_off(bust("40", "point a 9 0 0\npoint b 9 0 9\npiece loose a b 5"))
+  expect cut_off_in(bust("10", arch)) == ["head at neck"]
+  expect cut_off_in(bust("40", "point a 9 0 0\npoint b 9 0 9\npiece loose a b 5"))
     == ["loose has no path"]
 }
 
 test "a gradual taper is judged against the section, and not step by step" {
   more = "point tail 0 0 -50\npiece bun crown tail 60"
-  expect cut_off(bust("42", more)) == ["bun at neck"]
+  expect cut_off_in(bust("42", more)) == ["bun at neck"]
 }
 
 test "a ratio above 1 asks for a path that's thicker than the section" {
-  expect cut_off(Plan { ..bust("50"), ratio: 1.2 }) == ["head at neck"]
-  expect cut_off(Plan { ..bust("50"), ratio: 1.201 }) == ["neck at sprue", "head at neck"]
+  expect cut_off_in(Plan { ..bust("50"), ratio: 1.2 }) == ["head at neck"]
+  expect cut_off_in(Plan { ..bust("50"), ratio: 1.201 }) == ["neck at sprue", "head at neck"]
 }
 
 // A thigh that's 20 thick hangs from a sprue that's 80 thick.
@@ -146,11 +148,11 @@ fn leg(more: Str) -> Plan {
 
 test "a section isn't its own neck, whichever way round it's written" {
   casting = Plan { ..leg("piece shin {each("b c", "c b")} 20"), ratio: 1.2 }
-  expect cut_off(casting) == ["shin at thigh"]
+  expect cut_off_in(casting) == ["shin at thigh"]
 }
 
 test "a thin segment isn't blamed if there's a thicker way around it" {
-  expect cut_off(leg("""
+  expect cut_off_in(leg("""
     point bend 30 0 30
     point toe 0 0 0
     piece shin b c 20
@@ -162,18 +164,18 @@ test "a thin segment isn't blamed if there's a thicker way around it" {
 }
 
 test "of equal necks in a row, the one nearest the reservoir is blamed" {
-  expect cut_off(leg("piece shin b c 20\npoint toe 0 0 0\npiece foot c toe 50"))
+  expect cut_off_in(leg("piece shin b c 20\npoint toe 0 0 0\npiece foot c toe 50"))
     == ["foot at thigh"]
 }
 
 test "of equal necks at its two ends, the same one is blamed either way round" {
-  expect cut_off(leg("rod gate a c 20\npiece calf {each("b c", "c b")} 50")) == ["calf at thigh"]
+  expect cut_off_in(leg("rod gate a c 20\npiece calf {each("b c", "c b")} 50")) == ["calf at thigh"]
 }
 
 test "a section at the cup is its own reservoir, which a ratio above 1 finds too thin" {
   casting = upright("point mouth 0 0 100 cup\npoint base 0 0 0\npiece post mouth base 20")
-  expect cut_off(Plan { ..casting, ratio: 1 }) == []
-  expect cut_off(Plan { ..casting, ratio: 1.2 }) == ["post at post"]
+  expect cut_off_in(Plan { ..casting, ratio: 1 }) == []
+  expect cut_off_in(Plan { ..casting, ratio: 1.2 }) == ["post at post"]
 }
 
 fn drawn(seed: u64) -> List<Plan> {
@@ -205,7 +207,7 @@ test "the neck that's blamed doesn't depend on which way round segments are writ
 test "a section is cut off just where a slow search says" (sketch: Sketch) {
   casting = sketch.plan()
   levels = filling.metal_levels(casting)
-  feeding = feeding_of(casting)
+  found = cut_off(casting, supply_of(casting))
   blamed = necks_of(casting)
   for index, bar in sketch.bars {
     will_do = sketch.bars.map(other => {
@@ -224,8 +226,8 @@ test "a section is cut off just where a slow search says" (sketch: Sketch) {
       if will_do[at] and holds_spare and ends.any(end => reached.has(end)) { has_supply = true }
     }
 
-    expect feeding.cut_off.has(index) == (bar.role is :piece and not has_supply)
-    if feeding.cut_off.has(index) and blamed[index] is some(neck) {
+    expect found.has(index) == (bar.role is :piece and not has_supply)
+    if found.has(index) and blamed[index] is some(neck) {
       expect sketch.bars[neck].gauge * 4 < bar.gauge * sketch.ratio
     }
   }

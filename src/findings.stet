@@ -1,6 +1,6 @@
 // Runs every check on a plan.
 import ./escape { lets_air_out, lets_wax_out }
-import ./feeding { Feeding, is_cut_off, is_fed }
+import ./feeding { Supply, is_cut_off, is_fed }
 import ./filling { holds_metal, is_covered, is_filled, is_unfilled, spills_at }
 import ./head { Head, has_head, lacks_head }
 import ./necks { find_necks, is_to_blame }
@@ -18,8 +18,9 @@ pub data Findings {
   undrained_wax: List<Pocket>,
   unfilled: List<Size>,  // Segments.
   spills: List<Size>,    // Points.
-  feeding: Feeding,
-  necks: List<Size?>,  // For each section that's cut off, the segment to blame.
+  supply: Supply,
+  cut_off: List<Size>,  // Segments.
+  necks: List<Size?>,   // For each section that's cut off, the segment to blame.
   head: Head,
 }
 
@@ -28,7 +29,7 @@ pub fn Findings.trouble_count(self) -> Int {
     + @undrained_wax.size
     + @unfilled.size
     + @spills.size
-    + @feeding.cut_off.size
+    + @cut_off.size
     + @head.too_little.size
 }
 
@@ -76,7 +77,7 @@ pub fn examine(plan: Plan) -> Findings {
   claim every point in 0..plan.points.size { result.spills.has(point) == spills_at(plan, point) }
   claim every index, segment in plan.segments {
     result.unfilled.has(index) == is_unfilled(plan, segment)
-      and result.feeding.cut_off.has(index) == is_cut_off(plan, segment)
+      and result.cut_off.has(index) == is_cut_off(plan, segment)
       and result.head.too_little.has(index) == lacks_head(plan, segment)
   }
 
@@ -96,7 +97,7 @@ pub fn examine(plan: Plan) -> Findings {
 
   claim is_ascending(result.unfilled)
     and is_ascending(result.spills)
-    and is_ascending(result.feeding.cut_off)
+    and is_ascending(result.cut_off)
     and is_ascending(result.head.too_little)
   claim result.trouble_count()
     == result.trapped_air.size
@@ -106,10 +107,9 @@ pub fn examine(plan: Plan) -> Findings {
       + plan.segments.count(section => is_cut_off(plan, section))
       + plan.segments.count(section => lacks_head(plan, section))
 
-  claim result.necks.size == result.feeding.cut_off.size
-    and every i, index in result.feeding.cut_off {
-      index < plan.segments.size and is_to_blame(plan, result.necks[i], plan.segments[index])
-    }
+  claim result.necks.size == result.cut_off.size and every i, index in result.cut_off {
+    index < plan.segments.size and is_to_blame(plan, result.necks[i], plan.segments[index])
+  }
 
   claim result.head.reservoirs.size == plan.segments.size
   claim every index, section in plan.segments {
@@ -123,7 +123,8 @@ pub fn examine(plan: Plan) -> Findings {
   undrained_wax = find_pockets(plan, escape.melt_out_depths(plan), wax)
   unfilled = filling.unfilled(plan, levels)
   spills = filling.spills(plan, levels)
-  supply = feeding.trace_feeding(plan, levels)
+  supply = feeding.whole_supply(plan, levels)
+  cut_off = feeding.cut_off(plan, supply)
   prove trapped_air.is_empty() == is_vented(plan)
   prove undrained_wax.is_empty() == is_drained(plan)
   Findings {
@@ -135,8 +136,9 @@ pub fn examine(plan: Plan) -> Findings {
     undrained_wax,
     unfilled,
     spills,
-    feeding: supply,
-    necks: find_necks(plan, levels, supply, supply.cut_off),
+    supply,
+    cut_off,
+    necks: find_necks(plan, levels, supply, cut_off),
     head: head.check_head(plan, levels),
   }
 }

@@ -21,7 +21,7 @@ test "a separate tree in the same mold neither adds trouble to a tree, nor hides
     expect both.undrained_wax.filter(pocket => pocket.points[0] < points) == alone.undrained_wax
     expect both.unfilled.filter(index => index < segments) == alone.unfilled
     expect both.spills.filter(point => point < points) == alone.spills
-    expect both.feeding.cut_off.filter(index => index < segments) == alone.feeding.cut_off
+    expect both.cut_off.filter(index => index < segments) == alone.cut_off
     expect both.head.too_little.filter(index => index < segments) == alone.head.too_little
   }
 }

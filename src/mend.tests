@@ -200,8 +200,8 @@ test "a mended plan reads back, and has no trouble that a mend cures or that's n
     (before, after) = (examine(given), examine(mended))
     expect after.trapped_air.is_empty() and after.undrained_wax.is_empty()
     expect after.unfilled == before.unfilled and after.spills == before.spills
-    was_short = before.feeding.cut_off + before.head.too_little
-    expect (after.feeding.cut_off + after.head.too_little).all(index => was_short.has(index))
+    was_short = before.cut_off + before.head.too_little
+    expect (after.cut_off + after.head.too_little).all(index => was_short.has(index))
 
     if before.trouble_count() == 0 { expect printed == text }
     if after.trouble_count() == 0 { expect mend(mended) == mended }

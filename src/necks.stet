@@ -2,7 +2,7 @@
 // path to a reservoir that's high enough for it, since thickening the way to a lower one is no
 // cure.
 import ./feeding {
-  Feeding, can_feed, carries, has_supply, is_cut_off, is_narrowest, is_reservoir_at, narrows_supply,
+  Supply, can_feed, carries, has_supply, is_cut_off, is_narrowest, is_reservoir_at, narrows_supply,
   supplies,
 }
 import ./filling { are_metal_levels, fills }
@@ -54,7 +54,7 @@ pub proof fn blame_is_fair(plan: Plan, neck: Segment, section: Segment) {
 }
 
 // The neck to blame for each of `sections`.
-pub fn find_necks(plan: Plan, levels: [Int?], supply: Feeding, sections: [Size]) -> List<Size?> {
+pub fn find_necks(plan: Plan, levels: [Int?], supply: Supply, sections: [Size]) -> List<Size?> {
   proved require are_metal_levels(plan, levels)
   proved require every index in sections {
     index < plan.segments.size

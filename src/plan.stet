@@ -95,6 +95,10 @@ pub fn Plan.is_reservoir(self, segment: Segment) -> Bool {
   segment.role is :reservoir or @ends_at_cup(segment)
 }
 
+pub fn Plan.reservoirs(self) -> List<Size> {
+  indexes(@segments.size).filter(index => @is_reservoir(@segments[index]))
+}
+
 // The height of a segment's higher end, in the pouring position.
 pub fn Plan.top(self, segment: Segment) -> Int {
   max(height(@points[segment.from].position, @pour), height(@points[segment.to].position, @pour))

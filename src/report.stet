@@ -54,7 +54,7 @@ spec fn lays_out(text: [u8], layout: Layout, plan: Plan, found: Findings) -> Boo
     and name_tops(layout.undrained_wax, plan, found.undrained_wax)
     and name_unfilled(layout.unfilled, plan, found.unfilled)
     and name_spills(layout.spills, plan, found.spills)
-    and name_cut_off(layout.cut_off, plan, found.feeding.cut_off, found.necks)
+    and name_cut_off(layout.cut_off, plan, found.cut_off, found.necks)
     and name_too_little_head(layout.too_little_head, plan, found.head)
 }
 
@@ -131,8 +131,8 @@ pub fn describe(plan: Plan, found: Findings, traced_points: [Size]) -> Text {
   unfilled =
     found.unfilled.map(index => unfilled_line(plan, found.levels, highest, plan.segments[index]))
   spills = found.spills.map(point => spill_line(plan, found.levels, point))
-  cut_off = List.filled_by(found.feeding.cut_off.size, at => {
-    cut_off_line(plan, plan.segments[found.feeding.cut_off[at]], found.necks[at])
+  cut_off = List.filled_by(found.cut_off.size, at => {
+    cut_off_line(plan, plan.segments[found.cut_off[at]], found.necks[at])
   })
 
   too_little_head = found.head.too_little.map(index => {
@@ -164,7 +164,7 @@ pub fn describe(plan: Plan, found: Findings, traced_points: [Size]) -> Text {
   prove name_tops(layout.undrained_wax, plan, found.undrained_wax)
   prove name_unfilled(layout.unfilled, plan, found.unfilled)
   prove name_spills(layout.spills, plan, found.spills)
-  prove name_cut_off(layout.cut_off, plan, found.feeding.cut_off, found.necks)
+  prove name_cut_off(layout.cut_off, plan, found.cut_off, found.necks)
   prove name_too_little_head(layout.too_little_head, plan, found.head)
   prove lays_out(text, layout, plan, found)
   text

@@ -1,6 +1,6 @@
 // Spells out the paths that metal, air and wax take to and from one point.
 import unicode
-import ./feeding { routes_to }
+import ./feeding { Supply, supply_from }
 import ./findings { Findings }
 import ./plan { Amount, Plan, Segment, plain }
 import ./routes { Route, Walk, follow }
@@ -11,7 +11,7 @@ pub fn describe_paths(plan: Plan, found: Findings, point: Size) -> Text {
     ["  filling", way_in(plan, found.metal, point)],
     ["  venting", way_out(plan, found.air, point)],
     ["  draining", way_out(plan, found.wax, point)],
-    ["  feeding", supply(plan, found, point)],
+    ["  feeding", feeding_path(plan, found, point)],
   ]
 
   "Paths at {plan.points[point].name}\n{unicode.format_table(rows, [])}\n"
@@ -31,16 +31,15 @@ fn way_out(plan: Plan, ways: [Route], point: Size) -> Text {
 
 // Where a section ends at the point, the reservoir has to be high enough for it. The search is made
 // again only if the thickest path of all is from one that isn't.
-fn supply(plan: Plan, found: Findings, point: Size) -> Text {
-  thickest =
-    source_of(plan, found.feeding.reservoirs, found.feeding.routes, point) else return no_path
+fn feeding_path(plan: Plan, found: Findings, point: Size) -> Text {
+  thickest = source_of(plan, found.supply, point) else return no_path
   section = thickest_section(plan, point) else return thickest.text(plan)
   needed = standing_needed(plan, section)
   if standing(plan, thickest.reservoir) >= needed { return thickest.text(plan) }
 
-  will_do = plan.segments.map(segment => standing(plan, segment) >= needed)
-  (reservoirs, routes) = routes_to(plan, found.levels, will_do)
-  high = source_of(plan, reservoirs, routes, point) else panic("metal comes from a cup")
+  high_enough = plan.reservoirs().filter(index => standing(plan, plan.segments[index]) >= needed)
+  supply = supply_from(plan, found.levels, high_enough)
+  high = source_of(plan, supply, point) else panic("metal comes from a cup")
   high.text(plan)
 }
 
@@ -54,10 +53,14 @@ fn thickest_section(plan: Plan, point: Size) -> Segment? {
 // A reservoir, and the path to it.
 data Source { reservoir: Segment, walk: Walk, narrowest: Amount }
 
-fn source_of(plan: Plan, reservoirs: [Size?], routes: [Route], point: Size) -> Source? {
-  walk = try follow(plan, routes, point)
-  index = reservoirs[walk.end()] else panic("a feeding path ends at a reservoir")
-  Source { reservoir: plan.segments[index], walk, narrowest: Amount.units(routes[point].width) }
+fn source_of(plan: Plan, supply: Supply, point: Size) -> Source? {
+  walk = try follow(plan, supply.routes, point)
+  index = supply.reservoirs[walk.end()] else panic("a feeding path ends at a reservoir")
+  Source {
+    reservoir: plan.segments[index],
+    walk,
+    narrowest: Amount.units(supply.routes[point].width),
+  }
 }
 
 fn Source.text(self, plan: Plan) -> Text {

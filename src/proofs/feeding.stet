@@ -1,4 +1,4 @@
-// The invariant and lemmas for the proof of `trace_feeding`.
+// The invariant and lemmas for the proofs of `whole_supply` and `cut_off`.
 part of feeding
 
 spec fn is_full_reservoir_at(plan: Plan, index: Int, point: Int) -> Bool {
@@ -7,14 +7,22 @@ spec fn is_full_reservoir_at(plan: Plan, index: Int, point: Int) -> Bool {
     and fills(plan, plan.segments[index])
 }
 
-// Each point has the thickest of its full reservoirs among the first `count` segments.
-spec fn are_thickest(plan: Plan, thickest: [Size?], count: Int) -> Bool {
+// Whether `sources` has each of the plan's reservoirs, and nothing else.
+spec fn are_all_reservoirs(plan: Plan, sources: [Size]) -> Bool {
+  (every index in sources { index < plan.segments.size })
+    and every index, segment in plan.segments {
+      sources.has(index) == is_reservoir_at(plan, segment, segment.from)
+    }
+}
+
+// Each point has the thickest of its full reservoirs among the segments `sources`.
+spec fn are_thickest(plan: Plan, thickest: [Size?], sources: [Int]) -> Bool {
   thickest.size == plan.points.size
     and (every point, found in thickest {
       if found is some(best) { is_full_reservoir_at(plan, best, point) }
     })
     and every point, found in thickest {
-      every index in 0..count {
+      every index in sources {
         if is_full_reservoir_at(plan, index, point) {
           found is some(best) and plan.segments[best].thickness >= plan.segments[index].thickness
         }
@@ -25,7 +33,7 @@ spec fn are_thickest(plan: Plan, thickest: [Size?], count: Int) -> Bool {
 // The course's widths are the thicknesses of the segments and reservoirs that fill.
 spec fn is_feeding_course(plan: Plan, reservoirs: [Size?], course: Course) -> Bool {
   routes.fits(plan, course)
-    and are_thickest(plan, reservoirs, plan.segments.size)
+    and are_thickest(plan, reservoirs, range_list(0, plan.segments.size))
     and (every point, reservoir in reservoirs {
       course.goals[point]
         == if reservoir is some(index) { plan.segments[index].thickness.units } else { 0 }
@@ -49,20 +57,19 @@ spec fn are_widest(plan: Plan, course: Course, found: [Route]) -> Bool {
     }
 }
 
+pub spec fn is_whole_supply(plan: Plan, supply: Supply) -> Bool {
+  supply.routes.size == plan.points.size and any course: Course {
+    is_feeding_course(plan, supply.reservoirs, course) and are_widest(plan, course, supply.routes)
+  }
+}
+
 // The search's widths say whether any path feeds `section`.
-proof fn judges(
-  plan: Plan,
-  reservoirs: [Size?],
-  course: Course,
-  found: [Route],
-  section: Segment,
-  needed: Int,
-) {
+proof fn judges(plan: Plan, supply: Supply, section: Segment, needed: Int) {
   require section.from < plan.points.size and section.to < plan.points.size
   require needed > 0
     and (needed - 1) * 1000 < plan.ratio.units * section.thickness.units <= needed * 1000
-  require is_feeding_course(plan, reservoirs, course) and are_widest(plan, course, found)
-  claim (max(found[section.from].width, found[section.to].width) < needed)
+  require is_whole_supply(plan, supply)
+  claim (max(supply.routes[section.from].width, supply.routes[section.to].width) < needed)
     == every path: Path { not feeds(plan, path, section) }
 }
 
@@ -79,7 +86,26 @@ proof fn leads_is_supplies(
 }
 
 // What limits the route from the section's better end is its narrowest.
-proof fn limits(
+proof fn limits(plan: Plan, supply: Supply, section: Segment, end: Int, neck: Size?) {
+  require section.from < plan.points.size and section.to < plan.points.size
+  require (end == section.from or end == section.to) and is_whole_supply(plan, supply)
+  claim if supply.routes[end].width
+        == max(supply.routes[section.from].width, supply.routes[section.to].width)
+      and names(supply.reservoirs, supply.routes[end], neck) {
+    is_narrowest(plan, neck, section)
+  } by {
+    prove every course: Course {
+      if is_feeding_course(plan, supply.reservoirs, course)
+          and are_widest(plan, course, supply.routes) {
+        is_narrowest(plan, neck, section)
+      }
+    } by {
+      limits_on_course(plan, supply.reservoirs, course, supply.routes, section, end, neck)
+    }
+  }
+}
+
+proof fn limits_on_course(
   plan: Plan,
   reservoirs: [Size?],
   course: Course,
