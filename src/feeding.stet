@@ -59,23 +59,23 @@ pub spec fn has_supply(plan: Plan, segment: Segment, width: Int) -> Bool {
   }
 }
 
-// The section has a path as thick as the neck, and none that's thicker. The neck is that path's
-// reservoir, or else is on it and has a thicker supply of its own.
-pub spec fn narrows_supply(plan: Plan, neck: Int, section: Segment) -> Bool {
-  if not 0 <= neck < plan.segments.size { return false }
+// The section has a path as thick as the segment `narrowest`, and none that's thicker. That segment
+// is the path's reservoir, or else is on it and has a thicker supply of its own.
+pub spec fn narrows_supply(plan: Plan, narrowest: Int, section: Segment) -> Bool {
+  if not 0 <= narrowest < plan.segments.size { return false }
 
-  segment = plan.segments[neck]
+  segment = plan.segments[narrowest]
   width = segment.thickness.units
   not has_supply(plan, section, width + 1) and any path: Path {
     (supplies(plan, path, section.from, width) or supplies(plan, path, section.to, width))
       and ((is_reservoir_at(plan, segment, end_of(path)) and fills(plan, segment))
-        or (path.segments.has(neck) and has_supply(plan, segment, width + 1)))
+        or (path.segments.has(narrowest) and has_supply(plan, segment, width + 1)))
   }
 }
 
-// There's no neck only if no path of metal leads to a reservoir at all.
-pub spec fn is_narrowest(plan: Plan, neck: Size?, section: Segment) -> Bool {
-  if neck is some(index) {
+// There's none only if no path of metal leads to a reservoir at all.
+pub spec fn is_narrowest(plan: Plan, narrowest: Size?, section: Segment) -> Bool {
+  if narrowest is some(index) {
     narrows_supply(plan, index, section)
   } else {
     not has_supply(plan, section, 1)
@@ -163,7 +163,7 @@ fn better_route(section: Segment, found: [Route]) -> Route {
 }
 
 // The thinnest segment on the section's thickest path to any reservoir, or none if no path of metal
-// leads to one.
+// leads to one. That reservoir may be too low, so this isn't always the section's neck.
 pub fn Supply.narrowest(self, section: Segment) -> Size? {
   match better_route(section, @routes).narrowest {
     :segment(index) => index

@@ -1,12 +1,22 @@
 // Which segment is to blame for a section that's cut off. It's the neck of the section's thickest
 // path to a reservoir that's high enough for it, since thickening the way to a lower one is no
 // cure.
+//
+// Where several such paths are equally thick, the one that the section's Supply takes is preferred.
+// So its narrowest segment is tried first, and is the neck if a high enough reservoir lies beyond
+// it. Only the sections that are left need a NeckSearch.
+//
+// Neither step can replace the other. A Supply knows nothing of head. A NeckSearch would find a
+// true neck wherever there's one, but it breaks ties by the order of segments, and a Supply by that
+// of points and by the length of paths, so some reports would blame another segment.
 import ./feeding {
   Supply, can_feed, carries, has_supply, is_cut_off, is_narrowest, is_reservoir_at, narrows_supply,
   supplies,
 }
 import ./filling { are_metal_levels, fills }
-import ./junctions { Junctions, either_draws, is_neck_for, is_neck_of, supply_heights }
+import ./neck_search {
+  NeckSearch, either_draws, has_standing_beyond, is_narrowest_to_standing, standings_beyond,
+}
 import ./plan { Plan, Segment, indexes }
 import ./reach { are_linked, is_within, links }
 import ./routes { Path, end_of }
@@ -24,7 +34,7 @@ pub spec fn has_high_supply(plan: Plan, segment: Segment, width: Int, section: S
 
 // A path that's as thick as the neck leads to it from the section. The neck is a reservoir that's
 // high enough, or has a thicker path to one. The section has no such path.
-pub spec fn holds_back(plan: Plan, neck: Segment, section: Segment) -> Bool {
+pub spec fn is_neck(plan: Plan, neck: Segment, section: Segment) -> Bool {
   width = neck.thickness.units
   fills(plan, neck)
     and (are_linked(plan, width, section.from, neck.from)
@@ -36,7 +46,7 @@ pub spec fn holds_back(plan: Plan, neck: Segment, section: Segment) -> Bool {
 // No neck is blamed only if no path of metal leads to a reservoir at all.
 pub spec fn is_to_blame(plan: Plan, neck: Size?, section: Segment) -> Bool {
   if neck is some(index) {
-    index < plan.segments.size and holds_back(plan, plan.segments[index], section)
+    index < plan.segments.size and is_neck(plan, plan.segments[index], section)
   } else {
     not has_supply(plan, section, 1)
   }
@@ -46,7 +56,7 @@ pub spec fn is_to_blame(plan: Plan, neck: Size?, section: Segment) -> Bool {
 // own way when it draws its metal from elsewhere.
 pub proof fn blame_is_fair(plan: Plan, neck: Segment, section: Segment) {
   require plan.segments.has(neck) and plan.segments.has(section)
-  require holds_back(plan, neck, section) and is_cut_off(plan, section)
+  require is_neck(plan, neck, section) and is_cut_off(plan, section)
   claim not can_feed(plan, neck, section)
   claim if neck == section { is_at_cup(plan, section) }
 
@@ -66,37 +76,37 @@ pub fn find_necks(plan: Plan, levels: [Int?], supply: Supply, sections: [Size]) 
 
   if sections.is_empty() { return [] }
 
-  // The neck of the thickest path to any reservoir is kept if it leads to one that's high enough.
-  heights = supply_heights(plan, levels)
-  wanted = sections.map(index => standing_needed(plan, plan.segments[index]))
+  beyond = standings_beyond(plan, levels)
+  needed = sections.map(index => standing_needed(plan, plan.segments[index]))
   var necks = sections.map(index => supply.narrowest(plan.segments[index]))
-  var misled =
-    indexes(sections.size).filter(at => necks[at] is some(neck) and heights[neck] < wanted[at])
-  prove every at, index in sections { is_wanted(plan, plan.segments[index], wanted[at]) }
+  var left = indexes(sections.size)
+    .filter(at => necks[at] is some(narrowest) and beyond[narrowest] < needed[at])
+  prove every at, index in sections { is_standing_needed(plan, plan.segments[index], needed[at]) }
   prove every at, index in sections {
-    if not misled.has(at) { is_to_blame(plan, necks[at], plan.segments[index]) }
+    if not left.has(at) { is_to_blame(plan, necks[at], plan.segments[index]) }
   } by {
-    if necks[at] is some(neck) {
-      narrowest_holds_back(plan, neck, plan.segments[index], wanted[at])
+    if necks[at] is some(narrowest) {
+      narrowest_is_neck(plan, narrowest, plan.segments[index], needed[at])
     }
   }
 
-  if misled.is_empty() { return necks }
+  if left.is_empty() { return necks }
 
-  misled.sort_by_int(at => wanted[at])
-  var pools = Junctions(plan, levels, heights)
+  // The search has to be asked for the lowest standing first.
+  left.sort_by_int(at => needed[at])
+  var search = NeckSearch(plan, levels, beyond)
   spec var asked = no_reservoir
-  for turn, at in misled {
-    invariant every later in misled[turn..] { asked <= wanted[later] }
+  for turn, at in left {
+    invariant every later in left[turn..] { asked <= needed[later] }
     invariant every other, index in sections {
-      misled[turn..].has(other) or is_to_blame(plan, necks[other], plan.segments[index])
+      left[turn..].has(other) or is_to_blame(plan, necks[other], plan.segments[index])
     }
 
     section = plan.segments[sections[at]]
-    proof junctions.stay_ready(plan, pools, asked, wanted[at])
-    spec asked = wanted[at]
-    neck = pools.neck(plan, section, wanted[at]) else panic("a section with a neck has metal")
-    proof neck_holds_back(plan, plan.segments[neck], section, wanted[at])
+    proof neck_search.stay_ready(plan, search, asked, needed[at])
+    spec asked = needed[at]
+    neck = search.neck(plan, section, needed[at]) else panic("a section with a neck has metal")
+    proof searched_is_neck(plan, plan.segments[neck], section, needed[at])
     necks[at] = neck
   }
 

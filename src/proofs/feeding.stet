@@ -86,21 +86,21 @@ proof fn leads_is_supplies(
 }
 
 // What limits the route from the section's better end is its narrowest.
-proof fn limits(plan: Plan, supply: Supply, section: Segment, end: Int, neck: Size?) {
+proof fn limits(plan: Plan, supply: Supply, section: Segment, end: Int, narrowest: Size?) {
   require section.from < plan.points.size and section.to < plan.points.size
   require (end == section.from or end == section.to) and is_whole_supply(plan, supply)
   claim if supply.routes[end].width
         == max(supply.routes[section.from].width, supply.routes[section.to].width)
-      and names(supply.reservoirs, supply.routes[end], neck) {
-    is_narrowest(plan, neck, section)
+      and names(supply.reservoirs, supply.routes[end], narrowest) {
+    is_narrowest(plan, narrowest, section)
   } by {
     prove every course: Course {
       if is_feeding_course(plan, supply.reservoirs, course)
           and are_widest(plan, course, supply.routes) {
-        is_narrowest(plan, neck, section)
+        is_narrowest(plan, narrowest, section)
       }
     } by {
-      limits_on_course(plan, supply.reservoirs, course, supply.routes, section, end, neck)
+      limits_on_course(plan, supply.reservoirs, course, supply.routes, section, end, narrowest)
     }
   }
 }
@@ -112,19 +112,19 @@ proof fn limits_on_course(
   found: [Route],
   section: Segment,
   end: Int,
-  neck: Size?,
+  narrowest: Size?,
 ) {
   require section.from < plan.points.size and section.to < plan.points.size
   require end == section.from or end == section.to
   require is_feeding_course(plan, reservoirs, course) and are_widest(plan, course, found)
   claim if found[end].width == max(found[section.from].width, found[section.to].width)
-      and names(reservoirs, found[end], neck) {
-    is_narrowest(plan, neck, section)
+      and names(reservoirs, found[end], narrowest) {
+    is_narrowest(plan, narrowest, section)
   }
 
   route = found[end]
   if route.width == max(found[section.from].width, found[section.to].width)
-      and names(reservoirs, route, neck) {
+      and names(reservoirs, route, narrowest) {
     prove every path: Path {
       not supplies(plan, path, section.from, route.width + 1)
         and not supplies(plan, path, section.to, route.width + 1)
@@ -132,19 +132,19 @@ proof fn limits_on_course(
 
     prove every path: Path {
       if leads(plan, course, path, end, route.width) and is_limited(plan, course, path, route) {
-        is_narrowest(plan, neck, section)
+        is_narrowest(plan, narrowest, section)
       }
     } by {
-      limits_along(plan, reservoirs, course, route, section, path, end, neck)
+      limits_along(plan, reservoirs, course, route, section, path, end, narrowest)
     }
   }
 }
 
-// Whether `neck` is the segment, or the reservoir, that `route` has as its narrowest.
-spec fn names(reservoirs: [Size?], route: Route, neck: Size?) -> Bool {
+// Whether `narrowest` is the segment, or the reservoir, that `route` has as its narrowest.
+spec fn names(reservoirs: [Size?], route: Route, narrowest: Size?) -> Bool {
   match route.narrowest {
-    :segment(index) => neck == index
-    :goal(point) => point < reservoirs.size and neck == reservoirs[point]
+    :segment(index) => narrowest == index
+    :goal(point) => point < reservoirs.size and narrowest == reservoirs[point]
   }
 }
 
@@ -156,13 +156,13 @@ proof fn limits_along(
   section: Segment,
   path: Path,
   end: Int,
-  neck: Size?,
+  narrowest: Size?,
 ) {
-  require is_feeding_course(plan, reservoirs, course) and names(reservoirs, route, neck)
+  require is_feeding_course(plan, reservoirs, course) and names(reservoirs, route, narrowest)
   require end == section.from or end == section.to
   require leads(plan, course, path, end, route.width) and is_limited(plan, course, path, route)
   require not has_supply(plan, section, route.width + 1)
-  claim is_narrowest(plan, neck, section)
+  claim is_narrowest(plan, narrowest, section)
 
   if route.width > 0 {
     leads_is_supplies(plan, reservoirs, course, path, end, route.width)

@@ -2,14 +2,14 @@
 part of necks
 
 // The reservoirs that are high enough for `section` are those that stand at `least` or higher.
-spec fn is_wanted(plan: Plan, section: Segment, least: Int) -> Bool {
+spec fn is_standing_needed(plan: Plan, section: Segment, least: Int) -> Bool {
   plan.segments.has(section) and least > no_reservoir and every segment in plan.segments {
     is_high_enough(plan, segment, section) == (standing_of(plan, segment) >= least)
   }
 }
 
 proof fn draws_is_supply(plan: Plan, segment: Segment, width: Int, section: Segment, least: Int) {
-  require is_wanted(plan, section, least)
+  require is_standing_needed(plan, section, least)
   claim either_draws(plan, segment, width, least) == has_high_supply(plan, segment, width, section)
 
   prove every source in plan.segments {
@@ -20,14 +20,14 @@ proof fn draws_is_supply(plan: Plan, segment: Segment, width: Int, section: Segm
             or are_linked(plan, width, segment.to, source.from)))
     }
   } by {
-    junctions.within_is_drawn(plan, source, segment, width)
+    neck_search.within_is_drawn(plan, source, segment, width)
   }
 }
 
-proof fn neck_holds_back(plan: Plan, neck: Segment, section: Segment, least: Int) {
-  require plan.segments.has(neck) and is_wanted(plan, section, least)
-  require is_neck_of(plan, neck, section, least)
-  claim holds_back(plan, neck, section)
+proof fn searched_is_neck(plan: Plan, neck: Segment, section: Segment, least: Int) {
+  require plan.segments.has(neck) and is_standing_needed(plan, section, least)
+  require is_narrowest_to_standing(plan, neck, section, least)
+  claim is_neck(plan, neck, section)
 
   draws_is_supply(plan, section, neck.thickness.units + 1, section, least)
 }
@@ -57,10 +57,10 @@ proof fn is_on_the_way(plan: Plan, index: Int, path: Path, start: Int) {
   reach.links_through(plan, width, start, neck.to, neck.from)
 }
 
-proof fn narrowest_holds_back(plan: Plan, index: Int, section: Segment, least: Int) {
-  require narrows_supply(plan, index, section) and is_wanted(plan, section, least)
-  claim if is_neck_for(plan, plan.segments[index], least) {
-    holds_back(plan, plan.segments[index], section)
+proof fn narrowest_is_neck(plan: Plan, index: Int, section: Segment, least: Int) {
+  require narrows_supply(plan, index, section) and is_standing_needed(plan, section, least)
+  claim if has_standing_beyond(plan, plan.segments[index], least) {
+    is_neck(plan, plan.segments[index], section)
   }
 
   neck = plan.segments[index]
@@ -86,12 +86,12 @@ proof fn narrowest_holds_back(plan: Plan, index: Int, section: Segment, least: I
 
 // The way to the neck, and the way on from it, make a path that's just as thick as it is.
 proof fn has_neck_supply(plan: Plan, neck: Segment, section: Segment) {
-  require plan.segments.has(neck) and plan.segments.has(section) and holds_back(plan, neck, section)
+  require plan.segments.has(neck) and plan.segments.has(section) and is_neck(plan, neck, section)
   claim has_high_supply(plan, section, neck.thickness.units, section)
 
   width = neck.thickness.units
   reach.links_ends(plan, width, neck)
-  if is_high_enough(plan, neck, section) { junctions.within_is_drawn(plan, neck, section, width) }
+  if is_high_enough(plan, neck, section) { neck_search.within_is_drawn(plan, neck, section, width) }
   prove every source in plan.segments {
     if is_high_enough(plan, source, section) and is_within(plan, source, neck, width + 1) {
       is_within(plan, source, section, width)
