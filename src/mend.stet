@@ -52,7 +52,11 @@ fn with_fewest_openings(plan: Plan) -> Plan {
   }
 
   mended = add_channels(plan)
-  if plan.vents_to is none or openings(mended) == openings(plan) { return mended }
+  if plan.vents_to is none { return mended }
+
+  // No mend takes an opening away, so one that adds none can't be bettered. Stopping here saves
+  // making the whole mend a second time.
+  if openings(mended) == openings(plan) { return mended }
 
   // A vent's own opening may drain wax too, so joining it can cost a drain, and a vent for that.
   unjoined = add_channels(Plan { ..plan, vents_to: none }) catch TooLarge(_) { return mended }

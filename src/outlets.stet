@@ -1,5 +1,5 @@
 // Gives each pocket of air a vent, and each pocket of wax a drain.
-import ./channels { Channel, Kind, are_attached, attach, is_harmless }
+import ./channels { Channel, End, Kind, are_attached, attach, is_harmless }
 import ./escape { air_routes, lets_air_out, lets_wax_out, melt_out_depths, wax_routes }
 import ./findings { is_drained, is_vented }
 import ./growth { ends_as_told, fills_alike, is_extended }
@@ -33,9 +33,9 @@ pub fn add_vents(take plan: Plan) -> Plan {
   highest = plan.cups().map(cup => heights[cup]).max() else panic("a plan has a cup")
   trapped_air = find_pockets(plan, heights, air_routes(plan))
   cups = cups_to_join(plan, trapped_air)
-  vents = outlets(plan, trapped_air, cups, plan.pour, highest)
+  vents = vents_for(plan, trapped_air, cups, highest)
   vented = attach(plan, :vent, vents)
-  proof vents_clear(before, vented, heights, trapped_air, cups, vents)
+  proof vents_clear(before, vented, heights, trapped_air, vents)
   vented
 }
 
@@ -49,10 +49,9 @@ pub fn add_drains(take plan: Plan, depth: Int) -> Plan {
   down = Vector { x: -plan.melt_out.x, y: -plan.melt_out.y, z: -plan.melt_out.z }
   depths = melt_out_depths(plan)
   undrained_wax = find_pockets(plan, depths, wax_routes(plan))
-  no_cups = List<Size?>.filled(undrained_wax.size, none)
-  drains = outlets(plan, undrained_wax, no_cups, down, depth)
+  drains = drains_for(plan, undrained_wax, down, depth)
   drained = attach(plan, :drain, drains)
-  proof drains_clear(before, drained, depths, undrained_wax, no_cups, down, drains)
+  proof drains_clear(before, drained, depths, undrained_wax, down, drains)
   drained
 }
 
@@ -73,37 +72,64 @@ fn cups_to_join(plan: Plan, trapped_air: [Pocket]) -> List<Size?> {
   trapped_air.map(pocket => if is_joinable[pocket.points[0]] { some(cup) } else { none })
 }
 
-// A channel from the top of each pocket. It runs to the pocket's cup if it has one in `cups`, or
-// else to a new point that has a height of at least `goal` along `way`.
-fn outlets(plan: Plan, pockets: [Pocket], cups: [Size?], way: Up, goal: Int) -> List<Channel> {
-  proved require cups.size == pockets.size
-  proved require every pocket in pockets {
-    pocket.points.size > 0 and pocket.points[0] < plan.points.size
+// A vent from the top of each pocket. It runs to the pocket's cup if it has one in `cups`, or else
+// rises to the height `goal`.
+fn vents_for(plan: Plan, pockets: [Pocket], cups: [Size?], goal: Int) -> List<Channel> {
+  proved require cups.size == pockets.size and have_tops(plan, pockets)
+  claim lead_out(plan, pockets, plan.pour, result)
+  claim every i, vent in result {
+    match vent.end {
+      :new_point(end) => cups[i] is none and height_of(end, plan.pour) >= goal
+      :cup(cup) => cups[i] == cup
+    }
   }
 
-  claim lead_out(plan, pockets, cups, way, result)
-  claim every channel in result {
-    if channel.end is :new_point(end) { height_of(end, way) >= goal }
-  }
-
-  step = straight_step(way)
-  var space = Space(plan), found = List<Channel>()
+  var space = Space(plan), vents = List<Channel>()
   for at, pocket in pockets {
-    invariant lead_out(plan, pockets[..at], cups[..at], way, found)
+    invariant lead_out(plan, pockets[..at], plan.pour, vents)
 
     from = pocket.points[0]
-    if cups[at] is some(cup) {
-      found.push(Channel { from, end: :cup(cup), thickness: plan.vent_thickness })
-      continue
+    end: End = match cups[at] {
+      some(cup) => :cup(cup)
+      none => :new_point(place_opening(plan, edit space, from, plan.pour, goal))
     }
 
-    start = plan.points[from].position
-    needed = (goal - height(start, way)).ceil_div(height(step, way))
-    end = space.first_free(start, step, max(needed, fewest_steps))
-    proof rises_enough(start, end, step, way, needed, goal)
-    space.occupy(end)
-    found.push(Channel { from, end: :new_point(end), thickness: plan.vent_thickness })
+    vents.push(Channel { from, end, thickness: plan.vent_thickness })
   }
 
-  found
+  vents
+}
+
+// A drain from the lowest point of each pocket, which descends to the depth `goal`.
+fn drains_for(plan: Plan, pockets: [Pocket], down: Up, goal: Int) -> List<Channel> {
+  proved require have_tops(plan, pockets)
+  claim lead_out(plan, pockets, down, result)
+  claim every drain in result {
+    drain.end is :new_point(end) and height_of(end, down) >= goal
+  }
+
+  var space = Space(plan), drains = List<Channel>()
+  for at, pocket in pockets {
+    invariant lead_out(plan, pockets[..at], down, drains)
+
+    from = pocket.points[0]
+    end = place_opening(plan, edit space, from, down, goal)
+    drains.push(Channel { from, end: :new_point(end), thickness: plan.vent_thickness })
+  }
+
+  drains
+}
+
+// Takes the first free place that's straight on from the point `from`, and has a height of at least
+// `goal` along `way`.
+fn place_opening(plan: Plan, edit space: Space, from: Size, way: Up, goal: Int) -> Place {
+  proved require from < plan.points.size
+  claim height_of(result, way) >= max(goal, height_at(plan, way, from))
+
+  (start, step) = (plan.points[from].position, straight_step(way))
+  needed = (goal - height(start, way)).ceil_div(height(step, way))
+  end = space.first_free(start, step, max(needed, fewest_steps))
+  proof rises_enough(start, end, step, way, needed, goal)
+  space.occupy(end)
+  end
 }

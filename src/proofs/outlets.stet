@@ -1,17 +1,20 @@
 // The lemmas for the proofs of `add_vents` and `add_drains`.
 part of outlets
 
-// There's a channel at the top of each pocket, which ends at its cup, or else doesn't descend along
-// `way`.
-spec fn lead_out(plan: Plan, pockets: [Pocket], cups: [Size?], way: Up, found: [Channel]) -> Bool {
-  found.size == pockets.size and cups.size == pockets.size and every i, channel in found {
+spec fn have_tops(plan: Plan, pockets: [Pocket]) -> Bool {
+  every pocket in pockets {
+    pocket.points.size > 0 and pocket.points[0] < plan.points.size
+  }
+}
+
+// There's a channel at the top of each pocket. One to a new point doesn't descend along `way`.
+spec fn lead_out(plan: Plan, pockets: [Pocket], way: Up, found: [Channel]) -> Bool {
+  found.size == pockets.size and every i, channel in found {
     pockets[i].points.size > 0
       and channel.from == pockets[i].points[0]
       and channel.from < plan.points.size
-      and match channel.end {
-        :new_point(end) =>
-          cups[i] is none and height_of(end, way) >= height_at(plan, way, channel.from)
-        :cup(cup) => cups[i] == cup
+      and if channel.end is :new_point(end) {
+        height_of(end, way) >= height_at(plan, way, channel.from)
       }
   }
 }
@@ -81,11 +84,10 @@ proof fn vents_clear(
   after: Plan,
   heights: [Int],
   trapped: [Pocket],
-  cups: [Size?],
   vents: [Channel],
 ) {
   require are_attached(before, after, :vent, vents)
-    and lead_out(before, trapped, cups, before.pour, vents)
+    and lead_out(before, trapped, before.pour, vents)
   require every vent in vents { is_harmless(before, :vent, vent) }
   require heights.size == before.points.size
   require every point, found in heights { found == height_at(before, before.pour, point) }
@@ -120,16 +122,14 @@ proof fn drains_clear(
   after: Plan,
   depths: [Int],
   undrained: [Pocket],
-  cups: [Size?],
   down: Up,
   drains: [Channel],
 ) {
   require down.x == -before.melt_out.x
     and down.y == -before.melt_out.y
     and down.z == -before.melt_out.z
-  require are_attached(before, after, :drain, drains)
-    and lead_out(before, undrained, cups, down, drains)
-  require every cup in cups { cup is none }
+  require are_attached(before, after, :drain, drains) and lead_out(before, undrained, down, drains)
+  require every drain in drains { drain.end is :new_point(_) }
   require depths.size == before.points.size
   require every point, found in depths { found == -height_at(before, before.melt_out, point) }
   require every pocket in undrained { pockets.is_pocket(before, depths, pocket.points) }
