@@ -27,7 +27,7 @@ Build it with `stet release -o out/castcheck`, and give it a plan as a file or o
 The first point on a line of trapped air or wax is where a vent or a drain should be attached.
 `--trace POINT` also shows the filling, venting, draining and feeding paths at a point:
 
-    out/castcheck --trace hand examples/dancer-mended.plan
+    out/castcheck --trace hand examples/dancer-gated.plan
 
 The feeding path is the thickest from the point to a reservoir. Where sections of the piece end there,
 that reservoir has to be high enough, as below, for the thickest of them, or the first in the plan of

@@ -13,11 +13,11 @@ pub spec fn brings_metal(plan: Plan, path: Path, start: Int) -> Bool {
   is_path(plan, path)
     and path.points[0] == start
     and is_cup(plan, end_of(path))
-    and every point in path.points { height_at(plan, plan.pour, point) <= head_of(plan, path) }
+    and every point in path.points { height_at(plan, plan.pour, point) <= cup_height(plan, path) }
 }
 
 // The height of the cup that `path` leads back to.
-pub spec fn head_of(plan: Plan, path: Path) -> Int { height_at(plan, plan.pour, end_of(path)) }
+pub spec fn cup_height(plan: Plan, path: Path) -> Int { height_at(plan, plan.pour, end_of(path)) }
 
 pub spec fn gets_metal(plan: Plan, point: Int) -> Bool {
   any path: Path { brings_metal(plan, path, point) }
@@ -31,7 +31,7 @@ pub spec fn fills(plan: Plan, segment: Segment) -> Bool {
 // Metal gets to an opening that's below the cup that it came from, so it runs out there.
 pub spec fn spills_at(plan: Plan, point: Int) -> Bool {
   plan.points[point].opening is some(:cup | :vent) and any path: Path {
-    brings_metal(plan, path, point) and height_at(plan, plan.pour, point) < head_of(plan, path)
+    brings_metal(plan, path, point) and height_at(plan, plan.pour, point) < cup_height(plan, path)
   }
 }
 
@@ -72,7 +72,7 @@ pub spec fn are_metal_levels(plan: Plan, levels: [Int?]) -> Bool {
   levels.size == plan.points.size and every point, found in levels {
     if found is some(level) {
       is_poured_from(plan, point, level) and every path: Path {
-        if brings_metal(plan, path, point) { head_of(plan, path) <= level }
+        if brings_metal(plan, path, point) { cup_height(plan, path) <= level }
       }
     } else {
       not gets_metal(plan, point)
@@ -83,7 +83,7 @@ pub spec fn are_metal_levels(plan: Plan, levels: [Int?]) -> Bool {
 // Whether metal gets to `point` from a cup that's at the height `level`.
 pub spec fn is_poured_from(plan: Plan, point: Int, level: Int) -> Bool {
   any path: Path {
-    brings_metal(plan, path, point) and head_of(plan, path) == level
+    brings_metal(plan, path, point) and cup_height(plan, path) == level
   }
 }
 
@@ -129,7 +129,7 @@ pub fn metal_levels(plan: Plan) -> List<Int?> {
 
   prove every start in 0..levels.size {
     every path: Path {
-      if brings_metal(plan, path, start) { stands_at(levels, start, head_of(plan, path)) }
+      if brings_metal(plan, path, start) { stands_at(levels, start, cup_height(plan, path)) }
     }
   } by {
     none_is_higher(plan, levels, start)
@@ -180,11 +180,11 @@ pub fn unfilled(plan: Plan, levels: [Int?]) -> List<Size> {
   claim is_ascending(result)
   claim result.size == plan.segments.count(segment => is_unfilled(plan, segment))
 
-  indexes(plan.segments.size).filter(index => lacks_metal(plan, levels, plan.segments[index]))
+  indexes(plan.segments.size).filter(index => is_left_unfilled(plan, levels, plan.segments[index]))
 }
 
 // A rod may stay empty, as the top of a tall vent does. Only a section's side has to be covered.
-fn lacks_metal(plan: Plan, levels: [Int?], segment: Segment) -> Bool {
+fn is_left_unfilled(plan: Plan, levels: [Int?], segment: Segment) -> Bool {
   proved require are_metal_levels(plan, levels) and plan.segments.has(segment)
   claim result == is_unfilled(plan, segment)
 

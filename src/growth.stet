@@ -1,7 +1,7 @@
 // What it means for a plan to grow by new channels, and come to no harm.
 import ./feeding { is_cut_off }
 import ./filling {
-  brings_metal, fills, gets_metal, head_of, is_covered, is_poured_from, is_unfilled, spills_at,
+  brings_metal, fills, gets_metal, cup_height, is_covered, is_poured_from, is_unfilled, spills_at,
 }
 import ./head { lacks_head }
 import ./joining { can_flood, can_join, has_level }

@@ -2,7 +2,7 @@
 // carries metal, which mustn't change what's unfilled or what spills.
 import ./escape { is_open_in_pour }
 import ./filling {
-  are_metal_levels, brings_metal, gets_metal, head_of, is_poured_from, metal_levels,
+  are_metal_levels, brings_metal, gets_metal, cup_height, is_poured_from, metal_levels,
 }
 import ./plan { Plan, Segment, height_at, top_of }
 import ./routes { Course, Passage, Path, end_of, is_path, leads, open_if, widest }
@@ -12,7 +12,7 @@ part proofs/joining
 // Whether the highest cup whose metal gets to `point` is at the height `level`.
 pub spec fn has_level(plan: Plan, point: Int, level: Int) -> Bool {
   is_poured_from(plan, point, level) and every path: Path {
-    if brings_metal(plan, path, point) { head_of(plan, path) <= level }
+    if brings_metal(plan, path, point) { cup_height(plan, path) <= level }
   }
 }
 

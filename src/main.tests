@@ -118,7 +118,8 @@ test "a second segment between two points is refused" with scenarios {
 fn trouble_in(text: Str) -> Text {
   outcome = run_command("", input: text)
   expect outcome.exit_code == 1 and outcome.stderr == ""
-  paragraphs = outcome.stdout.split_text("\n\n").filter(part => not part.starts_with("Metal"))
+  paragraphs =
+    outcome.stdout.split_text("\n\n").filter(paragraph => not paragraph.starts_with("Metal"))
   paragraphs.join("\n").trim()
 }
 

@@ -32,7 +32,7 @@ fn with_feeders(given: Plan) -> Plan {
 
   var casting = copy given
   for section in sections {
-    if not Model(casting).lacks_metal(section) { continue }
+    if not Model(casting).needs_feeder(section) { continue }
 
     is_to_higher = height(given, up, section.to) > height(given, up, section.from)
     top = if is_to_higher { section.to } else { section.from }

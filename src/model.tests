@@ -1,5 +1,5 @@
-// Slow, plain answers to what the checker works out, written from SPEC.md and NOTES.md. They
-// mustn't call the real code, or a slip there would be in both.
+// Slow, plain answers to what the checker works out, written from SPEC.md, README.md and NOTES.md.
+// They mustn't call the real code, or a slip there would be in both.
 import math { pi }
 import ./helpers { reached_from }
 import ./plan { Amount, Plan, Segment, Up }
@@ -65,8 +65,8 @@ fn Model.top_wanted(self, section: Segment) -> F64 {
 pub fn Model.serves(self, segment: Segment, section: Segment?) -> Bool {
   if not @is_reservoir(segment) { return false }
 
-  part = section else return true
-  @is_at_cup(segment) or F64(@top(segment)) >= @top_wanted(part)
+  fed = section else return true
+  @is_at_cup(segment) or F64(@top(segment)) >= @top_wanted(fed)
 }
 
 // The most that a path from `point` to a reservoir that serves `section` can be thick all along, or
@@ -162,7 +162,7 @@ pub fn Model.report(self) -> List<Line> {
   points = points_of(@casting)
   unvented = points.filter(point => not @is_vented(point))
   undrained = points.filter(point => not @is_drained(point))
-  sections: List<(Text, List<Line>)> = [
+  paragraphs: List<(Text, List<Line>)> = [
     (
       "Trapped air: in the pouring position, every path to open air descends",
       @pockets(@casting.pour, 1, unvented),
@@ -190,7 +190,7 @@ pub fn Model.report(self) -> List<Line> {
   ]
 
   var lines = List<Line>(), count = 0
-  for (heading, spots) in sections {
+  for (heading, spots) in paragraphs {
     if not spots.is_empty() { lines += [exactly(heading)] + spots + [exactly("")] }
     count += spots.size
   }
@@ -294,7 +294,7 @@ fn Model.cut_off(self, section: Segment) -> Line? {
   Line { choices: @necks(section).map(neck => "{narrows} at {@casting.segments[neck].name}") }
 }
 
-pub fn Model.lacks_metal(self, section: Segment) -> Bool {
+pub fn Model.needs_feeder(self, section: Segment) -> Bool {
   @is_cut_off(section) or @too_little_head(section) is not none
 }
 

@@ -96,8 +96,8 @@ spec fn name_cut_off(lines: [[u8]], plan: Plan, sections: [Size], necks: [Size?]
   }
 }
 
-spec fn names_neck(line: [u8], plan: Plan, part: Segment, neck: Size?) -> Bool {
-  line.starts_with(part.name + " (")
+spec fn names_neck(line: [u8], plan: Plan, section: Segment, neck: Size?) -> Bool {
+  line.starts_with(section.name + " (")
     and if neck is some(index) {
       index < plan.segments.size and line.ends_with(" at " + plan.segments[index].name)
     } else {
@@ -113,8 +113,8 @@ spec fn name_too_little_head(lines: [[u8]], plan: Plan, heads: Head) -> Bool {
   }
 }
 
-spec fn names_reservoir(line: [u8], plan: Plan, part: Segment, reservoir: Size?) -> Bool {
-  line.starts_with(part.name + " (")
+spec fn names_reservoir(line: [u8], plan: Plan, section: Segment, reservoir: Size?) -> Bool {
+  line.starts_with(section.name + " (")
     and reservoir is some(index)
     and index < plan.segments.size
     and line.contains(" mm): " + plan.segments[index].name + " is ")
@@ -139,12 +139,12 @@ pub fn describe(plan: Plan, found: Findings, traced_points: [Size]) -> Text {
     head_line(plan, plan.segments[index], found.head.reservoirs[index])
   })
 
-  trouble = section(air_heading, trapped_air)
-    + section(wax_heading, undrained_wax)
-    + section(unfilled_heading, unfilled)
-    + section(spills_heading, spills)
-    + section("{cut_off_heading} {ratio}", cut_off)
-    + section(head_heading, too_little_head)
+  trouble = paragraph(air_heading, trapped_air)
+    + paragraph(wax_heading, undrained_wax)
+    + paragraph(unfilled_heading, unfilled)
+    + paragraph(spills_heading, spills)
+    + paragraph("{cut_off_heading} {ratio}", cut_off)
+    + paragraph(head_heading, too_little_head)
 
   paths = traced_points.map(point => tracing.describe_paths(plan, found, point))
   paths_and_metal = "{paths.join("")}{metal_needed(plan)}"
@@ -170,7 +170,7 @@ pub fn describe(plan: Plan, found: Findings, traced_points: [Size]) -> Text {
   text
 }
 
-fn section(heading: Str, lines: [Text]) -> Text {
+fn paragraph(heading: Str, lines: [Text]) -> Text {
   claim result == under(heading, lines)
 
   if lines.is_empty() { "" } else { "{heading}\n  {lines.join("\n  ")}\n\n" }
@@ -206,12 +206,12 @@ fn unfilled_line(plan: Plan, levels: [Int?], highest: Int, segment: Segment) -> 
   "{segment.name}: its end at {plan.points[top].name} is {distance} above the cup"
 }
 
-fn side_line(plan: Plan, levels: [Int?], part: Segment) -> Text {
-  claim result.starts_with(part.name + ": ")
+fn side_line(plan: Plan, levels: [Int?], section: Segment) -> Text {
+  claim result.starts_with(section.name + ": ")
 
-  level = levels[part.from] else panic("a full section has metal")
-  excess = millimeters_short(twice_depth(plan, part, level), part.thickness, plan.pour) / 2.0
-  "{part.name}: its side is {in_words(excess)} above the cup"
+  level = levels[section.from] else panic("a full section has metal")
+  excess = millimeters_short(twice_depth(plan, section, level), section.thickness, plan.pour) / 2.0
+  "{section.name}: its side is {in_words(excess)} above the cup"
 }
 
 fn spill_line(plan: Plan, levels: [Int?], point: Size) -> Text {
@@ -230,22 +230,22 @@ fn in_words(millimeters: F64) -> Text {
   "{millimeters.to_fixed(1).without_trailing_zeros()} mm"
 }
 
-fn cut_off_line(plan: Plan, part: Segment, blamed: Size?) -> Text {
-  claim names_neck(result, plan, part, blamed)
+fn cut_off_line(plan: Plan, section: Segment, blamed: Size?) -> Text {
+  claim names_neck(result, plan, section, blamed)
 
-  need = "{part.name} ({plain(part.thickness)} mm) needs {plain(thickness_needed(plan, part))} mm"
+  need = "{section.name} ({plain(section.thickness)} mm) needs {plain(thickness_needed(plan, section))} mm"
   index = blamed else return "{need}, but no path of metal leads to a reservoir"
   neck = plan.segments[index]
   "{need}, but its best path narrows to {plain(neck.thickness)} mm at {neck.name}"
 }
 
-fn head_line(plan: Plan, part: Segment, best: Size?) -> Text {
-  claim names_reservoir(result, plan, part, best)
+fn head_line(plan: Plan, section: Segment, best: Size?) -> Text {
+  claim names_reservoir(result, plan, section, best)
 
   reservoir = plan.segments[best else panic("a section with too little head has a reservoir")]
-  rise = plan.top(reservoir) - plan.top(part)
-  distance = in_words(millimeters_short(rise, head_needed(part), plan.pour))
-  "{part.name} ({plain(part.thickness)} mm): {reservoir.name} is {distance} too low"
+  rise = plan.top(reservoir) - plan.top(section)
+  distance = in_words(millimeters_short(rise, head_needed(section), plan.pour))
+  "{section.name} ({plain(section.thickness)} mm): {reservoir.name} is {distance} too low"
 }
 
 fn verdict(trouble_count: Int) -> Text {

@@ -31,7 +31,7 @@ Metal needed, at 8.8 g/cm3
 3 troubled spots found.
 REPORT
 
-expect_exit 0 --trace hand < "$examples/dancer-mended.plan"
+expect_exit 0 --trace hand < "$examples/dancer-gated.plan"
 grep -qxF '  venting   hand -(hand-vent)-> air-hole' out
 grep -qxF 'No trouble found.' out
 
@@ -42,7 +42,7 @@ grep -qF 'no such file or folder' err
 # A report that couldn't be written isn't taken for a verdict.
 if [ -w /dev/full ]; then
   code=0
-  "$PROGRAM" "$examples/dancer-mended.plan" > /dev/full 2> err || code=$?
+  "$PROGRAM" "$examples/dancer-gated.plan" > /dev/full 2> err || code=$?
   [ "$code" = 3 ]
   grep -qF 'the report is incomplete' err
 fi

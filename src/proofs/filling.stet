@@ -45,7 +45,7 @@ pub proof fn flows_on(plan: Plan, point: Int, level: Int, index: Int, neighbor: 
   claim is_poured_from(plan, neighbor, level)
 
   prove every path: Path {
-    if brings_metal(plan, path, point) and head_of(plan, path) == level {
+    if brings_metal(plan, path, point) and cup_height(plan, path) == level {
       is_poured_from(plan, neighbor, level)
     }
   } by {
@@ -58,7 +58,7 @@ proof fn flows_along(plan: Plan, levels: [Int?], path: Path, at: Int) {
   require is_path(plan, path) and brings_metal(plan, path, path.points[0])
   require are_backed(plan, levels) and 0 <= at < path.points.size
   require every point in 0..levels.size { has_spread(plan, levels, point) }
-  claim stands_at(levels, path.points[at], head_of(plan, path))
+  claim stands_at(levels, path.points[at], cup_height(plan, path))
   decreases path.points.size - at
 
   if at < path.segments.size { flows_along(plan, levels, path, at + 1) }
@@ -68,7 +68,7 @@ proof fn none_is_higher(plan: Plan, levels: [Int?], start: Int) {
   require are_backed(plan, levels) and 0 <= start < levels.size
   require every point in 0..levels.size { has_spread(plan, levels, point) }
   claim every path: Path {
-    if brings_metal(plan, path, start) { stands_at(levels, start, head_of(plan, path)) }
+    if brings_metal(plan, path, start) { stands_at(levels, start, cup_height(plan, path)) }
   } by {
     flows_along(plan, levels, path, 0)
   }
@@ -92,7 +92,7 @@ spec fn is_filling_course(plan: Plan, levels: [Int?], course: Course) -> Bool {
 // it.
 proof fn floods(plan: Plan, path: Path, level: Int, at: Int) {
   require is_path(plan, path) and brings_metal(plan, path, path.points[0])
-  require is_poured_from(plan, end_of(path), level) and level >= head_of(plan, path)
+  require is_poured_from(plan, end_of(path), level) and level >= cup_height(plan, path)
   require 0 <= at < path.points.size
   claim is_poured_from(plan, path.points[at], level)
   decreases path.points.size - at
@@ -106,12 +106,12 @@ proof fn floods(plan: Plan, path: Path, level: Int, at: Int) {
 // The path from the cup that sets a point's level is full, and no higher cup floods that one.
 proof fn highest_leads(plan: Plan, levels: [Int?], course: Course, path: Path, start: Int) {
   require is_filling_course(plan, levels, course) and brings_metal(plan, path, start)
-  require levels[start] is some(level) and level == head_of(plan, path)
+  require levels[start] is some(level) and level == cup_height(plan, path)
   claim leads(plan, course, path, start, 1)
 
   cups_fill(plan, end_of(path))
   prove every at in 0..path.points.size { gets_metal(plan, path.points[at]) } by {
-    floods(plan, path, head_of(plan, path), at)
+    floods(plan, path, cup_height(plan, path), at)
   }
 
   if levels[end_of(path)] is some(at_cup) { floods(plan, path, at_cup, 0) }
@@ -123,7 +123,7 @@ proof fn routes_where_filled(plan: Plan, levels: [Int?], course: Course, start: 
 
   if levels[start] is some(level) {
     prove every path: Path {
-      if brings_metal(plan, path, start) and head_of(plan, path) == level {
+      if brings_metal(plan, path, start) and cup_height(plan, path) == level {
         leads(plan, course, path, start, 1)
       }
     } by {

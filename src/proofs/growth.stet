@@ -39,7 +39,7 @@ proof fn keeps_metal(before: Plan, after: Plan, point: Int) {
   require is_extended(before, after)
   claim every path: Path {
     if brings_metal(before, path, point) {
-      brings_metal(after, path, point) and head_of(after, path) == head_of(before, path)
+      brings_metal(after, path, point) and cup_height(after, path) == cup_height(before, path)
     }
   }
 }
@@ -64,18 +64,21 @@ spec fn takes_level(before: Plan, point: Int, level: Int) -> Bool {
       and can_flood(before, point, level))
 }
 
-spec fn takes_metal(before: Plan, point: Int, head: Int) -> Bool {
-  any level: Int { level >= head and takes_level(before, point, level) }
+spec fn takes_metal(before: Plan, point: Int, cup_level: Int) -> Bool {
+  any level: Int { level >= cup_level and takes_level(before, point, level) }
 }
 
-proof fn crosses_old(before: Plan, point: Int, head: Int, index: Int, neighbor: Int) {
+proof fn crosses_old(before: Plan, point: Int, cup_level: Int, index: Int, neighbor: Int) {
   require 0 <= index < before.segments.size
     and routes.joins(before.segments[index], neighbor, point)
-  require takes_metal(before, point, head) and height_at(before, before.pour, neighbor) <= head
-  claim takes_metal(before, neighbor, head)
+  require takes_metal(before, point, cup_level)
+    and height_at(before, before.pour, neighbor) <= cup_level
+  claim takes_metal(before, neighbor, cup_level)
 
   prove every level: Int {
-    if level >= head and takes_level(before, point, level) { takes_level(before, neighbor, level) }
+    if level >= cup_level and takes_level(before, point, level) {
+      takes_level(before, neighbor, level)
+    }
   } by {
     if is_poured_from(before, point, level) {
       filling.flows_on(before, point, level, index, neighbor)
@@ -86,9 +89,9 @@ proof fn crosses_old(before: Plan, point: Int, head: Int, index: Int, neighbor: 
 }
 
 // Both ends of a joined vent take metal up to the cup's level, and no higher.
-proof fn crosses_joined(before: Plan, from: Int, cup: Int, head: Int) {
+proof fn crosses_joined(before: Plan, from: Int, cup: Int, cup_level: Int) {
   require before.vents_to == cup and can_join(before, from, cup)
-  claim takes_metal(before, from, head) == takes_metal(before, cup, head)
+  claim takes_metal(before, from, cup_level) == takes_metal(before, cup, cup_level)
 
   joining.is_not_upset(before, from)
 }
@@ -98,27 +101,27 @@ proof fn came_before(before: Plan, after: Plan, path: Path, at: Int) {
   require has_safe_ends(before, after) and is_path(after, path)
   require brings_metal(after, path, path.points[0]) and 0 <= at < path.points.size
   claim if path.points[at] < before.points.size {
-    takes_metal(before, path.points[at], head_of(after, path))
+    takes_metal(before, path.points[at], cup_height(after, path))
   } else {
     every index in before.segments.size..after.segments.size {
       if after.segments[index].to == path.points[at] {
-        takes_metal(before, after.segments[index].from, head_of(after, path))
+        takes_metal(before, after.segments[index].from, cup_height(after, path))
       }
     }
   }
 
   decreases path.points.size - at
 
-  head = head_of(after, path)
+  cup_level = cup_height(after, path)
   if at == path.segments.size {
     filling.cups_fill(before, path.points[at])
   } else {
     came_before(before, after, path, at + 1)
     index = path.segments[at]
     if index < before.segments.size {
-      crosses_old(before, path.points[at + 1], head, index, path.points[at])
+      crosses_old(before, path.points[at + 1], cup_level, index, path.points[at])
     } else if after.segments[index].to < before.points.size {
-      crosses_joined(before, after.segments[index].from, after.segments[index].to, head)
+      crosses_joined(before, after.segments[index].from, after.segments[index].to, cup_level)
     }
   }
 }
@@ -126,7 +129,7 @@ proof fn came_before(before: Plan, after: Plan, path: Path, at: Int) {
 proof fn takes_all_metal(before: Plan, after: Plan, point: Int) {
   require has_safe_ends(before, after) and 0 <= point < before.points.size
   claim every path: Path {
-    if brings_metal(after, path, point) { takes_metal(before, point, head_of(after, path)) }
+    if brings_metal(after, path, point) { takes_metal(before, point, cup_height(after, path)) }
   } by {
     came_before(before, after, path, 0)
   }

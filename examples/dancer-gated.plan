@@ -1,4 +1,4 @@
-# The dancer of dancer.plan, with a vent from her hand and a gate to her hip.
+# The dancer of dancer.plan, which a founder has given a vent from her hand and a gate to her hip.
 pour up -z       # poured upside down
 melt-out up +z   # melted out standing, so the wax runs out of the cup
 ratio 0.8
