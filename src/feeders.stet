@@ -7,7 +7,7 @@ import ./feeding { cut_off, is_fed, thickness_needed, whole_supply }
 import ./filling { are_metal_levels, is_full, metal_levels }
 import ./growth { ends_as_told, fills_alike }
 import ./head { check_head, has_head }
-import ./plan { Plan, Segment, Vector, height, indexes }
+import ./plan { Plan, Vector, indexes }
 import ./pools { Pools, Reservoir }
 import ./standing { head_needed, reservoir_standing, standing_needed }
 import ./steps { Space, lies_ahead, slanted_step, steps_to_rise, straight_step }
@@ -58,7 +58,7 @@ fn feeders(plan: Plan, levels: [Int?], troubled: [Size]) -> List<Channel> {
       continue
     }
 
-    from = top_end(plan, section)
+    from = plan.top_end(section)
     step = point_steps[from]
     least = steps_to_rise(head_needed(section), step, plan.pour)
     end = space.first_free(plan.points[from].position, step, least)
@@ -72,12 +72,6 @@ fn feeders(plan: Plan, levels: [Int?], troubled: [Size]) -> List<Channel> {
   }
 
   found
-}
-
-// The higher end of a section, or the one that's written first if it's level.
-fn top_end(plan: Plan, section: Segment) -> Size {
-  is_from = height(plan.points[section.from].position, plan.pour) == plan.top(section)
-  if is_from { section.from } else { section.to }
 }
 
 // For each point, the step of a feeder there. It slants if a segment leaves the point straight up.

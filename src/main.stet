@@ -7,7 +7,7 @@ import io
 import system
 import unix { Stderr }
 import ./channels { TooLarge }
-import ./findings
+import ./findings { Findings }
 import ./mend { mend, mended_text }
 import ./plan { Plan }
 import ./reader { BadPlan }
@@ -50,6 +50,10 @@ fn find_point(plan: Plan, name: Str) -> Size {
     else fail Refusal { message: "there's no point named '{name}' to trace" }
 }
 
+fn exit_code(found: Findings) -> u8 {
+  if found.trouble_count() == 0 { 0 } else { 1 }
+}
+
 fn run(options: Options) -> u8 {
   // What's printed is the report on the plan that was read, and only a sound plan exits with 0.
   claim if succeeds {
@@ -68,7 +72,7 @@ fn run(options: Options) -> u8 {
   traced_points = options.trace.map(name => find_point(plan, name))
   found = findings.examine(plan)
   io.write_stdout(report.describe(plan, found, traced_points))
-  if found.trouble_count() == 0 { 0 } else { 1 }
+  exit_code(found)
 }
 
 // A mend's report goes to standard error, since standard output has the plan.
@@ -136,7 +140,7 @@ fn run_mend(options: Options) -> u8 {
   }
 
   write_report(report.describe(plan, found, traced_points))
-  if found.trouble_count() == 0 { 0 } else { 1 }
+  exit_code(found)
 }
 
 fn main() -> u8 {

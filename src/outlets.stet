@@ -30,10 +30,9 @@ pub fn add_vents(take plan: Plan) -> Plan {
 
   spec before = plan
   heights = plan.heights(plan.pour)
-  highest = plan.cups().map(cup => heights[cup]).max() else panic("a plan has a cup")
   trapped_air = find_pockets(plan, heights, air_routes(plan))
   cups = cups_to_join(plan, trapped_air)
-  vents = vents_for(plan, trapped_air, cups, highest)
+  vents = vents_for(plan, trapped_air, cups, plan.highest_cup_height())
   vented = attach(plan, :vent, vents)
   proof vents_clear(before, vented, heights, trapped_air, vents)
   vented

@@ -99,9 +99,20 @@ pub fn Plan.reservoirs(self) -> List<Size> {
   indexes(@segments.size).filter(index => @is_reservoir(@segments[index]))
 }
 
+pub fn Plan.pour_height(self, point: Size) -> Int { height(@points[point].position, @pour) }
+
 // The height of a segment's higher end, in the pouring position.
 pub fn Plan.top(self, segment: Segment) -> Int {
-  max(height(@points[segment.from].position, @pour), height(@points[segment.to].position, @pour))
+  max(@pour_height(segment.from), @pour_height(segment.to))
+}
+
+// The point at that end, or the one that's written first if the segment is level.
+pub fn Plan.top_end(self, segment: Segment) -> Size {
+  if @pour_height(segment.from) >= @pour_height(segment.to) { segment.from } else { segment.to }
+}
+
+pub fn Plan.highest_cup_height(self) -> Int {
+  @cups().map(cup => @pour_height(cup)).max() else panic("a plan has a cup")
 }
 
 // For each point, the indexes of the segments that end there.

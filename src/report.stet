@@ -5,7 +5,7 @@ import ./filling { is_full, twice_depth }
 import ./findings { Findings }
 import ./head { Head }
 import ./metal
-import ./plan { Plan, Segment, height, millimeters_short, plain, to_millimeters }
+import ./plan { Plan, Segment, millimeters_short, plain, to_millimeters }
 import ./pockets { Pocket }
 import ./standing { head_needed }
 import ./tracing
@@ -124,7 +124,7 @@ pub fn describe(plan: Plan, found: Findings, traced_points: [Size]) -> Text {
   claim tells(result, plan, found)
 
   touching = plan.segments_by_point()
-  highest = plan.cups().map(cup => pour_height(plan, cup)).max() else panic("a plan has a cup")
+  highest = plan.highest_cup_height()
   ratio = plain(plan.ratio)
   trapped_air = found.trapped_air.map(pocket => pocket_line(plan, touching, pocket))
   undrained_wax = found.undrained_wax.map(pocket => pocket_line(plan, touching, pocket))
@@ -190,14 +190,9 @@ fn unfilled_line(plan: Plan, levels: [Int?], highest: Int, segment: Segment) -> 
 
   if is_full(segment, levels) { return side_line(plan, levels, segment) }
 
-  top = if pour_height(plan, segment.from) >= pour_height(plan, segment.to) {
-    segment.from
-  } else {
-    segment.to
-  }
-
+  top = plan.top_end(segment)
   level = levels[segment.other_end(top)] else highest
-  excess = pour_height(plan, top) - level
+  excess = plan.pour_height(top) - level
   if excess <= 0 {
     return "{segment.name}: no path from the cup gets there without rising above it"
   }
@@ -216,11 +211,9 @@ fn side_line(plan: Plan, levels: [Int?], section: Segment) -> Text {
 
 fn spill_line(plan: Plan, levels: [Int?], point: Size) -> Text {
   level = levels[point] else panic("metal gets to a spill")
-  distance = pour_distance(plan, level - pour_height(plan, point))
+  distance = pour_distance(plan, level - plan.pour_height(point))
   "at {plan.points[point].name}, {distance} below the cup"
 }
-
-fn pour_height(plan: Plan, point: Size) -> Int { height(plan.points[point].position, plan.pour) }
 
 fn pour_distance(plan: Plan, rise: Int) -> Text { in_words(to_millimeters(rise, plan.pour)) }
 
