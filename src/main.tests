@@ -2,27 +2,10 @@
 import server/scenarios { CommandResult, run_command, write_file }
 import ./drawing { draw_plans, draw_plans_with_thin_sprues, with_each_vents_to, written }
 import ./model { Model }
-
-const post = """
-  pour up +z
-  melt-out up -z
-  ratio 0.8
-  point mouth 0 0 150 cup
-  point top 0 0 100
-  point base 0 0 0
-  rod sprue mouth top 30
-  piece post top base 20
-  """
-
-const post_report = """
-  Metal needed, at 8.8 g/cm3
-    piece     31.4 cm3  0.276 kg
-    channels  35.3 cm3  0.311 kg
-    total     66.8 cm3  0.587 kg
-
-  No trouble found.
-
-  """
+import ./samples {
+  bare_sprue, compact, dancer, lump, lump_on_thin_sprue, lump_points, one_arm, post, post_report,
+  raised_arm, settings, shallow_lump,
+}
 
 fn with_tool(scene: fn()) {
   scenarios.run(main, autostart: false, files: [("post", post)], scene)
@@ -50,9 +33,7 @@ test "a plan's file may have CR LF, comments, a volume and its lines in any orde
     point crown 0 0 100
     point lip 0 0 0
     density 8.5
-    pour up +z
-    melt-out up -z
-    ratio 0.8
+    {settings()}
     """
 
   report = """
@@ -99,9 +80,7 @@ test "a plan that can't be read gets no verdict" with scenarios {
 
 test "a second segment between two points is refused" with scenarios {
   casting = """
-    pour up +z
-    melt-out up -z
-    ratio 0.8
+    {settings()}
     point cup 0 0 100 cup
     point base 0 0 0
     piece post cup base 20
@@ -122,13 +101,6 @@ fn trouble_in(text: Str) -> Text {
     outcome.stdout.split_text("\n\n").filter(paragraph => not paragraph.starts_with("Metal"))
   paragraphs.join("\n").trim()
 }
-
-const raised_arm = """
-  point elbow 30 0 20
-  point hand 30 0 60
-  piece upper-arm base elbow 10
-  piece forearm elbow hand 8
-  """
 
 test "trapped air and undrained wax are named" with scenarios {
   with_tool(() => {
@@ -181,9 +153,7 @@ test "unfilled parts and spills are named" with scenarios {
 
 test "a part that's beyond the metal's reach is both unfilled and cut off" with scenarios {
   casting = """
-    pour up +z
-    melt-out up -z
-    ratio 0.8
+    {settings()}
     point cup 0 0 100 cup
     point base 0 0 0
     point tip 40 0 112.5 vent
@@ -264,17 +234,6 @@ fn expect_report(command: Str, casting: Str, exit_code: u8, stdout: Str) {
   })
 }
 
-const shallow_lump = """
-  pour up +z
-  melt-out up -z
-  ratio 0.8
-  point cup 0 0 200 cup
-  point a 0 0 199
-  point b 70 0 199
-  piece lump a b 60
-  rod sprue cup a 48
-  """
-
 test "a section whose side stands above the cup is unfilled" with scenarios {
   expect_report("", shallow_lump, 1, """
     Unfilled: metal rises no higher than the cup
@@ -293,9 +252,7 @@ test "a section whose side stands above the cup is unfilled" with scenarios {
 test "a middle that's exactly half the section's thickness below the metal is enough"
     with scenarios {
   casting = """
-    pour up +z
-    melt-out up -z
-    ratio 0.8
+    {settings()}
     point cup 0 0 200 cup
     point a 0 0 180
     point b 70 0 160
@@ -321,14 +278,7 @@ test "a middle that's exactly half the section's thickness below the metal is en
 
 test "the neck that's blamed isn't on the way to a reservoir that's too low" with scenarios {
   casting = """
-    pour up +z
-    melt-out up -z
-    ratio 0.8
-    point cup 0 0 200 cup
-    point a 0 0 0
-    point b 70 0 0
-    piece lump a b 60
-    rod sprue cup a 8
+    {lump(sprue: 8)}
     point c 70 0 -10
     point d 70 0 -30
     rod neck b c 10
@@ -352,12 +302,7 @@ test "the neck that's blamed isn't on the way to a reservoir that's too low" wit
 test "a reservoir can be high enough for one section's best path, and not for another's"
     with scenarios {
   casting = """
-    pour up +z
-    melt-out up -z
-    ratio 0.8
-    point cup 0 0 200 cup
-    point a 0 0 0
-    point b 70 0 0
+    {lump_points()}
     piece lump a b 60
     point e -50 0 0
     piece limb a e 40
@@ -386,12 +331,7 @@ test "a reservoir can be high enough for one section's best path, and not for an
 
 test "of equal necks past a low reservoir, the nearest to the high one is blamed" with scenarios {
   casting = """
-    pour up +z
-    melt-out up -z
-    ratio 0.8
-    point cup 0 0 200 cup
-    point a 0 0 0
-    point b 70 0 0
+    {lump_points()}
     point c 100 0 0
     point d 110 0 0
     point e 120 0 0
@@ -422,9 +362,7 @@ test "of equal necks past a low reservoir, the nearest to the high one is blamed
 test "of two equally thick paths, that from the point that's listed first is blamed"
     with scenarios {
   casting = """
-    pour up +z
-    melt-out up -z
-    ratio 0.8
+    {settings()}
     point cup 0 0 200 cup
     point fork 0 0 100
     point west -35 0 0
@@ -451,9 +389,7 @@ test "of two equally thick paths, that from the point that's listed first is bla
 
 test "at a ratio above 1, a section at the cup is its own neck" with scenarios {
   casting = """
-    pour up +z
-    melt-out up -z
-    ratio 1.2
+    {settings(ratio: "1.2")}
     point cup 0 0 100 cup
     point base 0 0 0
     point toe 0 0 -30
@@ -477,14 +413,7 @@ test "at a ratio above 1, a section at the cup is its own neck" with scenarios {
 
 test "a reservoir that hangs below a section gives it too little head" with scenarios {
   casting = """
-    pour up +z
-    melt-out up -z
-    ratio 0.8
-    point cup 0 0 200 cup
-    point a 0 0 0
-    point b 70 0 0
-    rod sprue cup a 20
-    piece lump a b 60
+    {lump_on_thin_sprue}
     point c 70 0 -1
     reservoir ball b c 48
     """
@@ -505,14 +434,7 @@ test "a reservoir that hangs below a section gives it too little head" with scen
 
 test "a reservoir that rises just a section's thickness above it is enough" with scenarios {
   casting = """
-    pour up +z
-    melt-out up -z
-    ratio 0.8
-    point cup 0 0 200 cup
-    point a 0 0 0
-    point b 70 0 0
-    rod sprue cup a 20
-    piece lump a b 60
+    {lump_on_thin_sprue}
     point c 70 0 60
     point air 70 0 200 vent
     reservoir ball b c 48
@@ -532,12 +454,7 @@ test "a reservoir that rises just a section's thickness above it is enough" with
 
 test "a higher reservoir that's out of reach neither helps nor is named" with scenarios {
   casting = """
-    pour up +z
-    melt-out up -z
-    ratio 0.8
-    point cup 0 0 300 cup
-    point a 0 0 0
-    point b 70 0 0
+    {lump_points(cup: 300)}
     point c 70 0 45.5
     point d 140 0 10
     point e 140 0 150
@@ -570,14 +487,7 @@ test "a higher reservoir that's out of reach neither helps nor is named" with sc
 
 test "a far reservoir can give head, and --trace shows the path from it" with scenarios {
   casting = """
-    pour up +z
-    melt-out up -z
-    ratio 0.8
-    point cup 0 0 200 cup
-    point a 0 0 0
-    point b 70 0 0
-    rod sprue cup a 20
-    piece lump a b 60
+    {lump_on_thin_sprue}
     point c 70 0 20
     point d 70 0 50
     point e 70 0 90
@@ -608,9 +518,7 @@ test "a far reservoir can give head, and --trace shows the path from it" with sc
 test "in a tilted mold, a thousandth of a millimeter decides whether there's enough head"
     with scenarios {
   casting = """
-    pour up 3 0 4
-    melt-out up -3 0 -4
-    ratio 0.8
+    {settings(pour: "3 0 4", melt_out: "-3 0 -4")}
     point cup 120 50 160 cup
     point a 0 0 0
     point b 0 40 0
@@ -645,9 +553,7 @@ test "in a tilted mold, a thousandth of a millimeter decides whether there's eno
 test "too little head follows what's cut off, and names the first of the reservoirs that tie"
     with scenarios {
   casting = """
-    pour up +z
-    melt-out up -z
-    ratio 0.8
+    {settings()}
     point cup 0 0 200 cup
     point a 0 0 30
     point b 70 0 0
@@ -684,9 +590,7 @@ test "too little head follows what's cut off, and names the first of the reservo
 
 test "a reservoir at the cup gives enough head, however short it is" with scenarios {
   casting = """
-    pour up +z
-    melt-out up -z
-    ratio 0.8
+    {settings()}
     point cup 0 0 10 cup
     point a 0 0 0
     point b 0 0 -70
@@ -740,17 +644,6 @@ test "vent-thickness changes nothing in a check" with scenarios {
   expect_report("", "{post}\nvent-thickness 40", 0, post_report)
 }
 
-const one_arm = """
-  pour up +z
-  melt-out up -z
-  ratio 0.8
-  point cup 0 0 100 cup
-  point base 0 0 0
-  rod sprue cup base 30
-  point hand 30 0 60
-  piece arm base hand 8
-  """
-
 test "vents-to changes nothing in a check" with scenarios {
   expect_report("", "{one_arm}\nvents-to cup\n", 1, """
     Trapped air: in the pouring position, every path to open air descends
@@ -795,7 +688,7 @@ test "a wrong vents-to is refused, with or without --mend" with scenarios {
 // Two meters of wire that's 1 mm thick come to 1.571 cm3.
 test "a wire weighs the same however finely it's divided" with scenarios {
   count = each(1, 2000, 4000)
-  var wire = "pour up +z\nmelt-out up -z\nratio 0.8\npoint p0 0 0 0 cup\n"
+  var wire = "{settings()}\npoint p0 0 0 0 cup\n"
   for step in 1..=count {
     wire.add("point p{step} 0 0 {F64(-2000 * step) / F64(count)}\n")
     wire.add("piece s{step} p{step - 1} p{step} 1\n")
@@ -884,9 +777,7 @@ test "--trace shows the paths at a point" with scenarios {
 
 test "--trace shows only draining at a drain that's above the cup" with scenarios {
   casting = """
-    pour up +z
-    melt-out up -z
-    ratio 0.8
+    {settings()}
     point cup 0 0 100 cup
     point base 0 0 0
     point hand 30 0 60
@@ -924,14 +815,7 @@ test "--trace shows only draining at a drain that's above the cup" with scenario
 
 test "--trace doesn't show feeding from a reservoir that's too low" with scenarios {
   casting = """
-    pour up +z
-    melt-out up -z
-    ratio 0.8
-    point cup 0 0 200 cup
-    point a 0 0 0
-    point b 70 0 0
-    piece lump a b 60
-    rod sprue cup a 48
+    {lump(sprue: 48)}
     point c 70 0 -10
     point d 70 0 -30
     rod neck b c 50
@@ -1008,25 +892,7 @@ fn with_added(casting: Str, added: Str) -> Text {
 }
 
 test "the dancer gets a feeder and two vents" with scenarios {
-  casting = """
-    pour up -z
-    melt-out up +z
-    ratio 0.8
-    point mouth 0 0 -70 cup
-    point foot 0 0 0
-    point hip 0 0 110
-    point shoulder 0 0 170
-    point crown 0 0 200
-    point elbow 35 0 140
-    point hand 55 0 115
-    piece leg foot hip 14
-    piece torso hip shoulder 30
-    piece head shoulder crown 16
-    piece upper-arm shoulder elbow 9
-    piece forearm elbow hand 7
-    rod sprue mouth foot 26
-    """
-
+  casting = compact(dancer)
   added = """
     point feeder-1 30 0 80
     reservoir feeder-1 hip feeder-1 24
@@ -1042,9 +908,7 @@ test "the dancer gets a feeder and two vents" with scenarios {
 test "the horse gets two feeders and seven vents, which --trace can follow" with scenarios {
   casting = """
     # A small solid horse, poured upside down and sprued into the belly, before any vents are added.
-    pour up -z
-    melt-out up +z
-    ratio 0.8
+    {settings(pour: "-z", melt_out: "+z")}
     point cup 0 0 -80 cup
     point belly 0 0 130
     point chest 70 0 145
@@ -1106,9 +970,7 @@ test "the horse gets two feeders and seven vents, which --trace can follow" with
 
 test "a mend skips the names and places that are taken" with scenarios {
   casting = """
-    pour up +z
-    melt-out up -z
-    ratio 0.75
+    {settings(ratio: "0.75")}
     vent-thickness 4.50
     point cup 0 0 150 cup
     point low 0 0 0
@@ -1145,9 +1007,7 @@ test "a mend skips the names and places that are taken" with scenarios {
 
 test "a tilted mold gets a drain, and a vent for the drain" with scenarios {
   casting = """
-    pour up -1 0 3
-    melt-out up 2 0 1
-    ratio 0.8
+    {settings(pour: "-1 0 3", melt_out: "2 0 1")}
     point cup 0 0 100 cup
     point base 0 0 0
     point toe -30 0 -20
@@ -1167,9 +1027,7 @@ test "a tilted mold gets a drain, and a vent for the drain" with scenarios {
 
 test "in a tilted mold, a feeder slants backwards so as not to descend" with scenarios {
   casting = """
-    pour up -3 0 4
-    melt-out up 3 0 -4
-    ratio 0.8
+    {settings(pour: "-3 0 4", melt_out: "3 0 -4")}
     point cup 0 0 120 cup
     point neck 0 0 0
     point base 0 0 -40
@@ -1193,9 +1051,7 @@ test "in a tilted mold, a feeder slants backwards so as not to descend" with sce
 
 test "a section whose feeder wouldn't fill stays in trouble" with scenarios {
   casting = """
-    pour up +z
-    melt-out up -z
-    ratio 0.8
+    {settings()}
     point cup 0 0 100 cup
     point a 30 0 50
     point b 30 0 0
@@ -1228,31 +1084,7 @@ test "a mend adds nothing for a side that's above the cup, and doesn't pass it" 
 }
 
 test "with vents-to, the dancer's vents are joined to her cup" with scenarios {
-  casting = """
-    # A dancer, measured as she stands, and sprued from under her foot.
-    pour up -z       # poured upside down
-    melt-out up +z   # melted out standing, so the wax runs out of the cup
-    ratio 0.8
-
-    #     name        x  y    z
-    point mouth       0  0  -70 cup
-    point foot        0  0    0
-    point hip         0  0  110
-    point shoulder    0  0  170
-    point crown       0  0  200
-    point elbow      35  0  140
-    point hand       55  0  115
-
-    #     name       from      to        thickness
-    piece leg        foot      hip       14
-    piece torso      hip       shoulder  30
-    piece head       shoulder  crown     16
-    piece upper-arm  shoulder  elbow     9
-    piece forearm    elbow     hand      7
-    rod   sprue      mouth     foot      26
-    vents-to mouth
-    """
-
+  casting = "{dancer}vents-to mouth"
   added = """
     point feeder-1 30 0 80
     reservoir feeder-1 hip feeder-1 24
@@ -1268,14 +1100,7 @@ test "joined vents are ordered, numbered and as thick as any, and the plan's own
   casting = """
     vents-to cup  # before its point
     vent-thickness 4.5
-    pour up +z
-    melt-out up -z
-    ratio 0.8
-    point cup 0 0 100 cup
-    point base 0 0 0
-    rod sprue cup base 30
-    point hand 30 0 60
-    piece arm base hand 8
+    {one_arm}
     point thumb -3 0 96
     piece spike base thumb 6
     point ear 0 40 50
@@ -1294,12 +1119,8 @@ test "joined vents are ordered, numbered and as thick as any, and the plan's own
 
 test "a vent that follows a drain is joined too" with scenarios {
   casting = """
-    pour up 1 0 20
-    melt-out up -2 0 -1
-    ratio 0.8
-    point cup 0 0 100 cup
-    point base 0 0 0
-    rod sprue cup base 30
+    {settings(pour: "1 0 20", melt_out: "-2 0 -1")}
+    {bare_sprue}
     point toe 70 0 -5
     piece foot base toe 8
     vents-to cup
@@ -1316,9 +1137,7 @@ test "a vent that follows a drain is joined too" with scenarios {
 
 test "a vent is joined to the cup that's named, though another is nearer" with scenarios {
   casting = """
-    pour up +z
-    melt-out up -z
-    ratio 0.8
+    {settings()}
     point near 0 0 100 cup
     point far 90 0 100 cup
     point west 0 0 0
@@ -1340,9 +1159,7 @@ test "a vent is joined to the cup that's named, though another is nearer" with s
 
 test "a vent from above the cup, or under another cup, gets an opening" with scenarios {
   casting = """
-    pour up +z
-    melt-out up -z
-    ratio 0.8
+    {settings()}
     vents-to cup
     point cup 0 0 100 cup
     point base 0 0 0
@@ -1370,12 +1187,8 @@ test "a vent from above the cup, or under another cup, gets an opening" with sce
 }
 
 const tilted_arm = """
-  pour up +z
-  melt-out up -1 0 -2
-  ratio 0.8
-  point cup 0 0 100 cup
-  point base 0 0 0
-  rod sprue cup base 30
+  {settings(melt_out: "-1 0 -2")}
+  {bare_sprue}
   point hand 60 0 95
   piece arm base hand 8
   vents-to cup
@@ -1411,9 +1224,7 @@ test "a sound plan comes back byte for byte" with scenarios {
 
 test "a mend that's refused prints no plan" with scenarios {
   far = """
-    pour up 1 0 1
-    melt-out up -1 0 -1
-    ratio 0.8
+    {settings(pour: "1 0 1", melt_out: "-1 0 -1")}
     point cup 60000 0 60000 cup
     point base -10 0 -10
     point tip 0 20 0
