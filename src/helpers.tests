@@ -1,4 +1,4 @@
-// Small generated plans, and a slow search to compare the real one with.
+// Small plans, most of them generated, and a slow search to compare the real one with.
 import ./plan { Opening, Plan, Point, Positive, Role, Segment, Up, Vector }
 import ./reader
 
@@ -68,4 +68,18 @@ pub fn upright(statements: Str) -> Plan {
 pub fn Sketch.height(self, tilt: Tilt, point: Int) -> Int {
   spot = @spots[point]
   if tilt.x == 0 and tilt.z == 0 { spot.z } else { spot.x * tilt.x + spot.z * tilt.z }
+}
+
+// A head that's 50 thick, and so needs 40, hangs by its neck from the sprue.
+pub fn bust(neck: Str, more: Str = "") -> Plan {
+  upright("""
+    point mouth 0 0 100 cup
+    point collar 0 0 60
+    point chin 0 0 40
+    point crown 0 0 0
+    rod sprue mouth collar 60
+    piece neck collar chin {neck}
+    piece head chin crown 50
+    {more}
+    """)
 }
