@@ -85,8 +85,6 @@ fn vents_for(plan: Plan, pockets: [Pocket], cups: [Size?], goal: Int) -> List<Ch
 
   var space = Space(plan), vents = List<Channel>()
   for at, pocket in pockets {
-    invariant lead_out(plan, pockets[..at], plan.pour, vents)
-
     from = pocket.points[0]
     end: End = match cups[at] {
       some(cup) => :cup(cup)
@@ -108,9 +106,7 @@ fn drains_for(plan: Plan, pockets: [Pocket], down: Up, goal: Int) -> List<Channe
   }
 
   var space = Space(plan), drains = List<Channel>()
-  for at, pocket in pockets {
-    invariant lead_out(plan, pockets[..at], down, drains)
-
+  for pocket in pockets {
     from = pocket.points[0]
     end = place_opening(plan, edit space, from, down, goal)
     drains.push(Channel { from, end: :new_point(end), thickness: plan.vent_thickness })

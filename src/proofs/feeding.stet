@@ -73,18 +73,6 @@ proof fn judges(plan: Plan, supply: Supply, section: Segment, needed: Int) {
     == every path: Path { not feeds(plan, path, section) }
 }
 
-proof fn leads_is_supplies(
-  plan: Plan,
-  reservoirs: [Size?],
-  course: Course,
-  path: Path,
-  start: Int,
-  width: Int,
-) {
-  require is_feeding_course(plan, reservoirs, course) and width > 0
-  claim leads(plan, course, path, start, width) == supplies(plan, path, start, width)
-}
-
 // What limits the route from the section's better end is its narrowest.
 proof fn limits(plan: Plan, supply: Supply, section: Segment, end: Int, narrowest: Size?) {
   require section.from < plan.points.size and section.to < plan.points.size
@@ -126,11 +114,6 @@ proof fn limits_on_course(
   if route.width == max(found[section.from].width, found[section.to].width)
       and names(reservoirs, route, narrowest) {
     prove every path: Path {
-      not supplies(plan, path, section.from, route.width + 1)
-        and not supplies(plan, path, section.to, route.width + 1)
-    }
-
-    prove every path: Path {
       if leads(plan, course, path, end, route.width) and is_limited(plan, course, path, route) {
         is_narrowest(plan, narrowest, section)
       }
@@ -163,10 +146,6 @@ proof fn limits_along(
   require leads(plan, course, path, end, route.width) and is_limited(plan, course, path, route)
   require not has_supply(plan, section, route.width + 1)
   claim is_narrowest(plan, narrowest, section)
-
-  if route.width > 0 {
-    leads_is_supplies(plan, reservoirs, course, path, end, route.width)
-  }
 
   if route.narrowest is :segment(index) {
     segment = plan.segments[index]

@@ -277,7 +277,6 @@ proof fn finds_best(plan: Plan, pools: Pools, segment: Segment, width: Int, foun
       found is some(best) and is_no_worse(plan, best, index)
     }
   } by {
-    prove has_joined(plan, pools, index)
     prove every path: Path {
       if is_path(plan, path) and links(plan, path, width, path.points[0], end_of(path)) {
         root(pools, end_of(path)) == root(pools, path.points[0])
