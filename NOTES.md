@@ -22,12 +22,12 @@
     unchanged.
 11. A mended plan has no trapped air or undrained wax, and just the given plan's unfilled parts and
     spills. No section that was fed, with enough head, stops being so.
-12. A vent is joined only by `--mend`, and only to the cup that `vents-to` names. It adds no opening, and
-    a mend with that setting never leaves more openings than that of the same plan without it.
+12. A valid `vents-to` changes nothing without `--mend`, and a plan without it gets no joined vent. A
+    joined vent ends at the cup that it names and adds no opening, and a mend with the setting never
+    leaves more openings than that of the same plan without it.
 
 ## Other rules that a user would notice
 ### Reading a plan
-- The ratio has no default.
 - A plan is refused if it has two points with one name or in one place, two segments with one name or
   between the same points, a segment from a point to itself, a point that no segment ends at, or a
   setting twice. A point and a segment may share a name.
@@ -38,8 +38,7 @@
 - Segments meet only at the points that they share, even if they cross or overlap in space.
 
 ### Checking
-- A level stretch neither descends nor rises, so air and wax both pass along it. Heights are compared
-  exactly, with no tolerance, in a tilted mold too.
+- A level stretch neither descends nor rises, so air and wax both pass along it.
 - Rods and reservoirs are checked for trapped air and wax, just as the piece is. They're never cut off
   or short of head, since they aren't part of the finished casting.
 - Every cup is poured, and metal stands at the highest cup that it can come from. After a spill, the
@@ -55,17 +54,12 @@
 - An unfilled part is measured from the cup whose metal gets to its lower end, or from the plan's
   highest cup if none does. If metal doesn't get to both ends, its line says nothing of its side.
 - Of several equally thin segments on a section's best path, the neck that's blamed is the nearest to the
-  reservoir. Of several paths that are equally thick, any may be the best, but a given plan always gets
-  the same one.
+  reservoir. Of several paths that are equally thick, any may be the best.
 - Sections with too little head are listed in the plan's order, right after those that are cut off.
-- The estimate has every segment in full, to a thousandth of a cubic millimeter, even a vent that stays
-  empty. Nothing is taken off for overlap at joints, or added for loss in the crucible.
-- Wax that's described twice is weighed twice, with no warning, as when a bar is listed whole and again
-  as two halves.
+- The estimate adds up the segments' volumes to a thousandth of a cubic millimeter.
 
 ### Mending
 - The lines that `--mend` adds end in LF, even if the plan's own end in CR LF.
-- The mend exits with 3 if either the plan or its report couldn't be written.
 - A feeder that wouldn't fill is left out before its numbers are looked at, so it never gets a mend
   refused. No other place or direction is tried for it.
 - A feeder slants backwards if going forwards along the next axis would, by itself, descend. It slants
